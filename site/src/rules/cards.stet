@@ -1,0 +1,34 @@
+// A rain card is just its strength, in drops.
+import ./ink { Kind }
+
+pub const strongest = 9
+pub const pots_in_town = 3
+
+pub type Card = Int where 1 <= it <= strongest
+
+// The drops that stay where a card falls. A lake is the cheapest place for a strong card, which is
+// what makes a false one so dangerous.
+pub fn drops_kept(card: Card, kind: Kind) -> Card {
+  match kind {
+    :lake => 1
+    :forest => (card + 2) / 3
+    :town => (card + 1) / 2
+    :dunes | :salt | :stones => card
+  }
+}
+
+// The card that comes back. A single drop is too little to rise from anywhere.
+pub fn risen(card: Card, kind: Kind) -> Card? {
+  claim (result is not none) == (kind.is_real and card > 1)
+  claim if result is some(weaker) { weaker < card }
+
+  Card.of(card - drops_kept(card, kind))
+}
+
+pub table card_name(card: Card) -> Str {
+  1     => "Drip"
+  2..=3 => "Drizzle"
+  4..=5 => "Shower"
+  6..=7 => "Storm"
+  else  => "Deluge"
+}
