@@ -1,0 +1,141 @@
+// One year's map. The Dry only proposes rows, and this module decides what's laid, so the promises
+// here hold however the Dry plays.
+import ./grid { Column, Row, Side, Spot, all_spots, column_count, row_count }
+import ./ink { real_kind }
+import ./tile { Sketch, Tile }
+
+// What became of a real town last year.
+pub type Fate = watered | skipped
+
+// A row as the Dry would like it, and the column in which it would like the real route to go on.
+pub data Proposal { sketches: List<Sketch>, route_column: Column }
+  where sketches.size == column_count
+
+pub type Land {
+  pub readonly tiles: Map<Spot, Tile> = Map(),
+  // The real route north, with one spot in each row that's been laid.
+  pub readonly route: List<Spot> = [],
+  pub readonly last_year: Map<Spot, Fate> = Map(),
+}
+  claim @route.size <= row_count
+  claim every spot: Spot { @tiles.has(spot) == (spot.row < @route.size) }
+  // The route is real all the way from the coast, and each step touches the one before.
+  claim every row, spot in @route {
+    spot.row == row and @tiles.get(spot)?.sketch.kind.is_real == true
+  }
+  claim every row in 1..@route.size { @route[row - 1].touches(@route[row]) }
+  // Last year's towns come back where they were.
+  claim every spot, tile in @tiles {
+    if @last_year.get(spot) is some(fate) { comes_back_as(tile.sketch, fate) }
+  }
+  claim every spot, tile in @tiles { tile.sketch.kind != :town or spot.is_town_site() }
+  claim every spot, _ in @last_year { spot.is_town_site() }
+
+spec fn comes_back_as(sketch: Sketch, fate: Fate) -> Bool {
+  sketch.drawing == :town and sketch.kind.is_real == (fate == :watered)
+}
+
+pub fn Land.new() -> Land { Land {} }
+
+// Every tile of the earlier map is still here, with the same drawing, truth and ink.
+pub spec fn Land.keeps_tiles_of(self, earlier: Land) -> Bool {
+  every spot, tile in earlier.tiles { @tiles.get(spot)?.sketch == tile.sketch }
+}
+
+// This is none once the map has been drawn right up to the mountains.
+pub fn Land.next_row(self) -> Row? { Row.of(@route.size) }
+
+pub fn Land.is_watered(self, spot: Spot) -> Bool { @tiles.get(spot)?.is_watered() else false }
+
+// How many rows north the monsoon has come.
+pub fn Land.rows_crossed(self) -> Int {
+  northmost = all_spots.last_where(spot => @is_watered(spot)) else return 0
+  northmost.row + 1
+}
+
+pub fn Land.can_carry_route(self, spot: Spot) -> Bool {
+  @last_year.get(spot) != :skipped and (@route.last()?.touches(spot) else true)
+}
+
+// Where the route goes next. That's `wanted`, if it can be.
+fn Land.route_step(self, wanted: Spot) -> Spot {
+  proved require wanted.row == @route.size
+  claim result.row == wanted.row and @can_carry_route(result)
+
+  if @can_carry_route(wanted) { return wanted }
+
+  // The two tiles to the north are side by side, so one of them isn't a town's site.
+  from = @route.last() else return Spot { ..wanted, column: 0 }
+  if not from.is_town_site() { return Spot { ..wanted, column: from.column } }
+  Spot { ..wanted, column: if from.row % 2 == 0 { from.column - 1 } else { from.column + 1 } }
+}
+
+// Corrects whatever the Dry isn't allowed to draw at this spot.
+fn lawful(wanted: Sketch, spot: Spot, fate: Fate?, is_on_route: Bool) -> Sketch {
+  if fate == :watered { return Sketch { ..wanted, kind: :town, drawing: :town } }
+  if fate == :skipped {
+    kind = if wanted.kind.is_real { :dunes } else { wanted.kind }
+    return Sketch { ..wanted, kind, drawing: :town }
+  }
+
+  drawing = if wanted.drawing != :town or spot.is_town_site() { wanted.drawing } else { :forest }
+  kind = if is_on_route or wanted.kind.is_real { real_kind(drawing) } else { wanted.kind }
+  Sketch { ..wanted, kind, drawing }
+}
+
+pub fn Land.lay(edit self, proposal: Proposal) {
+  claim every spot, tile in old @tiles { @tiles.get(spot) == tile }
+  claim @route.size == min(row_count, old @route.size + 1)
+  claim identical(@last_year, old @last_year)
+
+  row = @next_row() else return
+  step = @route_step(Spot { row, column: proposal.route_column })
+  for column in 0..column_count {
+    spot = Spot { row, column }
+    sketch = lawful(proposal.sketches[column], spot, @last_year.get(spot), spot == step)
+    @tiles[spot] = Tile { sketch }
+  }
+
+  @route.push(step)
+}
+
+pub fn Land.dampen(edit self, spot: Spot, side: Side) {
+  claim @keeps_tiles_of(old self)
+
+  if edit @tiles.get(spot) is some(tile) { tile.dampen(side) }
+}
+
+// Leaves water on a tile, and wets the facing edge of each of its neighbors.
+pub fn Land.pour(edit self, spot: Spot, drops: Size) {
+  claim @keeps_tiles_of(old self)
+
+  if edit @tiles.get(spot) is some(tile) { tile.water += drops }
+  for neighbor in all_spots {
+    if neighbor.touches(spot) { @dampen(neighbor, neighbor.side_toward(spot)) }
+  }
+}
+
+// What this year has done to the real town at a spot, if there is one. A town that's beyond the
+// last row laid got no rain either, and one that's owed as a mirage is still owed.
+pub fn Land.fate(self, spot: Spot) -> Fate? {
+  tile = @tiles.get(spot) else return if @last_year.has(spot) { :skipped } else { none }
+  if tile.sketch.kind != :town { return none }
+  if tile.is_rained_on() { :watered } else { :skipped }
+}
+
+// A blank map that remembers this one's towns.
+pub fn Land.next_year(self) -> Land {
+  claim every spot: Spot { result.last_year.get(spot) == @fate(spot) }
+
+  var last_year = Map<Spot, Fate>()
+  known = @tiles.keys() + @last_year.keys()
+  for at, spot in known {
+    invariant every other: Spot {
+      last_year.get(other) == if known[..at].has(other) { @fate(other) } else { none }
+    }
+
+    if @fate(spot) is some(fate) { last_year[spot] = fate }
+  }
+
+  Land { last_year }
+}
