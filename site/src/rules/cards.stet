@@ -1,4 +1,6 @@
 // A rain card is just its strength, in drops.
+import random { Rng }
+
 import ./ink { Kind }
 
 pub const strongest = 9
@@ -31,4 +33,18 @@ pub table card_name(card: Card) -> Str {
   4..=5 => "Shower"
   6..=7 => "Storm"
   else  => "Deluge"
+}
+
+// Every hand holds the same water, shared out differently among its cards.
+pub fn deal(edit rng: Rng) -> List<Card> {
+  hands: List<List<Card>> = [
+    [2, 4, 6, 8, 9],
+    [3, 4, 6, 7, 9],
+    [3, 5, 6, 7, 8],
+    [3, 5, 5, 7, 9],
+    [4, 4, 5, 8, 8],
+    [4, 5, 5, 6, 9],
+  ]
+
+  hands[rng.below(hands.size)]
 }

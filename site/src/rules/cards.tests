@@ -9,3 +9,8 @@ test "a lake keeps a drop, a forest a third, a town half and a mirage everything
   expect all_risen(:town) == [0, 1, 1, 2, 2, 3, 3, 4, 4]
   expect all_risen(:dunes) == [0, 0, 0, 0, 0, 0, 0, 0, 0]
 }
+
+test "every hand holds 29 drops" (seed: Int) {
+  var rng = random.new(seed)
+  expect deal(edit rng).sum() == 29
+}

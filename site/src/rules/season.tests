@@ -1,0 +1,88 @@
+import random
+
+import ./dry { Cunning }
+import ./grid { Row }
+import ./ink { Kind }
+import ./land { Proposal }
+import ./tile { Sketch }
+
+// Each row of this map has a lake, a town, a forest, and then four false lakes.
+fn sample(hand: List<Card>) -> Season {
+  real: List<Sketch> = [
+    Sketch { kind: :lake, drawing: :lake },
+    Sketch { kind: :town, drawing: :town },
+    Sketch { kind: :forest, drawing: :forest },
+  ]
+
+  sketches = real + List.filled(4, Sketch { kind: :salt, drawing: :lake })
+  var land = Land()
+  for _ in 0..row_count { land.lay(Proposal { sketches, route_column: 0 }) }
+  Season(land, Dry { seed: 0, cunning: :careless }, hand)
+}
+
+fn lake(row: Row) -> Spot { Spot { row, column: 0 } }
+
+const town = Spot { row: 0, column: 1 }
+const mirage = Spot { row: 0, column: 3 }
+
+test "rain on real land rises weaker, and opens the way north" {
+  var season = sample([4, 9])
+  expect season.rain(1, lake(1)) fails Refusal.out_of_reach
+  season.rain(1, town)
+  season.rain(0, lake(1))
+  expect season.hand == [3, 4] and season.days_left == 16
+}
+
+test "rain on a mirage is gone, and opens nothing, though it still wets the neighbors" {
+  var season = sample([4, 9])
+  season.rain(1, mirage)
+  expect season.hand == [4]
+  expect season.rain(0, mirage) fails Refusal.dissolved
+  beyond = Spot { row: 1, column: 2 }
+  expect season.rain(0, beyond) fails Refusal.out_of_reach
+  expect season.land.tiles.get(beyond)?.dampness == :one(:south_east)
+}
+
+test "the season ends with the last card" {
+  var season = sample([1])
+  expect season.rain(1, lake(0)) fails Refusal.no_such_card
+  season.rain(0, lake(0))
+  expect season.ending() == :out_of_rain
+}
+
+test "the mountains can be reached on the last day, and not after it" {
+  wasted_days = each(8, 9)
+  var season = sample([9, 9, 9, 9])
+  for day in 0..wasted_days { season.rain(day % 4, lake(0)) }
+  for row in 0..row_count {
+    expect season.rain_on_mountains() fails Refusal.out_of_reach
+    season.rain(row % 4, lake(row))
+  }
+
+  if wasted_days == 8 {
+    season.rain_on_mountains()
+    expect season.ending() == :arrived
+  } else {
+    expect season.rain_on_mountains() fails Refusal.season_over
+    expect season.ending() == :out_of_days
+  }
+}
+
+test "someone who knew the route would always arrive" (seed: Int, cunning: Cunning) {
+  var rng = random.new(seed)
+  var season = Season(Land(), Dry { seed, cunning }, cards.deal(edit rng))
+  for row in 0..row_count { season.rain(0, season.land.route[row]) }
+  season.rain_on_mountains()
+  expect season.ending() == :arrived
+}
+
+test "the Dry lays the same map whatever else is in the hand" (dry: Dry, held_back: List<Card>) {
+  played = List<Card>.filled(row_count, 9)
+  var one = Season(Land(), dry, played), other = Season(Land(), dry, played + held_back)
+  for row in 0..row_count {
+    spot = one.land.route[row]
+    one.rain(row, spot)
+    other.rain(row, spot)
+    expect one.land == other.land
+  }
+}
