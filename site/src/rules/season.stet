@@ -1,20 +1,23 @@
 // One year's monsoon, from the sea to the mountains.
-import ./cards { Card, drops_kept, risen }
+import ./cards { Card, drops_kept, pots_in_town, risen, strongest }
 import ./dry { Dry }
 import ./grid { Spot, all_spots, column_count, row_count }
 import ./land { Land }
+import ./winds { Wind, gift_at }
 
 pub const days_in_season = 18
 
 pub type Days = Int where 0 <= it <= days_in_season
 pub type Ending = arrived | out_of_days | out_of_rain
-pub type Refusal = season_over | no_such_card | out_of_reach | dissolved
+pub type Refusal = season_over | no_such_card | out_of_reach | dissolved | wasted_wind
 
 pub type Season {
   pub readonly land: Land,
   pub readonly dry: Dry,
   pub readonly hand: List<Card>,
   pub readonly days_left: Days = days_in_season,
+  pub readonly winds: List<Wind> = [:fog],
+  pub readonly is_gale_blowing: Bool = false,
   has_arrived: Bool = false,
 }
 
@@ -38,13 +41,18 @@ pub fn Season.ending(self) -> Ending? {
 
 pub fn Season.is_over(self) -> Bool { @ending() is not none }
 
-// Rain can fall on the coast, on watered land, and next to watered land.
+fn Season.reach(self) -> Int {
+  if @is_gale_blowing { 2 } else { 1 }
+}
+
+// Rain can fall within reach of the sea or of any watered land.
 fn Season.reaches(self, spot: Spot) -> Bool {
-  spot.row == 0 or all_spots.any(from => from.steps_to(spot) <= 1 and @land.is_watered(from))
+  spot.row < @reach()
+    or all_spots.any(from => from.steps_to(spot) <= @reach() and @land.is_watered(from))
 }
 
 pub fn Season.reaches_mountains(self) -> Bool {
-  all_spots.any(from => from.row + 1 >= row_count and @land.is_watered(from))
+  all_spots.any(from => from.row + @reach() >= row_count and @land.is_watered(from))
 }
 
 // Why rain can't fall on this spot now, or none if it can.
@@ -75,14 +83,18 @@ pub fn Season.rain(edit self, place: Size, spot: Spot) {
 
   if @refusal_at(spot) is some(refusal) { fail refusal }
   card = @hand.get(place) else fail Refusal.no_such_card
-  kind = @land.tiles.get(spot)?.sketch.kind else fail Refusal.out_of_reach
+  tile = @land.tiles.get(spot) else fail Refusal.out_of_reach
+  kind = tile.sketch.kind
   match risen(card, kind) {
     some(weaker) => @hand[place] = weaker
     none => _ = @hand.remove(place)
   }
 
+  kept = drops_kept(card, kind)
+  if kind == :town and tile.water < pots_in_town <= tile.water + kept { @winds.push(gift_at(spot)) }
   @days_left -= 1
-  @land.pour(spot, drops_kept(card, kind))
+  @is_gale_blowing = false
+  @land.pour(spot, kept)
   @dry.draw_ahead(edit @land)
 }
 
@@ -96,4 +108,51 @@ pub fn Season.rain_on_mountains(edit self) {
   if not @reaches_mountains() { fail Refusal.out_of_reach }
   @days_left -= 1
   @has_arrived = true
+}
+
+// The tiles in reach whose ink still has something to tell.
+fn Season.fog_targets(self) -> List<Spot> {
+  all_spots.filter(spot => {
+    tile = @land.tiles.get(spot) else return false
+    not tile.is_rained_on() and tile.bleeds().size < 2 and @reaches(spot)
+  })
+}
+
+// A wind that would change nothing is refused, so that a slip can't throw it away.
+pub fn Season.would_waste(self, wind: Wind) -> Bool {
+  match wind {
+    :fog => @fog_targets().is_empty()
+    :gale => @is_gale_blowing
+    :breeze => @hand.all(card => card == strongest)
+  }
+}
+
+pub fn Season.blow(edit self, wind: Wind) {
+  claim if fails { identical(self, old self) } else { @winds.size == old @winds.size - 1 }
+  claim @land.keeps_tiles_of(old @land)
+  claim @days_left == old @days_left and @hand.size == old @hand.size
+
+  if @is_over() { fail Refusal.season_over }
+  place = @winds.find(wind) else fail Refusal.no_such_card
+  if @would_waste(wind) { fail Refusal.wasted_wind }
+  _ = @winds.remove(place)
+  match wind {
+    :fog => for spot in @fog_targets() { @land.dampen(spot, :south_west) }
+    :gale => @is_gale_blowing = true
+    :breeze => for edit card in @hand { card = min(strongest, card + 1) }
+  }
+}
+
+// Playing the same card on the same spot leads to the same map, whatever else is being held.
+pub proof fn dry_cannot_see_hand(season: Season, other_hand: List<Card>, place: Size, spot: Spot) {
+  require place < season.hand.size and other_hand.get(place) == season.hand[place]
+  claim identical(
+    land_after_rain(season, place, spot),
+    land_after_rain(Season { ..season, hand: other_hand }, place, spot),
+  )
+}
+
+fn land_after_rain(take season: Season, place: Size, spot: Spot) -> Land? {
+  season.rain(place, spot) catch _ { return none }
+  season.land
 }

@@ -86,3 +86,38 @@ test "the Dry lays the same map whatever else is in the hand" (dry: Dry, held_ba
     expect one.land == other.land
   }
 }
+
+test "a town sends its wind when its third pot fills, and only then" {
+  var season = sample([4, 9])
+  season.rain(0, town)
+  expect season.winds == [:fog]
+  season.rain(0, town)
+  expect season.winds == [:fog, :fog]
+  season.rain(1, town)
+  expect season.winds == [:fog, :fog]
+}
+
+test "fog wets the tiles in reach, and isn't spent when they're all settled" {
+  var season = sample([9])
+  expect season.blow(:fog) fails Refusal.wasted_wind
+  season.rain(0, lake(0))
+  season.blow(:fog)
+  expect season.land.tiles.get(lake(1))?.bleeds().size == 2
+  expect season.land.tiles.get(lake(2))?.bleeds().size == 0
+  expect season.blow(:fog) fails Refusal.no_such_card
+}
+
+test "a gale carries one rain over a tile, and a sea breeze feeds every card" {
+  var season = sample([9, 5, 5, 9])
+  season.rain(0, town)
+  season.rain(1, Spot { row: 1, column: 1 })
+  season.rain(2, Spot { row: 2, column: 1 })
+  expect season.winds == [:fog, :fog, :gale, :breeze]
+  season.blow(:breeze)
+  expect season.hand == [5, 3, 3, 9]
+  expect season.refusal_at(lake(4)) == :out_of_reach
+  season.blow(:gale)
+  expect season.refusal_at(lake(5)) == :out_of_reach
+  season.rain(0, lake(4))
+  expect season.refusal_at(lake(6)) == :out_of_reach
+}
