@@ -8,11 +8,11 @@ import ./tile { Sketch }
 
 // The Dry learns one trick each year, and keeps the earlier ones.
 pub table Cunning | mirage_share: F64 | title: Str         | trick: Str {
-  careless        | 0.30              | "The Careless Dry" | "It scatters its mirages anywhere, in whichever pen is nearest."
-  forger          | 0.34              | "The Forger"       | "It draws each mirage in an ink that shares a dye with the real thing."
-  ambusher        | 0.34              | "The Ambusher"     | "It crowds its mirages due north of wherever you have got to."
-  tempter         | 0.36              | "The Tempter"      | "It knows that you long for lakes, and draws far more false ones."
-  master          | 0.38              | "The Old Master"   | "It loads its pens so that the innocent dye always runs first."
+  careless        | 0.38              | "The Careless Dry" | "It scatters its mirages anywhere, in whichever pen is nearest."
+  forger          | 0.40              | "The Forger"       | "It draws each mirage in an ink that shares a dye with the real thing."
+  ambusher        | 0.38              | "The Ambusher"     | "It crowds its mirages due north of wherever you have got to."
+  tempter         | 0.42              | "The Tempter"      | "It knows that you long for lakes, and draws far more false ones."
+  master          | 0.42              | "The Old Master"   | "It loads its pens so that the innocent dye always runs first."
 }
 
 fn Cunning.knows(self, trick: Cunning) -> Bool { Int(self) >= Int(trick) }

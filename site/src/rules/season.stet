@@ -5,11 +5,18 @@ import ./grid { Spot, all_spots, column_count, row_count }
 import ./land { Land }
 import ./winds { Wind, gift_at }
 
-pub const days_in_season = 18
+pub const days_in_season = 16
 
 pub type Days = Int where 0 <= it <= days_in_season
 pub type Ending = arrived | out_of_days | out_of_rain
-pub type Refusal = season_over | no_such_card | out_of_reach | dissolved | wasted_wind
+
+pub type Refusal =
+  | season_over
+  | season_not_over
+  | no_such_card
+  | out_of_reach
+  | dissolved
+  | wasted_wind
 
 pub type Season {
   pub readonly land: Land,

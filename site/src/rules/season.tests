@@ -30,7 +30,7 @@ test "rain on real land rises weaker, and opens the way north" {
   expect season.rain(1, lake(1)) fails Refusal.out_of_reach
   season.rain(1, town)
   season.rain(0, lake(1))
-  expect season.hand == [3, 4] and season.days_left == 16
+  expect season.hand == [3, 4] and season.days_left == 14
 }
 
 test "rain on a mirage is gone, and opens nothing, though it still wets the neighbors" {
@@ -51,7 +51,7 @@ test "the season ends with the last card" {
 }
 
 test "the mountains can be reached on the last day, and not after it" {
-  wasted_days = each(8, 9)
+  wasted_days = each(6, 7)
   var season = sample([9, 9, 9, 9])
   for day in 0..wasted_days { season.rain(day % 4, lake(0)) }
   for row in 0..row_count {
@@ -59,7 +59,7 @@ test "the mountains can be reached on the last day, and not after it" {
     season.rain(row % 4, lake(row))
   }
 
-  if wasted_days == 8 {
+  if wasted_days == 6 {
     season.rain_on_mountains()
     expect season.ending() == :arrived
   } else {

@@ -1,0 +1,84 @@
+// A whole game is five years on one continent, and goes to whoever wins most of them.
+import random
+
+import ./cards { deal, pots_in_town }
+import ./dry { Cunning, Dry }
+import ./grid { Spot, all_spots }
+import ./land { Fate, Land }
+import ./season { Refusal, Season }
+import ./winds { Wind }
+
+pub const last_year = 5
+
+pub type Year = Int where 1 <= it <= last_year
+pub type Move = rain(place: Size, spot: Spot) | mountains | blow(Wind) | next_year
+pub data Harvest { has_arrived: Bool, pots: Int }
+
+pub type Game {
+  pub readonly seed: u32,
+  pub readonly year: Year,
+  pub readonly season: Season,
+  earlier: List<Harvest> = [],
+}
+
+// The hand and the Dry draw from separate streams, so neither follows from the other.
+fn begin_season(seed: u32, year: Year, take land: Land) -> Season {
+  var for_hand = random.stream(seed, 2 * year), for_dry = random.stream(seed, 2 * year + 1)
+  dry = Dry { seed: for_dry.below(Int.max_value()), cunning: Cunning.all[year - 1] }
+  Season(land, dry, deal(edit for_hand))
+}
+
+pub fn Game.new(seed: u32) -> Game {
+  Game { seed, year: 1, season: begin_season(seed, 1, Land()) }
+}
+
+pub fn Game.play(edit self, move: Move) {
+  claim if fails { identical(self, old self) }
+  claim if move != :next_year { @season.land.keeps_tiles_of(old @season.land) }
+  claim if move != :next_year {
+    identical(@season.land.last_year, old @season.land.last_year)
+  }
+
+  // A real town is remembered as skipped if it had no rain, and is never lost if it had any.
+  claim if succeeds and move == :next_year {
+    every spot, tile in old @season.land.tiles {
+      if tile.sketch.kind == :town {
+        @season.land.last_year.get(spot) == if tile.water > 0 { Fate.watered } else { Fate.skipped }
+      }
+    }
+  }
+
+  match move {
+    :rain(place, spot) => @season.rain(place, spot)
+    :mountains => @season.rain_on_mountains()
+    :blow(wind) => @season.blow(wind)
+    :next_year => @turn_year()
+  }
+}
+
+fn Game.turn_year(edit self) {
+  if not @season.is_over() { fail Refusal.season_not_over }
+  year = Year.of(@year + 1) else fail Refusal.season_over
+  @earlier.push(@harvest())
+  @year = year
+  @season = begin_season(@seed, year, @season.land.next_year())
+}
+
+// This year's, so far.
+pub fn Game.harvest(self) -> Harvest {
+  towns = @season.land.tiles.values().filter(tile => tile.sketch.kind == :town)
+  pots = towns.sum(town => min(town.water, pots_in_town))
+  Harvest { has_arrived: @season.ending() == :arrived, pots }
+}
+
+pub fn Game.finished_years(self) -> List<Harvest> {
+  if @season.is_over() { @earlier + [@harvest()] } else { @earlier }
+}
+
+pub fn Game.pots_filled(self) -> Int { @earlier.sum(year => year.pots) + @harvest().pots }
+pub fn Game.years_won(self) -> Int { @finished_years().count(year => year.has_arrived) }
+pub fn Game.is_over(self) -> Bool { @year == last_year and @season.is_over() }
+
+pub fn Game.towns(self, fate: Fate) -> List<Spot> {
+  all_spots.filter(spot => @season.land.fate(spot) == fate)
+}

@@ -1,0 +1,33 @@
+import ./players { choose_move, play_through }
+
+test "a year can't be left early, and there's no sixth" {
+  var game = Game(1)
+  expect game.play(:next_year) fails Refusal.season_not_over
+  game = play_through(1, true)
+  expect game.finished_years().size == 5
+  expect game.play(:next_year) fails Refusal.season_over
+}
+
+test "every town skipped in one year is a false town in the next" {
+  var game = Game(u32(each(0..10)))
+  while not game.season.is_over() { game.play(choose_move(game.season)) }
+  skipped = game.towns(:skipped)
+  expect not skipped.is_empty()
+  game.play(:next_year)
+  while not game.season.is_over() { game.play(choose_move(game.season)) }
+  for spot, tile in game.season.land.tiles {
+    if skipped.has(spot) {
+      expect tile.sketch.drawing == :town and not tile.sketch.kind.is_real
+    }
+  }
+}
+
+fn years_won_of_100(reads_ink: Bool) -> Int {
+  List.filled_by(20, seed => play_through(u32(seed), reads_ink).years_won()).sum()
+}
+
+test "reading the ink wins most years, and ignoring it loses most" {
+  set_time_limit(120s)
+  expect years_won_of_100(true) > 65
+  expect years_won_of_100(false) < 40
+}
