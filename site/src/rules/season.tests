@@ -2,7 +2,6 @@ import random
 
 import ./dry { Cunning }
 import ./grid { Row }
-import ./ink { Kind }
 import ./land { Proposal }
 import ./tile { Sketch }
 

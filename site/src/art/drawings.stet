@@ -1,0 +1,65 @@
+// What the Dry draws inside a tile, centered on the origin.
+import ../rules/cards { pots_in_town }
+import ../rules/ink { Drawing }
+
+pub view Scene(drawing: Drawing, water: Int = 0) {
+  <g class="scene">
+    match drawing {
+      :lake => <Lake/>
+      :forest => <Forest/>
+      :town => <Town full_pots={water}/>
+    }
+  </g>
+}
+
+view Lake() {
+  <g class="scenery">
+    <path class="pool" d="M-27 4C-30-6-17-9-7-8S14-12 23-6 30 11 19 16 2 17-7 19-25 15-27 4Z"/>
+    <path
+      class="fine"
+      d="M-19 9q3 3 6 0 3 3 6 0M4 11q3 3 6 0 3 3 6 0M20-8l1-11M24-5l4-10M16-9l-2-7"
+    />
+    <path class="wood" d="M-16-3h25l-5 6h-15Z"/>
+  </g>
+  <Person x={-4} y={-5}/>
+}
+
+view Forest() {
+  <g class="scenery">
+    <path class="leaves" d="M7-29-2-15h4L-6-3H20L12-15h4Z"/>
+    <path class="leaves" d="M-22 4c-9-1-9-11-3-13-1-10 13-12 15-3 8 1 8 13 0 15-3 4-9 4-12 1Z"/>
+    <path d="M-16-3v21M-16 9l4-4M7-3v9"/>
+    <path class="fine" d="M-6 22l-1-4M-3 22l1-5M-22 18h11"/>
+  </g>
+  <Person x={17} y={22}/>
+}
+
+view Town(full_pots: Int) {
+  <g class="scenery">
+    <path class="wall" d="M-18 4v-15h16V4ZM-2 4v-19h19V4Z"/>
+    <path class="roof" d="M-21-11l11-10 8 8v2ZM-2-15c0-14 19-14 19 0Z"/>
+    <path class="fine" d="M7.5-26v-5M4.5 4v-7a3 3 0 0 1 6 0v7M-10-5v3"/>
+    for pot in 0..pots_in_town {
+      <path
+        class="pot"
+        class.full={pot < full_pots}
+        transform="translate({12 * pot - 12} 12)"
+        d="M-3.5 0h7l-1.5 2.5c5 3 3 8.5-2 8.5s-7-5.5-2-8.5Z"
+      />
+    }
+  </g>
+  <Person x={-26} y={15}/>
+  <Person x={26} y={13}/>
+}
+
+// People stand with their backs to the player. Each has a face under the hair, for when they turn.
+view Person(x: Int, y: Int) {
+  <g class="person" transform="translate({x} {y})">
+    <path class="arms" d="M-5.5-5-2-10h4l3.5 5"/>
+    <path class="raised-arms" d="M-7.5-16-2-9h4l5.5-7"/>
+    <path class="coat" d="M0-12l-3.5 9h7ZM-1.5-3v3M1.5-3v3"/>
+    <circle class="face" cy="-15.5" r="4.2"/>
+    <path class="eyes" d="M-1.5-16.3v.6M1.5-16.3v.6M0-13.5v.1"/>
+    <circle class="hair" cy="-15.5" r="4.2"/>
+  </g>
+}
