@@ -1,13 +1,14 @@
 /* The map is as large as it can be while the whole of it fits in the window. */
 .desk {
   display: grid;
-  grid-template-columns: minmax(250px, 330px) minmax(0, max(420px, (100dvh - 24px) * 690 / 880)) minmax(250px, 330px);
+  grid-template-columns: minmax(270px, 1fr) minmax(0, max(440px, (100dvh - 24px) * 690 / 880)) minmax(270px, 1fr);
   grid-template-areas: "left middle right";
   justify-content: center;
   align-content: center;
   gap: 22px;
   min-height: 100dvh;
   padding: 12px 20px;
+  background: none;
 }
 
 .middle { grid-area: middle; align-self: center; }

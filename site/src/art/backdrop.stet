@@ -4,7 +4,7 @@ pub view Mountains() {
   <g class="range">
     <path
       class="far"
-      d="M10 132 62 78l30 22 48-52 52 50 60-40 50 36 90-30 54 22 44-44 58 52 52-30 80 68Z"
+      d="M14 126 62 78l30 22 48-52 52 50 60-40 50 36 90-30 54 22 44-44 58 52 52-30 76 62Z"
     />
     for (x, size) in [(88, 0.62), (606, 0.66), (205, 0.86), (478, 0.8), (342, 1.08)] key x {
       <g transform="translate({x} 126) scale({size})">

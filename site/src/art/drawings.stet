@@ -1,6 +1,6 @@
 // What the Dry draws inside a tile, centered on the origin.
 import ../rules/cards { pots_in_town }
-import ../rules/ink { Drawing }
+import ../rules/ink { Drawing, Kind }
 
 pub view Scene(drawing: Drawing, water: Int = 0) {
   <g class="scene">
@@ -10,6 +10,16 @@ pub view Scene(drawing: Drawing, water: Int = 0) {
       :town => <Town full_pots={water}/>
     }
   </g>
+}
+
+// What's left when a mirage has gone.
+pub view Wasteland(kind: Kind) {
+  match kind {
+    :dunes => <path d="M-26 6q14-22 30-2M-4-5q12-16 28 3M-16 19q18-18 38-3M-11-4q4 6 0 11"/>
+    :salt => <path d="M-25-4l13 3 9-9-2-12M-3-10 11-4l11-9M11-4 8 9l14 6M8 9l-14 4-3 10M-6 13l-6-14M-6 13l-16-1"/>
+    :stones => <path d="M-23 12l3-13 11-4 8 8-1 9ZM3 6l2-17 10-5 8 9-1 13ZM4 21l3-6h7l3 6ZM-14-14l3-5 6 1 1 4Z"/>
+    :lake | :forest | :town => {}
+  }
 }
 
 view Lake() {

@@ -42,3 +42,18 @@ pub fn edge(spot: Spot, side: Side) -> Text {
   middle = Point { x: (from.x + to.x) * bow, y: (from.y + to.y) * bow }
   "M{from.svg()}Q{middle.svg()} {to.svg()}"
 }
+
+// A stain that has crept about `depth` inward from the eastern edge, with a ragged front. The
+// caller turns it to face its own side.
+pub fn stain(spot: Spot, side: Side, depth: F64) -> Text {
+  var rng = tremor(spot, 20 + Int(side))
+  var path = "M39.5 -23"
+  for step in 1..24 {
+    along = F64(step) / 12.0 - 1.0
+    reach = depth * (1.0 - along.abs().pow(2.6)) * (1.0 + wobble(edit rng, 0.11))
+    front = Point { x: 39.5 - reach, y: along * (23.0 - 0.4 * reach) }
+    path.add("L{front.svg()}")
+  }
+
+  path + "L39.5 23Z"
+}

@@ -1,17 +1,36 @@
 // One tile, drawn from just what the player can see of it.
 import ../rules/grid { Side, Spot }
 import ../rules/tile { Sight }
-import ./drawings { Scene }
+import ./drawings { Scene, Wasteland }
+import ./dyes { EdgeMark, Stain }
 import ./shapes
 
 pub view TileArt(spot: Spot, sight: Sight) {
-  <g class="felt">
+  is_mirage = sight.revealed?.is_real == false
+
+  <g
+    class="felt drawn-{sight.drawing.name}"
+    class.watered={sight.water > 0 and not is_mirage}
+    class.barren={is_mirage}
+  >
     <path class="ground" d={shapes.outline(spot)}/>
+    for bleed in sight.bleeds { <Stain spot={spot} bleed={bleed}/> }
     for side in Side.all {
-      <path class="edge" pathLength="1" d={shapes.edge(spot, side)}/>
+      dye = sight.bleeds.first_where(bleed => bleed.side == side)?.dye
+      <path
+        class="edge dye-{dye?.name else "none"}"
+        class.wet={dye is not none}
+        pathLength="1"
+        d={shapes.edge(spot, side)}
+      />
     }
     <g transform="scale({if (spot.row + spot.column) % 3 == 0 { -1 } else { 1 }} 1)">
-      <Scene drawing={sight.drawing} water={sight.water}/>
+      if sight.revealed is some(kind) and not kind.is_real {
+        <Wasteland kind={kind}/>
+      } else {
+        <Scene drawing={sight.drawing} water={sight.water}/>
+      }
     </g>
+    for bleed in sight.bleeds { <EdgeMark bleed={bleed}/> }
   </g>
 }
