@@ -12,3 +12,10 @@
 }
 
 .middle { grid-area: middle; align-self: center; }
+.left, .right { display: flex; flex-direction: column; gap: 14px; width: 100%; max-width: 360px; color: var(--mist); }
+.left { grid-area: left; justify-self: end; }
+.right { grid-area: right; }
+
+h1 { display: grid; gap: 6px; margin: 0; }
+h1 .rain { font-size: 46px; color: #7cc8ff; }
+h1 .dry { font-size: 33.5px; color: var(--gold); }
