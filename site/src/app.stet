@@ -1,10 +1,17 @@
 import ./art/lettering { Lettering }
+import ./play
+import ./views/calendar { Calendar }
+import ./views/hand { Hand }
 import ./views/map { Continent }
+import ./words
 
 view Page() {
   <main class="desk light">
     <div class="left">
       <Title/>
+      <Calendar/>
+      <p class="news" role="status">{play.news else words.advice(play.season)}</p>
+      <Hand/>
     </div>
     <div class="middle"><Continent/></div>
   </main>

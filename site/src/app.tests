@@ -1,5 +1,7 @@
 import test_tabs { css, open_tab }
 
+import ./helpers { hand, label, open_game, rain, text, tile }
+
 with test_tabs
 
 test "the Dry has drawn three rows when the page opens" {
@@ -16,4 +18,60 @@ test "the sea has wet two edges of each coast tile, in the colors that its label
       expect label.contains(dye) == (tab.count(css("#tile-0-{column} .stain.dye-{dye}")) == 1)
     }
   }
+}
+
+test "rain on a real lake rises weaker, takes a day, and wets its neighbors" {
+  tab = open_game()
+  expect label(tab, "D2") == "D2 town, dry ink"
+  rain(tab, "8D1")
+  expect hand(tab) == "3 5 6 7 7" and text(tab, "#drops") == "28 drops"
+  expect text(tab, "#days") == "15 days left" and tab.count(css(".wet-day")) == 15
+  expect text(tab, ".news") == "The lake is real. It keeps 1, and your 8 rises again as a 7."
+  expect tab.count(css("{tile("D2")} .stain")) == 1 and tab.count(css("{tile("E2")} .stain")) == 0
+  expect tab.count(css(".tile")) == 28 and tab.count(css(".tile.in-reach")) == 9
+}
+
+test "rain on a mirage is gone, and the weakest card is chosen in its place" {
+  tab = open_game()
+  rain(tab, "7C1")
+  expect hand(tab) == "3 5 6 8" and tab.attribute("Drizzle 3", "aria-pressed") == "true"
+  expect label(tab, "C1") == "C1 forest, a mirage over dunes"
+  rain(tab, "3C1")
+  expect hand(tab) == "3 5 6 8" and text(tab, ".news") == "There's nothing there to rain on."
+}
+
+test "reaching too far costs nothing" {
+  tab = open_game()
+  tab.click(css(each(tile("D2"), "#mountains")))
+  expect text(tab, ".news").starts_with("That's too far.")
+  expect hand(tab) == "3 5 6 7 8" and text(tab, "#days") == "16 days left"
+}
+
+test "a double click rains once" {
+  tab = open_game()
+  tab.double_click(css(tile("D1")))
+  expect text(tab, "#days") == "15 days left"
+}
+
+test "the game outlasts a reload, and a second tab follows it" {
+  tab = open_game()
+  other = open_tab("/")
+  rain(tab, "8D1 5C1")
+  tab.reload()
+  expect hand(tab) == "3 6 7 7" and hand(other) == "3 6 7 7"
+}
+
+test "the game can be played when storage is full" {
+  tab = open_game()
+  tab.set_storage_full(true)
+  rain(tab, "8D1 5C1")
+  expect hand(tab) == "3 6 7 7"
+}
+
+test "a damaged save gives a new game" {
+  tab = open_game()
+  rain(tab, "8D1")
+  tab.store(:local, "game", `{"seed": "x"}`)
+  tab.reload()
+  expect text(tab, "#days") == "16 days left"
 }

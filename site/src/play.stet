@@ -1,5 +1,84 @@
-// The game in progress.
-import ./rules/game { Game }
+// The game in progress, and what the player is doing with it.
+import storage
 
-pub var game = Game(u32(Random.below(1_000_000)))
+import ./rules/diary { Diary }
+import ./rules/game { Move }
+import ./rules/grid { Spot }
+import ./rules/ink { Kind }
+import ./rules/tile { Sight }
+import ./rules/cards { Card, risen }
+import ./words
+
+// Rain that's still falling. `before` is how its tile looked until then.
+pub data Downpour { spot: Spot, card: Card, kind: Kind, before: Sight }
+
+var first_seed = new_seed()
+live diary = storage.slot("game", Diary { seed: @first_seed }, on.outside_change: start_afresh())
+
+pub live game = @diary.value.replay()
 pub live season = @game.season
+
+// The chosen card's place in the hand.
+pub var place: Size = 0
+pub live card = @season.hand.get(@place)
+pub var downpour: Downpour? = none
+
+// What just happened, or why it couldn't.
+pub var news: Text? = none
+
+fn new_seed() -> u32 { u32(Random.below(1_000_000_000)) }
+
+pub fn sight_at(spot: Spot) -> Sight? {
+  @season.land.tiles.get(spot)?.sight(is_season_over: @season.is_over())
+}
+
+pub fn choose(chosen: Size) { @place = chosen }
+
+fn choose_weakest() {
+  weakest = @season.hand.min() else return
+  @place = @season.hand.find(weakest) else panic("the weakest card is in the hand")
+}
+
+fn start_afresh() {
+  @place = 0
+  @downpour = none
+  @news = none
+}
+
+// Returns false, and tells the player why, if the rules refuse the move.
+fn make(move: Move) -> Bool {
+  var trial = copy @game
+  trial.play(move) catch refusal {
+    @news = words.refusal(refusal)
+    return false
+  }
+
+  @diary.set(Diary { ..@diary.value, moves: @diary.value.moves + [move] })
+  true
+}
+
+pub fn rain_on(spot: Spot) {
+  // A double click mustn't spend a second day on the same tile.
+  if @downpour?.spot == spot { return }
+  before = sight_at(spot) else return
+  chosen = @card
+  if not make(:rain(@place, spot)) { return }
+
+  played = chosen else panic("rain was played without a card")
+  kind = sight_at(spot)?.revealed else panic("rain reveals its tile")
+  @news = words.downpour(played, kind, before.drawing)
+  if risen(played, kind) is none { choose_weakest() }
+  show(Downpour { spot, card: played, kind, before })
+}
+
+action show(falling: Downpour) {
+  restart if running
+
+  @downpour = falling
+  await sleep(if falling.kind.is_real { 1200ms } else { 3800ms })
+  @downpour = none
+}
+
+pub fn rain_on_mountains() {
+  if make(:mountains) { @news = "Snow falls on the peaks." }
+}

@@ -1,4 +1,5 @@
 // A whole game is five years on one continent, and goes to whoever wins most of them.
+import json { Json }
 import random
 
 import ./cards { deal, pots_in_town }
@@ -12,6 +13,8 @@ pub const last_year = 5
 
 pub type Year = Int where 1 <= it <= last_year
 pub type Move = rain(place: Size, spot: Spot) | mountains | blow(Wind) | next_year
+pub Move is Json
+
 pub data Harvest { has_arrived: Bool, pots: Int }
 
 pub type Game {

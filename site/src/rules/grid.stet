@@ -1,12 +1,13 @@
 // The continent is a grid of hexagons. Row 0 is the coast, and each odd row sits half a tile to the
 // east, so a tile touches two tiles in the row to its north.
+import json { Json }
 
 pub const row_count = 9
 pub const column_count = 7
 
 pub type Row = Int where 0 <= it < row_count
 pub type Column = Int where 0 <= it < column_count
-pub data Spot { row: Row, column: Column }
+pub data Spot is Json { row: Row, column: Column }
 
 // The sides of a tile, going clockwise.
 pub type Side = east | south_east | south_west | west | north_west | north_east

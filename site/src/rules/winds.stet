@@ -1,4 +1,6 @@
 // A wind is played without spending a day or a drop.
+import json { Json }
+
 import ./grid { Spot }
 
 pub table Wind | label: Str   | effect: Str {
@@ -6,6 +8,8 @@ pub table Wind | label: Str   | effect: Str {
   gale         | "Gale"       | "Your next rain can leap over one tile."
   breeze       | "Sea breeze" | "Adds a drop to every card in your hand, up to 9."
 }
+
+pub Wind is Json
 
 // The wind that a town sends up when its pots are full. It's the same every year, and depends only
 // on the site, so a mirage promises it too.

@@ -10,3 +10,11 @@
 }
 
 .undrawn { fill: none; stroke: #d8cbb0; stroke-width: 1.2; stroke-dasharray: 5 5; }
+
+.in-reach { cursor: pointer; }
+.tile { outline: none; transition: opacity 0.6s; }
+.tile.far { opacity: 0.62; }
+.goal.in-reach { --rock: #a9dbff; animation: beckon 0.9s infinite alternate; }
+.goal.reached { --rock: #8fc98a; }
+
+@keyframes beckon { to { filter: drop-shadow(0 0 10px var(--water)); } }

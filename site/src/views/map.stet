@@ -2,31 +2,64 @@ import ../art/backdrop { Mountains, Sea, Sun }
 import ../art/shapes
 import ../art/tile_art { TileArt }
 import ../play
-import ../rules/grid { all_spots }
+import ../rules/grid { Spot, all_spots }
 import ../rules/season { days_in_season }
+import ../rules/tile { Sight }
 import ../words
 
 pub view Continent() {
   <svg class="continent" viewBox="0 0 690 880" role="group" aria-label="The continent">
     <Sun days_gone={days_in_season - play.season.days_left}/>
-    <Mountains/>
+    <Goal/>
     <Sea/>
     for index, spot in all_spots key index {
       center = shapes.center(spot)
       <g transform="translate({center.x} {center.y})">
-        if play.season.land.tiles.get(spot) is some(tile) {
-          <g
-            class="tile"
-            id="tile-{spot.row}-{spot.column}"
-            role="img"
-            aria-label={words.tile_label(spot, tile.sight())}
-          >
-            <TileArt spot={spot} sight={tile.sight()}/>
-          </g>
+        if play.sight_at(spot) is some(sight) {
+          <MapTile spot={spot} sight={sight}/>
         } else {
           <path class="undrawn" d={shapes.outline(spot)}/>
         }
       </g>
     }
   </svg>
+}
+
+view MapTile(spot: Spot, sight: Sight) {
+  refusal = play.season.refusal_at(spot)
+
+  <g
+    class="tile"
+    class.in-reach={refusal is none}
+    class.far={refusal == :out_of_reach}
+    id="tile-{spot.row}-{spot.column}"
+    role="button"
+    tabindex="0"
+    aria-label={words.tile_label(spot, sight)}
+    on.click={play.rain_on(spot)}
+    on.keydown.enter={play.rain_on(spot)}
+    on.keydown.space.prevent={play.rain_on(spot)}
+  >
+    <TileArt spot={spot} sight={sight}/>
+  </g>
+}
+
+view Goal() {
+  is_in_reach = play.season.reaches_mountains() and not play.season.is_over()
+
+  <g
+    class="goal"
+    class.in-reach={is_in_reach}
+    class.reached={play.season.ending() == :arrived}
+    id="mountains"
+    role="button"
+    tabindex="0"
+    aria-label="The mountains"
+    on.click={play.rain_on_mountains()}
+    on.keydown.enter={play.rain_on_mountains()}
+    on.keydown.space.prevent={play.rain_on_mountains()}
+  >
+    <rect width="690" height="126" fill="transparent"/>
+    <Mountains/>
+  </g>
 }

@@ -1,0 +1,35 @@
+// Most page tests play on continent 1. Its hand is 3, 5, 6, 7 and 8, and its first rows are these,
+// with the mirages in brackets:
+//
+//        A        B      C          D      E          F          G
+//     3  lake     town   forest     town   lake       town       forest
+//     2  [lake]   town   forest     town   [forest]   town       lake
+//     1  forest   forest [forest]   lake   lake       [forest]   [lake]
+import json
+import test_tabs { BrowserTab, css, open_blank_tab, wait }
+
+import ./rules/diary { Diary }
+
+pub fn open_game(diary: Diary = Diary { seed: 1 }) -> BrowserTab {
+  tab = open_blank_tab()
+  tab.store(:local, "game", json.encode(diary))
+  tab.visit("/")
+  tab
+}
+
+// The selector for the tile at a map reference, such as C1.
+pub fn tile(reference: Str) -> Text { "#tile-{reference[1] - '1'}-{reference[0] - 'A'}" }
+
+pub fn label(tab: BrowserTab, reference: Str) -> Text { tab.name_of(css(tile(reference))) }
+pub fn hand(tab: BrowserTab) -> Text { tab.texts(css(".strength")).join(" ") }
+pub fn text(tab: BrowserTab, selector: Str) -> Text { tab.texts(css(selector)).join(" | ") }
+
+// Plays moves such as "8D1 7D2", each of which is a card and a map reference.
+pub fn rain(tab: BrowserTab, moves: Str) {
+  for move in moves.split(' ') {
+    place = tab.texts(css(".strength")).find(move[..1]) else panic("that card isn't in the hand")
+    tab.click(css(".rain-card:nth-child({place + 1})"))
+    tab.click(css(tile(move[1..])))
+    wait(4s)
+  }
+}

@@ -1,0 +1,27 @@
+import ../play
+import ../rules/game { last_year }
+import ../rules/season { days_in_season }
+
+pub view Calendar() {
+  days_left = play.season.days_left
+
+  <section class="calendar" aria-label="The season">
+    <h2 class="caption">
+      "Year {play.game.year} of {last_year} "
+      <span id="days" class.urgent={days_left <= 4}>
+        "{days_left.with_noun("day", "days")} left"
+      </span>
+    </h2>
+    <svg viewBox="0 0 {20 * days_in_season} 22" aria-hidden="true">
+      for day in 0..days_in_season {
+        <g transform="translate({20 * day + 10} 12)">
+          if day < days_left {
+            <path class="wet-day" d="M0-10C-4-4-6-1-6 2A6 6 0 0 0 6 2C6-1 4-4 0-10Z"/>
+          } else {
+            <path class="dry-day" d="M-7 0H7M0-7V7M-5-5 5 5M5-5-5 5"/>
+          }
+        </g>
+      }
+    </svg>
+  </section>
+}
