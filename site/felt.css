@@ -20,14 +20,14 @@
 .dye-red { --dye: #f4413e; --deep: #b21d28; }
 
 .stain { fill: var(--dye); stroke: none; }
-.stain .creep { transform-origin: 39.5px 0; animation: creep 1.8s 0.35s cubic-bezier(0.2, 0.6, 0.3, 1) backwards; }
+.stain .creep { transform-origin: 39.5px 0; filter: url(#wet-paper); animation: creep var(--creep-time, 1.8s) var(--creep-delay, 0.35s) cubic-bezier(0.2, 0.6, 0.3, 1) backwards; }
 .stain .halo { opacity: 0.16; }
 .stain .front { fill-opacity: 0.42; stroke: var(--dye); stroke-width: 1; stroke-opacity: 0.7; }
 .stain .core { opacity: 0.8; }
 .felt .edge { transition: stroke 1.4s 0.35s; }
-.felt .edge.wet { stroke: var(--deep); }
+.felt .edge.wet { stroke: color-mix(in srgb, var(--deep) 65%, transparent); stroke-width: 4; }
 .mark { fill: var(--mark, white); stroke: none; }
-.felt .mark { animation: appear 0.8s 0.9s backwards; }
+.felt .mark { animation: appear var(--creep-time, 1.8s) var(--creep-delay, 0.35s) backwards; }
 .swatch { display: inline-block; flex: none; width: 1.35em; height: 1.35em; fill: var(--dye); vertical-align: middle; }
 
 /* Real land takes a wash of color once it's rained on, and its people cheer. */

@@ -21,3 +21,6 @@ body { background: radial-gradient(ellipse at 50% 100%, #2b4c70, var(--night) 75
 /* A small heading, with a figure at its far end. */
 .caption { display: flex; justify-content: space-between; gap: 12px; margin: 0 0 4px; font-size: 16px; color: white; }
 :where(.caption span) { font-weight: normal; color: var(--mist); }
+
+/* A loose sheet beside the map. */
+.note { padding: 14px 16px; border-radius: 5px; background: var(--paper); color: var(--black); box-shadow: var(--lifted); }

@@ -2,6 +2,7 @@ import ./art/lettering { Lettering }
 import ./play
 import ./views/calendar { Calendar }
 import ./views/hand { Hand }
+import ./views/lens { Lens }
 import ./views/map { Continent }
 import ./words
 
@@ -14,6 +15,9 @@ view Page() {
       <Hand/>
     </div>
     <div class="middle"><Continent/></div>
+    <div class="right">
+      <Lens/>
+    </div>
   </main>
 }
 

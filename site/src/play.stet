@@ -12,6 +12,8 @@ import ./words
 // Rain that's still falling. `before` is how its tile looked until then.
 pub data Downpour { spot: Spot, card: Card, kind: Kind, before: Sight }
 
+const middle_of_coast = Spot { row: 0, column: 3 }
+
 var first_seed = new_seed()
 live diary = storage.slot("game", Diary { seed: @first_seed }, on.outside_change: start_afresh())
 
@@ -21,6 +23,9 @@ pub live season = @game.season
 // The chosen card's place in the hand.
 pub var place: Size = 0
 pub live card = @season.hand.get(@place)
+
+// The tile that's under the lens.
+pub var looked_at = middle_of_coast
 pub var downpour: Downpour? = none
 
 // What just happened, or why it couldn't.
@@ -32,6 +37,7 @@ pub fn sight_at(spot: Spot) -> Sight? {
   @season.land.tiles.get(spot)?.sight(is_season_over: @season.is_over())
 }
 
+pub fn look_at(spot: Spot) { @looked_at = spot }
 pub fn choose(chosen: Size) { @place = chosen }
 
 fn choose_weakest() {
@@ -41,6 +47,7 @@ fn choose_weakest() {
 
 fn start_afresh() {
   @place = 0
+  @looked_at = middle_of_coast
   @downpour = none
   @news = none
 }

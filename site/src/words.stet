@@ -1,9 +1,11 @@
 // What the page says about the game.
-import ./rules/cards { Card, drops_kept, risen }
+import ./names
+import ./rules/cards { Card, drops_kept, pots_in_town, risen }
 import ./rules/grid { Spot }
-import ./rules/ink { Drawing, Kind }
+import ./rules/ink { Drawing, Kind, real_kind }
 import ./rules/season { Refusal, Season }
 import ./rules/tile { Sight }
+import ./rules/winds { gift_at }
 
 // A map reference, such as C1 for the third tile of the coast.
 pub fn reference(spot: Spot) -> Text { "{Char("ABCDEFG"[spot.column])}{spot.row + 1}" }
@@ -17,7 +19,7 @@ pub fn tile_label(spot: Spot, sight: Sight) -> Text {
   }
 
   if sight.bleeds.is_empty() { return "{start}, dry ink" }
-  "{start}, bleeding {sight.bleeds.map(bleed => bleed.dye.name).join(" and ")}"
+  "{start}, bleeding {dyes(sight)}"
 }
 
 // What to do next, for when there's no news.
@@ -54,4 +56,56 @@ pub table refusal(why: Refusal) -> Str {
   :out_of_reach    => "That's too far. Rain on the coast, or next to land that you've watered."
   :dissolved       => "There's nothing there to rain on."
   :wasted_wind     => "That wind would change nothing now, so you keep it."
+}
+
+pub fn place_name(seed: u32, spot: Spot, sight: Sight) -> Text {
+  if sight.drawing == :town { names.town(seed, spot) } else { real_kind(sight.drawing).label }
+}
+
+// What can be concluded about a tile.
+pub fn verdict(sight: Sight, is_remembered: Bool) -> Text {
+  drawing = sight.drawing.name
+  if sight.revealed is some(kind) {
+    if kind.is_real { return "A real {drawing}." }
+    return "A mirage, over nothing but {kind.label.lower_ascii()}."
+  }
+
+  if is_remembered { return "You watered this town last year, so it's real." }
+  if not sight.could_be(real_kind(sight.drawing)) {
+    return "A mirage. No real {drawing} bleeds {dyes(sight)}."
+  }
+
+  match sight.bleeds.size {
+    0 => "The ink is dry. Rain beside it to wet an edge."
+    1 => "It bleeds {dyes(sight)}, so it may be real. A second wet edge will tell."
+    else => "It bleeds {dyes(sight)}. This {drawing} is real."
+  }
+}
+
+fn dyes(sight: Sight) -> Text { sight.bleeds.map(bleed => bleed.dye.name).join(" and ") }
+
+// What the chosen card would do here, as far as the player can know.
+pub fn forecast(season: Season, spot: Spot, sight: Sight, chosen: Card?) -> Text {
+  if season.refusal_at(spot) is some(why) { return refusal(why) }
+  card = chosen else return refusal(:no_such_card)
+  hoped_for = real_kind(sight.drawing)
+  if not sight.could_be(hoped_for) { return "Your {card} would be gone for good." }
+
+  is_sure = sight.possibilities().size == 1 or season.land.is_remembered(spot)
+  start = if is_sure { "Your {card}" } else { "If it's real, your {card}" }
+  rise = if risen(card, hoped_for) is some(weaker) {
+    "rise as {with_article(weaker)}"
+  } else {
+    "be used up"
+  }
+
+  empty_pots = pots_in_town - sight.water
+  if sight.drawing != :town or empty_pots <= 0 { return "{start} would {rise}." }
+
+  filled = drops_kept(card, :town)
+  if filled < empty_pots {
+    return "{start} would fill {filled.with_noun("pot", "pots")} and {rise}."
+  }
+
+  "{start} would fill every pot, earn a {gift_at(spot).label.lower_ascii()} and {rise}."
 }

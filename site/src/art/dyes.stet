@@ -12,6 +12,22 @@ table mark(dye: Dye) -> Str {
   :red    => "M-1.2-4h2.4v2.8H4v2.4H1.2V4h-2.4V1.2H-4v-2.4h2.8Z"
 }
 
+// The filter that pulls a stain along the paper's fibers. The page draws it once.
+pub view WetPaper() {
+  <filter
+    id="wet-paper"
+    x="-25%"
+    y="-20%"
+    width="150%"
+    height="140%"
+    color-interpolation-filters="sRGB"
+  >
+    <feTurbulence type="fractalNoise" baseFrequency="0.09 0.3" numOctaves="2"/>
+    <feDisplacementMap in="SourceGraphic" scale="6" xChannelSelector="R" yChannelSelector="G"/>
+    <feGaussianBlur stdDeviation="0.5"/>
+  </filter>
+}
+
 pub view Stain(spot: Spot, bleed: Bleed) {
   angle = 60 * Int(bleed.side)
 

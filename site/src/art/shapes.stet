@@ -50,10 +50,10 @@ pub fn stain(spot: Spot, side: Side, depth: F64) -> Text {
   var path = "M39.5 -23"
   for step in 1..24 {
     along = F64(step) / 12.0 - 1.0
-    reach = depth * (1.0 - along.abs().pow(2.6)) * (1.0 + wobble(edit rng, 0.11))
+    reach = depth * (1.0 - along.abs().pow(2.6)) * (1.0 + wobble(edit rng, 0.07))
     front = Point { x: 39.5 - reach, y: along * (23.0 - 0.4 * reach) }
     path.add("L{front.svg()}")
   }
 
-  path + "L39.5 23Z"
+  path + "L39.5 23Q50 0 39.5 -23Z"
 }

@@ -47,6 +47,9 @@ pub fn Land.next_row(self) -> Row? { Row.of(@route.size) }
 
 pub fn Land.is_watered(self, spot: Spot) -> Bool { @tiles.get(spot)?.is_watered() else false }
 
+// Whether a town here was watered last year, and so is known to be real.
+pub fn Land.is_remembered(self, spot: Spot) -> Bool { @last_year.get(spot) == :watered }
+
 // How many rows north the monsoon has come.
 pub fn Land.rows_crossed(self) -> Int {
   northmost = all_spots.last_where(spot => @is_watered(spot)) else return 0

@@ -18,3 +18,6 @@
 .goal.reached { --rock: #8fc98a; }
 
 @keyframes beckon { to { filter: drop-shadow(0 0 10px var(--water)); } }
+
+.lens-ring { fill: none; stroke: var(--water); stroke-width: 4; stroke-linejoin: round; pointer-events: none; }
+.pennant { fill: #3fa35a; stroke: var(--black); stroke-width: 2; stroke-linejoin: round; }

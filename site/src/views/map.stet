@@ -1,4 +1,5 @@
 import ../art/backdrop { Mountains, Sea, Sun }
+import ../art/dyes { WetPaper }
 import ../art/shapes
 import ../art/tile_art { TileArt }
 import ../play
@@ -9,6 +10,7 @@ import ../words
 
 pub view Continent() {
   <svg class="continent" viewBox="0 0 690 880" role="group" aria-label="The continent">
+    <WetPaper/>
     <Sun days_gone={days_in_season - play.season.days_left}/>
     <Goal/>
     <Sea/>
@@ -22,10 +24,30 @@ pub view Continent() {
         }
       </g>
     }
+    <LensRing/>
   </svg>
 }
 
+view LensRing() {
+  center = shapes.center(play.looked_at)
+
+  <path
+    class="lens-ring"
+    transform="translate({center.x} {center.y}) scale(1.13)"
+    d={shapes.outline(play.looked_at)}
+  />
+}
+
 view MapTile(spot: Spot, sight: Sight) {
+  // A finger can't hover, so its first tap only puts the tile under the lens.
+  var is_first_tap = false
+
+  fn press() {
+    play.look_at(spot)
+    if not @is_first_tap { play.rain_on(spot) }
+    @is_first_tap = false
+  }
+
   refusal = play.season.refusal_at(spot)
 
   <g
@@ -36,11 +58,15 @@ view MapTile(spot: Spot, sight: Sight) {
     role="button"
     tabindex="0"
     aria-label={words.tile_label(spot, sight)}
-    on.click={play.rain_on(spot)}
+    on.pointerenter={if not event.touch { play.look_at(spot) }}
+    on.pointerdown={@is_first_tap = event.touch and play.looked_at != spot}
+    on.focus={play.look_at(spot)}
+    on.click={press()}
     on.keydown.enter={play.rain_on(spot)}
     on.keydown.space.prevent={play.rain_on(spot)}
   >
     <TileArt spot={spot} sight={sight}/>
+    if play.season.land.is_remembered(spot) { <path class="pennant" d="M-2-17v-24l-17 6 17 6"/> }
   </g>
 }
 
