@@ -1,6 +1,6 @@
 /* The look of felt-tip on paper. It's shared by the map, the lens and the help. */
 .felt { fill: none; stroke: var(--black); stroke-width: 3; stroke-linecap: round; stroke-linejoin: round; }
-.felt .ground { fill: #fffcf4; stroke: none; }
+.felt .ground { fill: var(--ground, white); stroke: none; }
 .felt .edge { stroke-width: 5.2; }
 .felt .fine { stroke-width: 2; }
 .felt .wood { fill: var(--black); }

@@ -24,3 +24,10 @@ body { background: radial-gradient(ellipse at 50% 100%, #2b4c70, var(--night) 75
 
 /* A loose sheet beside the map. */
 .note { padding: 14px 16px; border-radius: 5px; background: var(--paper); color: var(--black); box-shadow: var(--lifted); }
+
+@media (prefers-reduced-motion: reduce) {
+  * { animation: none !important; transition: none !important; }
+  .dissolving { translate: var(--east) var(--south); }
+  .dissolving .hair { display: none; }
+  .dissolving .scenery { opacity: 0.2; }
+}

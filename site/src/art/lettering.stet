@@ -41,9 +41,17 @@ table strokes(letter: u8) -> Str {
   else => ""
 }
 
+// The strokes alone, for use inside another drawing.
+pub view Letters(text: Str) {
+  capitals = text.upper_ascii()
+
+  for index, letter in capitals.bytes key index {
+    <path transform="translate({9 * index} 0) rotate({index * 7 % 5 - 2} 3 5)" d={strokes(letter)}/>
+  }
+}
+
 pub view Lettering(text: Str) {
-  letters = text.upper_ascii()
-  width = 9 * letters.size
+  width = 9 * text.size
 
   <svg
     class="lettering"
@@ -51,12 +59,7 @@ pub view Lettering(text: Str) {
     style.width="{F64(width) / 13.0}em"
     aria-hidden="true"
   >
-    for index, letter in letters.bytes key index {
-      <path
-        transform="translate({9 * index} 0) rotate({index * 7 % 5 - 2} 3 5)"
-        d={strokes(letter)}
-      />
-    }
+    <Letters text={text}/>
   </svg>
   <span class="sr-only">{text}</span>
 }

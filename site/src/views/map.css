@@ -12,8 +12,8 @@
 .undrawn { fill: none; stroke: #d8cbb0; stroke-width: 1.2; stroke-dasharray: 5 5; }
 
 .in-reach { cursor: pointer; }
-.tile { outline: none; transition: opacity 0.6s; }
-.tile.far { opacity: 0.62; }
+.tile { outline: none; transition: opacity 0.6s; animation: appear 0.3s backwards; }
+.tile.far { --ground: #f3ecdc; opacity: 0.8; }
 .goal.in-reach { --rock: #a9dbff; animation: beckon 0.9s infinite alternate; }
 .goal.reached { --rock: #8fc98a; }
 

@@ -3,10 +3,11 @@ import ../art/dyes { WetPaper }
 import ../art/shapes
 import ../art/tile_art { TileArt }
 import ../play
-import ../rules/grid { Spot, all_spots }
+import ../rules/grid { Row, Spot, all_spots }
 import ../rules/season { days_in_season }
 import ../rules/tile { Sight }
 import ../words
+import ./weather { Pen, Rainfall }
 
 pub view Continent() {
   <svg class="continent" viewBox="0 0 690 880" role="group" aria-label="The continent">
@@ -25,6 +26,10 @@ pub view Continent() {
       </g>
     }
     <LensRing/>
+    if Row.of(play.season.land.route.size - 1) is some(row) { <Pen key={row} row={row}/> }
+    if play.downpour is some(downpour) {
+      <Rainfall key={words.reference(downpour.spot)} downpour={downpour}/>
+    }
   </svg>
 }
 
@@ -54,6 +59,7 @@ view MapTile(spot: Spot, sight: Sight) {
     class="tile"
     class.in-reach={refusal is none}
     class.far={refusal == :out_of_reach}
+    style.animation-delay="{300 + 160 * spot.column}ms"
     id="tile-{spot.row}-{spot.column}"
     role="button"
     tabindex="0"
