@@ -4,6 +4,7 @@ import ./views/calendar { Calendar }
 import ./views/hand { Hand }
 import ./views/lens { Lens }
 import ./views/map { Continent }
+import ./views/wind_cards { WindCards }
 import ./words
 
 view Page() {
@@ -13,6 +14,7 @@ view Page() {
       <Calendar/>
       <p class="news" role="status">{play.news else words.advice(play.season)}</p>
       <Hand/>
+      <WindCards/>
     </div>
     <div class="middle"><Continent/></div>
     <div class="right">

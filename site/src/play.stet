@@ -7,6 +7,7 @@ import ./rules/grid { Spot }
 import ./rules/ink { Kind }
 import ./rules/tile { Sight }
 import ./rules/cards { Card, risen }
+import ./rules/winds { Wind }
 import ./words
 
 // Rain that's still falling. `before` is how its tile looked until then.
@@ -88,4 +89,8 @@ action show(falling: Downpour) {
 
 pub fn rain_on_mountains() {
   if make(:mountains) { @news = "Snow falls on the peaks." }
+}
+
+pub fn blow(wind: Wind) {
+  if make(:blow(wind)) { @news = words.wind(wind) }
 }

@@ -5,7 +5,7 @@ import ./rules/grid { Spot }
 import ./rules/ink { Drawing, Kind, real_kind }
 import ./rules/season { Refusal, Season }
 import ./rules/tile { Sight }
-import ./rules/winds { gift_at }
+import ./rules/winds { Wind, gift_at }
 
 // A map reference, such as C1 for the third tile of the coast.
 pub fn reference(spot: Spot) -> Text { "{Char("ABCDEFG"[spot.column])}{spot.row + 1}" }
@@ -108,4 +108,10 @@ pub fn forecast(season: Season, spot: Spot, sight: Sight, chosen: Card?) -> Text
   }
 
   "{start} would fill every pot, earn a {gift_at(spot).label.lower_ascii()} and {rise}."
+}
+
+pub table wind(blown: Wind) -> Str {
+  :fog    => "Fog rolls in, and the ink begins to creep."
+  :gale   => "A gale is blowing. Your next rain can leap over one tile."
+  :breeze => "A sea breeze swells your clouds."
 }

@@ -1,0 +1,31 @@
+import test_tabs { css }
+
+import ../helpers { hand, label, open_game, rain, text }
+
+with test_tabs
+
+test "fog is kept when it would tell nothing, and otherwise wets an edge for free" {
+  tab = open_game()
+  tab.click(css("#wind-fog"))
+  expect text(tab, ".wind strong") == "Fog"
+  rain(tab, "8D1")
+  tab.click(css("#wind-fog"))
+  expect label(tab, "D2") == "D2 town, bleeding red and yellow"
+  expect tab.count(css(".wind")) == 0 and text(tab, "#days") == "15 days left"
+}
+
+test "full pots earn the wind that the lens promised, and a double click spends just one" {
+  tab = open_game()
+  rain(tab, "8D1 5D2 3C2 2C3 6B3")
+  expect text(tab, ".wind strong") == "Fog | Sea breeze ×2" and hand(tab) == "1 2 3 7 7"
+  tab.double_click(css("#wind-breeze"))
+  expect text(tab, ".wind strong") == "Fog | Sea breeze" and hand(tab) == "2 3 4 8 8"
+}
+
+test "a gale carries rain over a tile" {
+  tab = open_game()
+  rain(tab, "3B1 5B2")
+  tab.click(css("#wind-gale"))
+  rain(tab, "2B4")
+  expect label(tab, "B4") == "B4 forest, a mirage over stones"
+}
