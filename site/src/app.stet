@@ -4,6 +4,7 @@ import ./views/calendar { Calendar }
 import ./views/hand { Hand }
 import ./views/lens { Lens }
 import ./views/map { Continent }
+import ./views/report { Report }
 import ./views/wind_cards { WindCards }
 import ./words
 
@@ -12,11 +13,15 @@ view Page() {
     <div class="left">
       <Title/>
       <Calendar/>
-      <p class="news" role="status">{play.news else words.advice(play.season)}</p>
-      <Hand/>
-      <WindCards/>
+      if play.season.ending() is some(ending) {
+        <Report ending={ending}/>
+      } else {
+        <p class="news" role="status">{play.news else words.advice(play.season)}</p>
+        <Hand/>
+        <WindCards/>
+      }
     </div>
-    <div class="middle"><Continent/></div>
+    <div class="middle"><Continent key="{play.game.seed} {play.game.year}"/></div>
     <div class="right">
       <Lens/>
     </div>

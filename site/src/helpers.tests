@@ -10,6 +10,9 @@ import test_tabs { BrowserTab, css, open_blank_tab, wait }
 
 import ./rules/diary { Diary }
 
+// These moves leave the mountains in reach, with one day to go.
+pub const way_north = "3A1 2B1 1B2 5C3 3B3 1C2 6D3 3D4 1E5 8D5 7C6 4D7 3C8 2C9 7D9"
+
 pub fn open_game(diary: Diary = Diary { seed: 1 }) -> BrowserTab {
   tab = open_blank_tab()
   tab.store(:local, "game", json.encode(diary))

@@ -74,7 +74,12 @@ pub fn rain_on(spot: Spot) {
 
   played = chosen else panic("rain was played without a card")
   kind = sight_at(spot)?.revealed else panic("rain reveals its tile")
-  @news = words.downpour(played, kind, before.drawing)
+  @news = if @season.land.last_year.get(spot) == :skipped {
+    words.lost_town(@game.seed, spot, played)
+  } else {
+    words.downpour(played, kind, before.drawing)
+  }
+
   if risen(played, kind) is none { choose_weakest() }
   show(Downpour { spot, card: played, kind, before })
 }
@@ -87,10 +92,17 @@ action show(falling: Downpour) {
   @downpour = none
 }
 
-pub fn rain_on_mountains() {
-  if make(:mountains) { @news = "Snow falls on the peaks." }
-}
+pub fn rain_on_mountains() { _ = make(:mountains) }
 
 pub fn blow(wind: Wind) {
   if make(:blow(wind)) { @news = words.wind(wind) }
+}
+
+pub fn next_year() {
+  if make(:next_year) { start_afresh() }
+}
+
+pub fn new_continent() {
+  @diary.set(Diary { seed: new_seed() })
+  start_afresh()
 }

@@ -24,7 +24,6 @@ pub fn tile_label(spot: Spot, sight: Sight) -> Text {
 
 // What to do next, for when there's no news.
 pub fn advice(season: Season) -> Text {
-  if season.is_over() { return refusal(:season_over) }
   if season.reaches_mountains() {
     return "The mountains are in reach. Rain on them to win the year."
   }
@@ -33,6 +32,8 @@ pub fn advice(season: Season) -> Text {
     return "Pick a card, and rain next to land that you've watered."
   }
 
+  cunning = season.dry.cunning
+  if cunning != :careless { return "The Dry has learned something. {cunning.trick}" }
   "You are the monsoon, bound for the mountains. Pick a card and rain on the coast, but check the ink first."
 }
 
@@ -43,6 +44,10 @@ pub fn downpour(card: Card, kind: Kind, drawing: Drawing) -> Text {
 
   weaker = risen(card, kind) else return "The {drawing.name} is real, and keeps the whole drop."
   "The {drawing.name} is real. It keeps {drops_kept(card, kind)}, and your {card} rises again as {with_article(weaker)}."
+}
+
+pub fn lost_town(seed: u32, site: Spot, card: Card) -> Text {
+  "{names.town(seed, site)} waited for you, and you never came. Your {card} is gone for good."
 }
 
 fn with_article(card: Card) -> Text {

@@ -57,3 +57,5 @@ pub fn stain(spot: Spot, side: Side, depth: F64) -> Text {
 
   path + "L39.5 23Q50 0 39.5 -23Z"
 }
+
+pub fn trail(spots: [Spot]) -> Text { "M" + spots.map(spot => center(spot).svg()).join("L") }

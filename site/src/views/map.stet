@@ -7,7 +7,7 @@ import ../rules/grid { Row, Spot, all_spots }
 import ../rules/season { days_in_season }
 import ../rules/tile { Sight }
 import ../words
-import ./weather { Pen, Rainfall }
+import ./weather { Monsoon, Pen, Rainfall }
 
 pub view Continent() {
   <svg class="continent" viewBox="0 0 690 880" role="group" aria-label="The continent">
@@ -26,11 +26,19 @@ pub view Continent() {
       </g>
     }
     <LensRing/>
+    if play.season.is_over() { <RealRoute/> }
+    if play.season.ending() == :arrived { <Monsoon/> }
     if Row.of(play.season.land.route.size - 1) is some(row) { <Pen key={row} row={row}/> }
     if play.downpour is some(downpour) {
       <Rainfall key={words.reference(downpour.spot)} downpour={downpour}/>
     }
   </svg>
+}
+
+view RealRoute() {
+  trail = shapes.trail(play.season.land.route)
+
+  <g class="route"><path class="rim" d={trail}/><path class="dots" d={trail}/></g>
 }
 
 view LensRing() {

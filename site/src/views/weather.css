@@ -53,3 +53,7 @@
   60% { translate: 520px -35px; }
   69% { translate: 620px 20px; rotate: -55deg; opacity: 1; }
 }
+
+.monsoon { pointer-events: none; }
+.monsoon .streak { animation-duration: 0.5s; animation-iteration-count: 7; }
+.settled-cloud { animation: appear 1s; }

@@ -40,3 +40,19 @@ pub view Pen(row: Row) {
     </g>
   </g>
 }
+
+// The rain that sweeps the whole map once the mountains are reached.
+pub view Monsoon() {
+  <g class="monsoon" aria-hidden="true">
+    for streak in 0..90 {
+      <path
+        class="streak"
+        style.animation-delay="{streak * 137 % 700}ms"
+        d="M{streak * 263 % 700} {streak * streak * 71 % 820}l-3 18"
+      />
+    }
+    for (x, y) in [(130, 40), (268, 46), (425, 36), (560, 52)] key x {
+      <g class="settled-cloud" transform="translate({x} {y}) scale(1.6)"><Cloud card={9}/></g>
+    }
+  </g>
+}

@@ -1,0 +1,33 @@
+// What the page says about whole years.
+import ./names
+import ./rules/game { Game, last_year }
+import ./rules/grid { Spot }
+import ./rules/season { Ending }
+
+pub table headline(ending: Ending) -> Str {
+  :arrived     => "The rivers run"
+  :out_of_days => "The season turns"
+  :out_of_rain => "The sky is empty"
+}
+
+pub table outcome(ending: Ending) -> Str {
+  :arrived     => "You reached the mountains, and the year is yours."
+  :out_of_days => "You ran out of days, and the year goes to the Dry."
+  :out_of_rain => "You ran out of rain, and the year goes to the Dry."
+}
+
+pub fn winner(game: Game) -> Text {
+  if 2 * game.years_won() > last_year { "The Rain wins" } else { "The Dry wins" }
+}
+
+pub fn final_score(game: Game) -> Text {
+  pots = game.pots_filled().with_noun("pot", "pots")
+  "You won {game.years_won()} of the {last_year} years, and filled {pots}."
+}
+
+// Names the towns as in "Amapur, Ilukot and Tavadal".
+pub fn towns(seed: u32, sites: [Spot]) -> Text {
+  var named = sites.map(site => names.town(seed, site))
+  last = named.pop() else return "none"
+  if named.is_empty() { last } else { "{named.join(", ")} and {last}" }
+}

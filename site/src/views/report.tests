@@ -1,0 +1,65 @@
+import test_tabs { css }
+
+import ../helpers { label, open_game, rain, text, tile, way_north }
+import ../rules/diary { Diary }
+import ../rules/game { Game, Move }
+import ../rules/players { choose_move }
+
+with test_tabs
+
+test "a won year lists its towns, and they come back as the list says" {
+  set_time_limit(120s)
+  tab = open_game()
+  rain(tab, way_north)
+  expect tab.count(css(".route")) == 0 and tab.count(css(".goal.in-reach")) == 1
+  tab.click("The mountains")
+  expect text(tab, ".report h2") == "The rivers run" and tab.count(css(".route")) == 1
+  expect label(tab, "G1") == "G1 lake, a mirage over stones"
+
+  // Kesavari is at B2, and Maranad at D2.
+  expect text(tab, "#watered").starts_with("Kesavari, Orupur, Tavadal")
+  expect text(tab, "#skipped").starts_with("Maranad, Nilisund")
+  tab.click("Begin year 2")
+  expect text(tab, ".calendar h2") == "Year 2 of 5 16 days left"
+  expect tab.count(css("{tile("B2")} .pennant")) == 1
+    and tab.count(css("{tile("D2")} .pennant")) == 0
+  rain(tab, "5D1 8D2")
+  expect label(tab, "D2").starts_with("D2 town, a mirage")
+  expect text(tab, ".news").starts_with("Maranad waited for you")
+}
+
+test "raining on one lake all season loses the year" {
+  set_time_limit(120s)
+  tab = open_game()
+  rain(tab, "8D1 7D1 7D1 6D1 6D1 6D1 5D1 5D1 5D1 5D1 4D1 4D1 4D1 4D1 3D1 3D1")
+  expect text(tab, ".report h2") == "The season turns" and text(tab, "#watered") == "none"
+  expect text(tab, "#skipped")
+    == "Kesavari, Maranad, Nilisund, Orupur, Tavadal, Amakot and Chandivari"
+  tab.click(css(tile("E1")))
+  expect label(tab, "E1") == "E1 lake, real"
+}
+
+// A whole game, whose first years are won by following the route, and the rest lost on the coast.
+fn finished_game(wins: Int) -> Diary {
+  var game = Game(1), moves = List<Move>()
+  while not game.is_over() {
+    season = game.season
+    row = if game.year <= wins { season.land.rows_crossed() } else { 0 }
+    is_raining = not season.is_over() and not season.reaches_mountains()
+    move = if is_raining { Move.rain(0, season.land.route[row]) } else { choose_move(season) }
+    game.play(move)
+    moves.push(move)
+  }
+
+  Diary { seed: 1, moves }
+}
+
+test "three years of the five win the game" {
+  set_time_limit(120s)
+  (wins, winner) = each((2, "The Dry wins"), (3, "The Rain wins"))
+  tab = open_game(diary: finished_game(wins))
+  expect text(tab, ".winner") == winner
+  expect text(tab, "#final-score").starts_with("You won {wins} of the 5 years")
+  tab.click("Play again")
+  expect text(tab, ".calendar h2") == "Year 1 of 5 16 days left"
+}
