@@ -1,5 +1,6 @@
 import ./art/lettering { Lettering }
 import ./play
+import ./views/almanac { Almanac }
 import ./views/calendar { Calendar }
 import ./views/hand { Hand }
 import ./views/lens { Lens }
@@ -24,6 +25,7 @@ view Page() {
     <div class="middle"><Continent key="{play.game.seed} {play.game.year}"/></div>
     <div class="right">
       <Lens/>
+      <Almanac/>
     </div>
   </main>
 }
