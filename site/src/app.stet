@@ -1,4 +1,5 @@
 import ./art/lettering { Lettering }
+import ./keys
 import ./play
 import ./views/almanac { Almanac }
 import ./views/calendar { Calendar }
@@ -6,11 +7,12 @@ import ./views/hand { Hand }
 import ./views/lens { Lens }
 import ./views/map { Continent }
 import ./views/report { Report }
+import ./views/toolbar { Toolbar }
 import ./views/wind_cards { WindCards }
 import ./words
 
 view Page() {
-  <main class="desk light">
+  <main class="desk light" on.keydown={keys.hear(event)}>
     <div class="left">
       <Title/>
       <Calendar/>
@@ -26,6 +28,7 @@ view Page() {
     <div class="right">
       <Lens/>
       <Almanac/>
+      <Toolbar/>
     </div>
   </main>
 }

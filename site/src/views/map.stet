@@ -70,7 +70,7 @@ view MapTile(spot: Spot, sight: Sight) {
     style.animation-delay="{300 + 160 * spot.column}ms"
     id="tile-{spot.row}-{spot.column}"
     role="button"
-    tabindex="0"
+    tabindex={if spot == play.looked_at { 0 } else { -1 }}
     aria-label={words.tile_label(spot, sight)}
     on.pointerenter={if not event.touch { play.look_at(spot) }}
     on.pointerdown={@is_first_tap = event.touch and play.looked_at != spot}

@@ -1,0 +1,75 @@
+import widgets/dialog
+import widgets/shortcuts
+
+import ../art/lettering { Lettering }
+import ../art/tile_art { TileArt }
+import ../keys
+import ../rules/grid { Spot }
+import ../rules/ink { Kind }
+import ../rules/season { days_in_season }
+import ../rules/tile { Dampness, Sketch, Tile }
+
+pub view Help(on.close) {
+  <dialog.Dialog class="help" aria-label="How to play" on.close={on.close()}>
+    <h2 tabindex="-1" autofocus><Lettering text="How to play"/></h2>
+    <p>
+      "You are the monsoon, and have {days_in_season} days to rain on the northern mountains. "
+      "Each day, play a card on the coast, or on or beside land that you've watered. "
+      "Get there in three years out of five to beat the Dry."
+    </p>
+    <p>
+      <strong>"Real land gives some rain back. "</strong>
+      "A lake keeps one drop, a forest a third and a town half, rounded up. "
+      "The rest rises as a weaker card. A mirage takes it all, and leads nowhere."
+    </p>
+    <p>
+      <strong>"The ink tells them apart. "</strong>
+      "Every black is two dyes, and each downpour wets one more edge of every neighboring tile. "
+      "If you're unsure, rain beside a tile again, or risk a small card on it."
+    </p>
+    <div class="examples">
+      <Example kind={:lake} dampness={:dry} caption="Dry ink. Is it a lake?"/>
+      <Example
+        kind={:lake}
+        dampness={:one(:south_west)}
+        caption="Violet: a lake, dunes or stones."
+      />
+      <Example
+        kind={:lake}
+        dampness={:two(:south_west, :south_east)}
+        caption="With blue, it's a real lake."
+      />
+      <Example
+        kind={:dunes}
+        dampness={:two(:south_west, :south_east)}
+        caption="With yellow, it's only dunes."
+      />
+    </div>
+    <p>
+      <strong>"Towns remember. "</strong>
+      "Water a real one, and it's there next year under a green flag. Skip it, and it returns as a mirage. "
+      "Fill all three pots, and it sends a wind that you can play this year for free."
+    </p>
+    <p>
+      <strong>"The Dry plays fair. "</strong>
+      "Its ink never lies, it can't see your hand or change a laid tile, and it always leaves a real route north."
+    </p>
+    <details>
+      <summary>"Touch and keys"</summary>
+      <p>"Tap a tile to look at it, and again to rain on it. On a keyboard, Enter rains."</p>
+      <shortcuts.Sheet commands={keys.commands}/>
+    </details>
+    <button class="primary" on.click={on.close()}>"Back to the map"</button>
+  </dialog.Dialog>
+}
+
+view Example(kind: Kind, dampness: Dampness, caption: Str) {
+  tile = Tile { sketch: Sketch { kind, drawing: :lake }, dampness }
+
+  <figure>
+    <svg viewBox="-48 -51 96 102" aria-hidden="true">
+      <TileArt spot={Spot { row: 0, column: 1 }} sight={tile.sight()}/>
+    </svg>
+    <figcaption>{caption}</figcaption>
+  </figure>
+}

@@ -1,0 +1,25 @@
+import test_tabs { css }
+
+import ../helpers { open_game, rain, text }
+
+with test_tabs
+
+test "a new game has to be confirmed" {
+  tab = open_game()
+  rain(tab, "8D1")
+  tab.click("New game")
+  tab.press("escape")
+  expect text(tab, "#days") == "15 days left"
+  tab.click("New game")
+  tab.click("Leave")
+  tab.reload()
+  expect text(tab, "#days") == "16 days left"
+}
+
+test "the help opens and closes" {
+  tab = open_game()
+  tab.click("How to play")
+  expect tab.count(css("dialog figure")) == 4
+  tab.click("Back to the map")
+  expect tab.count(css("dialog figure")) == 0
+}
