@@ -75,3 +75,14 @@ test "a damaged save gives a new game" {
   tab.reload()
   expect text(tab, "#days") == "16 days left"
 }
+
+test "the page fits a phone, a tablet and a laptop" {
+  set_time_limit(120s)
+  tab = open_game()
+  for (width, height) in [(340, 700), (390, 800), (820, 1100), (1366, 650)] {
+    tab.resize(width, height)
+    expect not tab.overflows_horizontally(css("html"))
+    map = tab.bounding_box(css(".continent"))
+    expect map.y + map.height <= F64(height) and not map.overlaps(tab.bounding_box(css(".hand")))
+  }
+}

@@ -1,9 +1,9 @@
-.cards { display: flex; flex-wrap: wrap; justify-content: center; gap: 10px; padding-top: 8px; }
+.cards { display: flex; flex-wrap: wrap; justify-content: center; gap: 12px 10px; max-width: 290px; margin-inline: auto; padding-top: 12px; }
 
 .rain-card {
   display: grid;
   gap: 0;
-  width: clamp(66px, 10.4dvh, 86px);
+  width: 82px;
   padding: 7px 7px 4px;
   border: 3px solid var(--black);
   border-radius: 10px 8px 11px 7px;
@@ -24,3 +24,21 @@
 .name { font-size: 13px; font-style: italic; line-height: 1.2; text-align: center; }
 
 @keyframes rise { from { opacity: 0; translate: 0 16px; } }
+
+@media (max-width: 1020px), (max-height: 760px) {
+  .cards { flex-wrap: nowrap; gap: 7px; max-width: none; }
+  .rain-card { flex: 0 1 64px; min-width: 0; padding: 4px 3px 2px; }
+  .strength { font-size: 20px; }
+}
+
+@media (max-width: 1020px) {
+  .hand { order: 2; }
+  .name { display: none; }
+}
+
+/* On a phone, the hand stays in view while the map scrolls. */
+@media (max-width: 740px) {
+  .hand { position: sticky; z-index: 1; bottom: 0; margin-inline: -8px; padding: 0 8px 6px; background: var(--night); }
+  .caption { display: none; }
+  .rain-card { flex-basis: 56px; }
+}

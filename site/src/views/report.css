@@ -6,3 +6,7 @@ dl { display: block; }
 dt { font-size: 16px; font-weight: bold; color: var(--black); }
 dd + dt { margin-top: 8px; }
 .aside { font-size: 15px; font-style: italic; color: var(--pencil); }
+
+@media (max-width: 1020px) {
+  .report { order: 1; }
+}

@@ -5,6 +5,7 @@ p { font-size: 15px; font-style: italic; }
 .wind {
   display: flex;
   align-items: center;
+  justify-content: start;
   gap: 10px;
   padding: 5px 10px;
   border: 2px solid #7cc8ff66;
@@ -21,3 +22,7 @@ p { font-size: 15px; font-style: italic; }
 .wind:hover { border-color: #7cc8ff; background: #ffffff20; }
 .wind :global(svg) { flex: none; width: 24px; height: 24px; color: #7cc8ff; }
 strong { color: white; }
+
+@media (max-width: 1020px) {
+  .winds { order: 3; }
+}
