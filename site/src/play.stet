@@ -25,8 +25,9 @@ pub live season = @game.season
 pub var place: Size = 0
 pub live card = @season.hand.get(@place)
 
-// The tile that's under the lens.
-pub var looked_at = middle_of_coast
+// The tile that the player last pointed at, which is the one under the lens.
+pub var pointed_at: Spot? = none
+pub live looked_at = @pointed_at else middle_of_coast
 pub var downpour: Downpour? = none
 
 // What just happened, or why it couldn't.
@@ -38,7 +39,7 @@ pub fn sight_at(spot: Spot) -> Sight? {
   @season.land.tiles.get(spot)?.sight(is_season_over: @season.is_over())
 }
 
-pub fn look_at(spot: Spot) { @looked_at = spot }
+pub fn look_at(spot: Spot) { @pointed_at = spot }
 pub fn choose(chosen: Size) { @place = chosen }
 
 fn choose_weakest() {
@@ -48,7 +49,7 @@ fn choose_weakest() {
 
 fn start_afresh() {
   @place = 0
-  @looked_at = middle_of_coast
+  @pointed_at = none
   @downpour = none
   @news = none
 }
@@ -69,7 +70,7 @@ pub fn rain_on(spot: Spot) {
   // A double click mustn't spend a second day on the same tile.
   if @downpour?.spot == spot { return }
   before = sight_at(spot) else return
-  chosen = @card
+  (chosen, winds_held) = (@card, @season.winds.size)
   if not make(:rain(@place, spot)) { return }
 
   played = chosen else panic("rain was played without a card")
@@ -77,7 +78,7 @@ pub fn rain_on(spot: Spot) {
   @news = if @season.land.last_year.get(spot) == :skipped {
     words.lost_town(@game.seed, spot, played)
   } else {
-    words.downpour(played, kind, before.drawing)
+    words.downpour(played, kind, before.drawing) + words.gift(@season.winds.get(winds_held))
   }
 
   if risen(played, kind) is none { choose_weakest() }

@@ -46,6 +46,10 @@ pub fn downpour(card: Card, kind: Kind, drawing: Drawing) -> Text {
   "The {drawing.name} is real. It keeps {drops_kept(card, kind)}, and your {card} rises again as {with_article(weaker)}."
 }
 
+pub fn gift(earned: Wind?) -> Text {
+  if earned is some(sent) { " Its people send you a {sent.label.lower_ascii()}." } else { "" }
+}
+
 pub fn lost_town(seed: u32, site: Spot, card: Card) -> Text {
   "{names.town(seed, site)} waited for you, and you never came. Your {card} is gone for good."
 }

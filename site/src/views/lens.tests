@@ -36,6 +36,9 @@ test "a finger's first tap looks, and its second rains" {
   tab.add_touch_screen()
   tab.store(:local, "game", json.encode(Diary { seed: 1 }))
   tab.visit("/")
+
+  // The lens starts on D1, but that isn't a tap.
+  tab.tap(css(tile("D1")))
   tab.tap(css(tile("C1")))
   tab.tap(css(tile("E1")))
   expect text(tab, ".possible .kind") == "Lake" and hand(tab) == "3 5 6 7 8"

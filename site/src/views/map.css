@@ -25,3 +25,10 @@
 .route { fill: none; stroke-dasharray: 0 14; stroke-linecap: round; pointer-events: none; animation: appear 1.5s 0.5s backwards; }
 .route .rim { stroke: white; stroke-width: 11; }
 .route .dots { stroke: #1f6aa5; stroke-width: 7; }
+
+.banner { fill: none; stroke: white; stroke-width: 1.7; stroke-linecap: round; stroke-linejoin: round; animation: appear 0.6s; }
+.banner rect { fill: #1f6aa5; stroke: var(--black); stroke-width: 3; }
+.goal:focus:not(:focus-visible) { outline: none; }
+
+.touch-hint { display: none; fill: var(--night); font-size: 26px; font-style: italic; text-anchor: middle; }
+@media (hover: none) { .touch-hint { display: inline; } }

@@ -1,5 +1,6 @@
 import ../art/backdrop { Mountains, Sea, Sun }
 import ../art/dyes { WetPaper }
+import ../art/lettering { Letters }
 import ../art/shapes
 import ../art/tile_art { TileArt }
 import ../play
@@ -15,6 +16,7 @@ pub view Continent() {
     <Sun days_gone={days_in_season - play.season.days_left}/>
     <Goal/>
     <Sea/>
+    <text class="touch-hint" x="345" y="862">"Tap a tile to look at it, and again to rain."</text>
     for index, spot in all_spots key index {
       center = shapes.center(spot)
       <g transform="translate({center.x} {center.y})">
@@ -73,7 +75,7 @@ view MapTile(spot: Spot, sight: Sight) {
     tabindex={if spot == play.looked_at { 0 } else { -1 }}
     aria-label={words.tile_label(spot, sight)}
     on.pointerenter={if not event.touch { play.look_at(spot) }}
-    on.pointerdown={@is_first_tap = event.touch and play.looked_at != spot}
+    on.pointerdown={@is_first_tap = event.touch and play.pointed_at != spot}
     on.focus={play.look_at(spot)}
     on.click={press()}
     on.keydown.enter={play.rain_on(spot)}
@@ -101,5 +103,11 @@ view Goal() {
   >
     <rect width="690" height="126" fill="transparent"/>
     <Mountains/>
+    if is_in_reach {
+      <g class="banner" transform="translate(345 88) rotate(-2)">
+        <rect x="-150" y="-19" width="300" height="38" rx="8"/>
+        <g transform="translate(-133 -10) scale(1.9)"><Letters text="Rain here to win"/></g>
+      </g>
+    }
   </g>
 }

@@ -11,7 +11,7 @@ test "a won year lists its towns, and they come back as the list says" {
   set_time_limit(120s)
   tab = open_game()
   rain(tab, way_north)
-  expect tab.count(css(".route")) == 0 and tab.count(css(".goal.in-reach")) == 1
+  expect tab.count(css(".route")) == 0 and tab.count(css(".goal.in-reach .banner")) == 1
   tab.click("The mountains")
   expect text(tab, ".report h2") == "The rivers run" and tab.count(css(".route")) == 1
   expect label(tab, "G1") == "G1 lake, a mirage over stones"

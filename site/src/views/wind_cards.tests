@@ -25,6 +25,7 @@ test "full pots earn the wind that the lens promised, and a double click spends 
 test "a gale carries rain over a tile" {
   tab = open_game()
   rain(tab, "3B1 5B2")
+  expect text(tab, ".news").ends_with("Its people send you a gale.")
   tab.click(css("#wind-gale"))
   rain(tab, "2B4")
   expect label(tab, "B4") == "B4 forest, a mirage over stones"
