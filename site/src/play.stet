@@ -8,6 +8,7 @@ import ./rules/ink { Kind }
 import ./rules/tile { Sight }
 import ./rules/cards { Card, risen }
 import ./rules/winds { Wind }
+import ./sound
 import ./words
 
 // Rain that's still falling. `before` is how its tile looked until then.
@@ -89,11 +90,14 @@ action show(falling: Downpour) {
   restart if running
 
   @downpour = falling
+  if falling.kind.is_real { sound.rain(falling.card) } else { sound.mirage() }
   await sleep(if falling.kind.is_real { 1200ms } else { 3800ms })
   @downpour = none
 }
 
-pub fn rain_on_mountains() { _ = make(:mountains) }
+pub fn rain_on_mountains() {
+  if make(:mountains) { sound.arrival() }
+}
 
 pub fn blow(wind: Wind) {
   if make(:blow(wind)) { @news = words.wind(wind) }

@@ -1,6 +1,8 @@
+import icons { Icon }
 import widgets/dialog
 
 import ../play
+import ../sound
 import ./help { Help }
 
 pub view Toolbar() {
@@ -9,6 +11,9 @@ pub view Toolbar() {
   <div class="toolbar">
     <button class="tool" on.click={@shows_help = true}>"How to play"</button>
     <button class="tool" on.click={await offer_new_game()}>"New game"</button>
+    <button class="tool" aria-label="Sound" aria-pressed={sound.is_on} on.click={sound.toggle()}>
+      <Icon name={if sound.is_on { icons.volume_2 } else { icons.volume_x }}/>
+    </button>
   </div>
   if @shows_help { <Help on.close={@shows_help = false}/> }
   <dialog.ConfirmDialog/>

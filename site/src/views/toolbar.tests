@@ -23,3 +23,11 @@ test "the help opens and closes" {
   tab.click("Back to the map")
   expect tab.count(css("dialog figure")) == 0
 }
+
+test "sound stays off once it's turned off" {
+  tab = open_game()
+  expect tab.attribute("Sound", "aria-pressed") == "true"
+  tab.click("Sound")
+  tab.reload()
+  expect tab.attribute("Sound", "aria-pressed") == "false"
+}
