@@ -86,3 +86,21 @@ test "the page fits a phone, a tablet and a laptop" {
     expect map.y + map.height <= F64(height) and not map.overlaps(tab.bounding_box(css(".hand")))
   }
 }
+
+test "clicking about at random breaks nothing" {
+  set_time_limit(120s)
+  tab = open_game()
+  tab.run_random_steps(150)
+  expect tab.count(css(".continent")) == 1 and tab.count(css(".lens")) == 1
+}
+
+test "a new game in another tab leaves this one with a card chosen and a tile under the lens" {
+  tab = open_game()
+  rain(tab, "8D1")
+  tab.hover(css(tile("D4")))
+  other = open_tab("/")
+  other.click("New game")
+  other.click("Leave")
+  expect text(tab, "#days") == "16 days left" and tab.count(css(".lens")) == 1
+  expect tab.count(css(".rain-card[aria-pressed=true]")) == 1
+}

@@ -1,3 +1,4 @@
+import ./diary { Diary }
 import ./players { choose_move, play_through }
 
 test "a year can't be left early, and there's no sixth" {
@@ -30,4 +31,10 @@ test "reading the ink wins most years, and ignoring it loses most" {
   set_time_limit(120s)
   expect years_won_of_100(true) > 65
   expect years_won_of_100(false) < 40
+}
+
+test "a saved move that breaks the rules is left out" {
+  lake = Move.rain(4, Spot { row: 0, column: 3 })
+  game = Diary { seed: 1, moves: [:mountains, :blow(:gale), :next_year, lake] }.replay()
+  expect game.year == 1 and game.season.days_left == 15 and game.season.hand == [3, 5, 6, 7, 7]
 }

@@ -2,6 +2,7 @@
 import ./cards { Card, drops_kept, pots_in_town, risen, strongest }
 import ./dry { Dry }
 import ./grid { Spot, all_spots, column_count, row_count }
+import ./ink { real_kind }
 import ./land { Land }
 import ./winds { Wind, gift_at }
 
@@ -82,6 +83,14 @@ pub fn Season.rain(edit self, place: Size, spot: Spot) {
     match risen((old @hand)[place], target.sketch.kind) {
       some(weaker) => @hand == earlier + [weaker] + later
       none => @hand == earlier + later
+    }
+  }
+
+  // Someone who waits until the ink says that a tile is real never loses a card to it.
+  claim if succeeds and old @land.tiles.get(spot) is some(target) and (old @hand)[place] > 1 {
+    if target.sight().bleeds.size == 2
+        and target.sight().could_be(real_kind(target.sight().drawing)) {
+      @hand.size == old @hand.size
     }
   }
 
