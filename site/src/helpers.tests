@@ -13,9 +13,11 @@ import ./rules/diary { Diary }
 // These moves leave the mountains in reach, with one day to go.
 pub const way_north = "3A1 2B1 1B2 5C3 3B3 1C2 6D3 3D4 1E5 8D5 7C6 4D7 3C8 2C9 7D9"
 
-pub fn open_game(diary: Diary = Diary { seed: 1 }) -> BrowserTab {
+// Sound needs a real browser, which is much slower, so a test has it only if it asks.
+pub fn open_game(diary: Diary = Diary { seed: 1 }, has_sound: Bool = false) -> BrowserTab {
   tab = open_blank_tab()
   tab.store(:local, "game", json.encode(diary))
+  if not has_sound { tab.store(:local, "sound", "false") }
   tab.visit("/")
   tab
 }

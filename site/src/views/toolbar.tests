@@ -25,7 +25,9 @@ test "the help opens and closes" {
 }
 
 test "sound stays off once it's turned off" {
-  tab = open_game()
+  set_time_limit(120s)
+  tab = open_game(has_sound: true)
+  rain(tab, "8D1 3C1")
   expect tab.attribute("Sound", "aria-pressed") == "true"
   tab.click("Sound")
   tab.reload()
