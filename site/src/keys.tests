@@ -1,6 +1,6 @@
-import test_tabs
+import test_tabs { css }
 
-import ./helpers { hand, label, open_game }
+import ./helpers { hand, label, open_game, tile }
 
 with test_tabs
 
@@ -8,4 +8,12 @@ test "the arrows stop at the border, C picks a card, and Enter rains" {
   tab = open_game()
   for key in ["up", "up", "up", "down", "down", "down", "right", "c", "enter"] { tab.press(key) }
   expect label(tab, "E1") == "E1 lake, watered" and hand(tab) == "3 4 6 7 8"
+}
+
+test "Enter rains on the ringed tile, even if the mouse moved the ring" {
+  tab = open_game()
+  tab.press("left")
+  tab.hover(css(tile("E1")))
+  tab.press("enter")
+  expect label(tab, "E1") == "E1 lake, watered" and hand(tab) == "2 5 6 7 8"
 }

@@ -78,8 +78,8 @@ view MapTile(spot: Spot, sight: Sight) {
     on.pointerdown={@is_first_tap = event.touch and play.pointed_at != spot}
     on.focus={play.look_at(spot)}
     on.click={press()}
-    on.keydown.enter={play.rain_on(spot)}
-    on.keydown.space.prevent={play.rain_on(spot)}
+    on.keydown.enter={play.rain_on(play.looked_at)}
+    on.keydown.space.prevent={play.rain_on(play.looked_at)}
   >
     <TileArt spot={spot} sight={sight}/>
     if play.season.land.is_remembered(spot) { <path class="pennant" d="M-2-17v-24l-17 6 17 6"/> }
