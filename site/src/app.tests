@@ -31,6 +31,15 @@ test "rain on a real lake rises weaker, takes a day, and wets its neighbors" {
   expect tab.count(css(".tile")) == 28 and tab.count(css(".tile.in-reach")) == 9
 }
 
+test "a stain is drawn on the edge that faces the rain" {
+  tab = open_game()
+  rain(tab, "8D1")
+
+  // Angles run clockwise from the east, and D1 is south-east of C2 and south-west of D2.
+  expect tab.attribute(css("{tile("C2")} .stain"), "transform") == "rotate(60)"
+  expect tab.attribute(css("{tile("D2")} .stain"), "transform") == "rotate(120)"
+}
+
 test "rain on a mirage is gone, and the weakest card is chosen in its place" {
   tab = open_game()
   rain(tab, "7C1")

@@ -120,3 +120,13 @@ test "a gale carries one rain over a tile, and a sea breeze feeds every card" {
   season.rain(0, lake(4))
   expect season.refusal_at(lake(6)) == :out_of_reach
 }
+
+test "a gale leaps from the sea, and to the mountains" {
+  var season = sample([9, 9, 9])
+  for row in 0..row_count - 1 { season.rain(0, lake(row)) }
+  season.rain(1, Spot { row: 1, column: 1 })
+  behind_coast = Spot { row: 1, column: 6 }
+  expect not season.reaches_mountains() and season.refusal_at(behind_coast) == :out_of_reach
+  season.blow(:gale)
+  expect season.reaches_mountains() and season.refusal_at(behind_coast) is none
+}

@@ -16,9 +16,14 @@ test "a won year lists its towns, and they come back as the list says" {
   expect text(tab, ".report h2") == "The rivers run" and tab.count(css(".route")) == 1
   expect label(tab, "G1") == "G1 lake, a mirage over stones"
 
+  // The route runs through D1, D2, E3, D4, D5, C6, D7, D8 and D9.
+  expect tab.attribute(css(".route .dots"), "d")
+    == "M323.3 775.0L366.6 700.0L409.9 625.0L366.6 550.0L323.3 475.0"
+      + "L280.0 400.0L323.3 325.0L366.6 250.0L323.3 175.0"
+
   // Kesavari is at B2, and Maranad at D2.
-  expect text(tab, "#watered").starts_with("Kesavari, Orupur, Tavadal")
-  expect text(tab, "#skipped").starts_with("Maranad, Nilisund")
+  expect text(tab, "#watered") == "Kesavari, Orupur, Tavadal and Chandivari"
+  expect text(tab, "#skipped") == "Maranad, Nilisund and Amakot"
   tab.click("Begin year 2")
   expect text(tab, ".calendar h2") == "Year 2 of 5 16 days left"
   expect tab.count(css("{tile("B2")} .pennant")) == 1
