@@ -27,7 +27,7 @@ These are proved, for the rules in site/src/rules and for calls that return:
 
 - **Ink never lies.** A wet edge shows a dye that's in the tile's true mixture, and what you can see never rules out the truth. One wet edge rules something out, and two leave only the truth. Two dry tiles with the same drawing look the same.
 - **The Dry always leaves a real route north.** A chain of real, touching tiles runs from the coast to the last row laid, whatever the Dry proposes and however many towns you skipped.
-- **The Dry can't change a laid tile.** No move within a year changes a tile's drawing, truth or ink.
+- **The Dry can't change a laid tile.** No move within a year changes a tile's drawing, truth or mixture of dyes.
 - **The Dry can't see your hand.** Playing the same card on the same tile leads to the same map, whatever else you hold. That claim doesn't cover a year's first three rows, which are laid by the same function. It's given only the map.
 - **Rain on real land rises as a weaker card,** unless it was a 1, and rain on a mirage never does. Your other cards stay as they were. A card above 1 is never lost to a tile that two wet edges show to be real.
 - **A real town that you skip is a mirage next year,** drawn as a town in the same place, once the map gets that far. One that you water is still real.

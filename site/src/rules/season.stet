@@ -94,6 +94,13 @@ pub fn Season.rain(edit self, place: Size, spot: Spot) {
     }
   }
 
+  // Rain is credited to the tile that it was played on, and to no other.
+  claim if succeeds {
+    every other, earlier in old @land.tiles {
+      @land.tiles.get(other)?.is_rained_on() == (earlier.is_rained_on() or other == spot)
+    }
+  }
+
   // Nobody can rain for free.
   claim if succeeds { @hand.sum() < old @hand.sum() }
 
