@@ -6,7 +6,7 @@ import ./cards { deal, pots_in_town }
 import ./dry { Cunning, Dry }
 import ./grid { Spot, all_spots }
 import ./land { Fate, Land }
-import ./season { Refusal, Season }
+import ./season { Refusal, Season, after_rain, after_wind }
 import ./winds { Wind }
 
 pub const last_year = 5
@@ -23,12 +23,23 @@ pub type Game {
   pub readonly season: Season,
   earlier: List<Harvest> = [],
 }
+  // Nothing that's dealt or played leaves a trace in the Dry, so it has only the map to go on.
+  claim @season.dry == dry_of_year(@seed, @year)
 
 // The hand and the Dry draw from separate streams, so neither follows from the other.
-fn begin_season(seed: u32, year: Year, take land: Land) -> Season {
-  var for_hand = random.stream(seed, 2 * year), for_dry = random.stream(seed, 2 * year + 1)
-  dry = Dry { seed: for_dry.below(Int.max_value()), cunning: Cunning.all[year - 1] }
-  Season(land, dry, deal(edit for_hand))
+fn dry_of_year(seed: u32, year: Year) -> Dry {
+  var rng = random.stream(seed, 2 * year + 1)
+  Dry { seed: rng.below(Int.max_value()), cunning: Cunning.all[year - 1] }
+}
+
+fn begin_season(seed: u32, year: Year, land: Land) -> Season {
+  claim identical(result.land.last_year, land.last_year)
+
+  // The Dry opens the year just as it would against an empty hand.
+  claim identical(result.without_hand(), Season(land, dry_of_year(seed, year), []).without_hand())
+
+  var rng = random.stream(seed, 2 * year)
+  Season(land, dry_of_year(seed, year), deal(edit rng))
 }
 
 pub fn Game.new(seed: u32) -> Game {
@@ -37,6 +48,7 @@ pub fn Game.new(seed: u32) -> Game {
 
 pub fn Game.play(edit self, move: Move) {
   claim if fails { identical(self, old self) }
+  claim @seed == old @seed
   claim if move != :next_year { @season.land.keeps_tiles_of(old @season.land) }
   claim if move != :next_year {
     identical(@season.land.last_year, old @season.land.last_year)
@@ -51,6 +63,17 @@ pub fn Game.play(edit self, move: Move) {
     }
   }
 
+  // The game adds nothing to a move, so what a season keeps from the Dry is kept from it here too.
+  claim if succeeds {
+    match move {
+      :rain(place, spot) =>
+        identical(some(@season.without_hand()), after_rain(old @season, place, spot))
+      :blow(wind) => identical(some(@season.without_hand()), after_wind(old @season, wind))
+      :mountains => identical(@season.land, old @season.land)
+      :next_year => identical(@season, begin_season(@seed, @year, old @season.land.next_year()))
+    }
+  }
+
   match move {
     :rain(place, spot) => @season.rain(place, spot)
     :mountains => @season.rain_on_mountains()
@@ -60,6 +83,16 @@ pub fn Game.play(edit self, move: Move) {
 }
 
 fn Game.turn_year(edit self) {
+  claim if succeeds {
+    identical(@season, begin_season(@seed, @year, old @season.land.next_year()))
+  }
+
+  claim if succeeds {
+    every spot: Spot {
+      @season.land.last_year.get(spot) == old @season.land.fate(spot)
+    }
+  }
+
   if not @season.is_over() { fail Refusal.season_not_over }
   year = Year.of(@year + 1) else fail Refusal.season_over
   @earlier.push(@harvest())

@@ -108,6 +108,12 @@ pub fn Land.dampen(edit self, spot: Spot, side: Side) {
   if edit @tiles.get(spot) is some(tile) { tile.dampen(side) }
 }
 
+pub fn Land.dampen_all(edit self, spots: [Spot], side: Side) {
+  claim @keeps_tiles_of(old self)
+
+  for spot in spots { @dampen(spot, side) }
+}
+
 // Leaves water on a tile, and wets the facing edge of each of its neighbors.
 pub fn Land.pour(edit self, spot: Spot, drops: Size) {
   claim @keeps_tiles_of(old self)

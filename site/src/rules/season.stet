@@ -125,7 +125,9 @@ pub fn Season.rain(edit self, place: Size, spot: Spot) {
 pub fn Season.rain_on_mountains(edit self) {
   claim succeeds == (not old @is_over() and old @reaches_mountains())
   claim if fails { identical(self, old self) } else { @ending() == :arrived }
-  claim identical(@land, old @land)
+  claim if succeeds {
+    identical(self, Season { ..old self, days_left: old @days_left - 1, has_arrived: true })
+  }
 
   if @is_over() { fail Refusal.season_over }
   if not @reaches_mountains() { fail Refusal.out_of_reach }
@@ -160,22 +162,50 @@ pub fn Season.blow(edit self, wind: Wind) {
   if @would_waste(wind) { fail Refusal.wasted_wind }
   _ = @winds.remove(place)
   match wind {
-    :fog => for spot in @fog_targets() { @land.dampen(spot, :south_west) }
+    :fog => @land.dampen_all(@fog_targets(), :south_west)
     :gale => @is_gale_blowing = true
-    :breeze => for edit card in @hand { card = min(strongest, card + 1) }
+    :breeze => @hand = @hand.map(card => Card(min(strongest, card + 1)))
   }
 }
 
-// Playing the same card on the same spot leads to the same map, whatever else is being held.
-pub proof fn dry_cannot_see_hand(season: Season, other_hand: List<Card>, place: Size, spot: Spot) {
-  require place < season.hand.size and other_hand.get(place) == season.hand[place]
-  claim identical(
-    land_after_rain(season, place, spot),
-    land_after_rain(Season { ..season, hand: other_hand }, place, spot),
-  )
+// All that's in the open, which includes the map and the Dry that will draw the rest of it.
+pub fn Season.without_hand(self) -> Season { Season { ..self, hand: [], winds: [] } }
+
+// Playing the same card on the same spot comes to the same thing, whatever else is being held. So
+// two seasons that differ only in that still do afterward, and this applies to their next move too.
+pub proof fn dry_cannot_see_hand(
+  season: Season,
+  hand: List<Card>,
+  winds: List<Wind>,
+  place: Size,
+  spot: Spot,
+) {
+  require place < season.hand.size and hand.get(place) == season.hand[place]
+  claim if after_rain(season, place, spot) returns one
+      and after_rain(Season { ..season, hand, winds }, place, spot) returns other {
+    identical(one, other)
+  }
 }
 
-fn land_after_rain(take season: Season, place: Size, spot: Spot) -> Land? {
+// The same goes for a wind that both can play.
+pub proof fn wind_does_not_show_hand(
+  season: Season,
+  hand: List<Card>,
+  winds: List<Wind>,
+  wind: Wind,
+) {
+  claim if after_wind(season, wind) is some(one)
+      and after_wind(Season { ..season, hand, winds }, wind) is some(other) {
+    identical(one, other)
+  }
+}
+
+pub fn after_rain(take season: Season, place: Size, spot: Spot) -> Season? {
   season.rain(place, spot) catch _ { return none }
-  season.land
+  season.without_hand()
+}
+
+pub fn after_wind(take season: Season, wind: Wind) -> Season? {
+  season.blow(wind) catch _ { return none }
+  season.without_hand()
 }
