@@ -54,6 +54,13 @@ pub fn Game.play(edit self, move: Move) {
     identical(@season.land.last_year, old @season.land.last_year)
   }
 
+  // What the ink has shown stays on the map for the rest of the year.
+  claim if move != :next_year {
+    every spot, tile in old @season.land.tiles {
+      every bleed in tile.bleeds() { @season.land.tiles.get(spot)?.bleeds().has(bleed) == true }
+    }
+  }
+
   // A real town is remembered as skipped if it had no rain, and is never lost if it had any.
   claim if succeeds and move == :next_year {
     every spot, tile in old @season.land.tiles {

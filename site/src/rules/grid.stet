@@ -58,3 +58,12 @@ pub fn Spot.is_town_site(self) -> Bool { @column % 2 == 1 }
 pub const all_spots: List<Spot> = List.filled_by(row_count * column_count, index => {
   Spot { row: index / column_count, column: index % column_count }
 })
+
+pub spec fn Spot.index(self) -> Int { @row * column_count + @column }
+
+// So a search of that list misses no spot, and a loop over it visits none twice.
+pub proof fn all_spots_are_in_order() {
+  claim all_spots.size == row_count * column_count
+  claim every at, spot in all_spots { spot.index() == at }
+  claim every spot: Spot { all_spots[spot.index()] == spot }
+}

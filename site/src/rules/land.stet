@@ -1,6 +1,8 @@
 // One year's map. The Dry only proposes rows, and this module decides what's laid, so the promises
 // here hold however the Dry plays.
-import ./grid { Column, Row, Side, Spot, all_spots, column_count, row_count }
+import ./grid {
+  Column, Row, Side, Spot, all_spots, all_spots_are_in_order, column_count, row_count,
+}
 import ./ink { real_kind }
 import ./tile { Sketch, Tile }
 
@@ -37,9 +39,10 @@ spec fn comes_back_as(sketch: Sketch, fate: Fate) -> Bool {
 
 pub fn Land.new() -> Land { Land {} }
 
-// Every tile of the earlier map is still here, with the same drawing, truth and ink.
+// Every tile of the earlier map is still here, with the same drawing, truth and ink, and is at
+// least as wet.
 pub spec fn Land.keeps_tiles_of(self, earlier: Land) -> Bool {
-  every spot, tile in earlier.tiles { @tiles.get(spot)?.sketch == tile.sketch }
+  every spot, tile in earlier.tiles { @tiles.get(spot) is some(now) and now.follows(tile) }
 }
 
 // This is none once the map has been drawn right up to the mountains.
@@ -88,6 +91,10 @@ fn lawful(wanted: Sketch, spot: Spot, fate: Fate?, is_on_route: Bool) -> Sketch 
 
 pub fn Land.lay(edit self, proposal: Proposal) {
   claim every spot, tile in old @tiles { @tiles.get(spot) == tile }
+  claim every spot, tile in @tiles {
+    (old @tiles).has(spot) or (tile.dampness == :dry and tile.water == 0)
+  }
+
   claim @route.size == min(row_count, old @route.size + 1)
   claim identical(@last_year, old @last_year)
 
@@ -104,6 +111,9 @@ pub fn Land.lay(edit self, proposal: Proposal) {
 
 pub fn Land.dampen(edit self, spot: Spot, side: Side) {
   claim @keeps_tiles_of(old self)
+  claim every other, tile in old @tiles {
+    @tiles.get(other) == if other == spot { tile.dampened(side) } else { tile }
+  }
 
   if edit @tiles.get(spot) is some(tile) { tile.dampen(side) }
 }
@@ -117,9 +127,30 @@ pub fn Land.dampen_all(edit self, spots: [Spot], side: Side) {
 // Leaves water on a tile, and wets the facing edge of each of its neighbors.
 pub fn Land.pour(edit self, spot: Spot, drops: Size) {
   claim @keeps_tiles_of(old self)
+  claim every other, tile in old @tiles {
+    @tiles.get(other) is some(now)
+      and now.water == tile.water + (if other == spot { drops } else { 0 })
+      and now.dampness
+        == if other.touches(spot) {
+          tile.dampened(other.side_toward(spot)).dampness
+        } else {
+          tile.dampness
+        }
+  }
 
   if edit @tiles.get(spot) is some(tile) { tile.water += drops }
-  for neighbor in all_spots {
+  spec watered = @tiles
+  proof all_spots_are_in_order()
+  for at, neighbor in all_spots {
+    invariant every other, tile in watered {
+      @tiles.get(other)
+        == if other.index() < at and other.touches(spot) {
+          tile.dampened(other.side_toward(spot))
+        } else {
+          tile
+        }
+    }
+
     if neighbor.touches(spot) { @dampen(neighbor, neighbor.side_toward(spot)) }
   }
 }

@@ -55,3 +55,11 @@ test "a downpour wets the facing edge of each neighbor, and nothing else" {
     (Spot { row: 1, column: 3 }, :one(:south_west)),
   ]
 }
+
+test "a tile keeps its wet edge when it's rained on, and gets no new one" {
+  var land = Land()
+  land.lay(row_of(:lake, :lake))
+  land.pour(Spot { row: 0, column: 3 }, 1)
+  land.pour(Spot { row: 0, column: 2 }, 1)
+  expect land.tiles.get(Spot { row: 0, column: 2 })?.dampness == :one(:east)
+}

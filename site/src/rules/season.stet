@@ -101,6 +101,14 @@ pub fn Season.rain(edit self, place: Size, spot: Spot) {
     }
   }
 
+  // Each neighbor gets one more wet edge, up to two, and no other tile gets any.
+  claim if succeeds {
+    every other, earlier in old @land.tiles {
+      wet_edges = earlier.bleeds().size + if other.touches(spot) { 1 } else { 0 }
+      @land.tiles.get(other) is some(now) and now.bleeds().size == min(2, wet_edges)
+    }
+  }
+
   // Nobody can rain for free.
   claim if succeeds { @hand.sum() < old @hand.sum() }
 

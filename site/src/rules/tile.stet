@@ -29,12 +29,30 @@ pub fn Tile.is_watered(self) -> Bool { @is_rained_on() and @sketch.kind.is_real 
 pub fn Tile.dampen(edit self, side: Side) {
   claim @bleeds().size == min(2, old @bleeds().size + 1)
   claim every bleed in old @bleeds() { @bleeds().has(bleed) }
+  claim old @bleeds().size == 2 or @bleeds().any(bleed => bleed.side == side)
+  claim @sketch == old @sketch and @water == old @water
 
   @dampness = match @dampness {
     :dry => :one(side)
     :one(wet) => :two(wet, if wet == side { next_side(side) } else { side })
     :two(first, second) => :two(first, second)
   }
+}
+
+pub fn Tile.dampened(take self, side: Side) -> Tile {
+  @dampen(side)
+  self
+}
+
+// It's the same tile, and nothing on it has dried.
+pub spec fn Tile.follows(self, earlier: Tile) -> Bool {
+  keeps_wet_edges = match (earlier.dampness, @dampness) {
+    (:dry, _) => true
+    (:one(wet), :two(first, _)) => first == wet
+    else => @dampness == earlier.dampness
+  }
+
+  @sketch == earlier.sketch and @water >= earlier.water and keeps_wet_edges
 }
 
 // A wet edge, and the dye that has crept out of it.
