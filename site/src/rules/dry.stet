@@ -27,6 +27,7 @@ pub const rows_ahead = 3
 pub fn Dry.draw_ahead(self, edit land: Land) {
   claim land.keeps_tiles_of(old land)
   claim every spot, tile in old land.tiles { land.tiles.get(spot) == tile }
+  claim every spot, tile in land.tiles { (old land.tiles).has(spot) or tile.is_untouched() }
 
   for _ in land.route.size..land.rows_crossed() + rows_ahead {
     row = land.next_row() else return

@@ -45,6 +45,12 @@ pub spec fn Land.keeps_tiles_of(self, earlier: Land) -> Bool {
   every spot, tile in earlier.tiles { @tiles.get(spot) is some(now) and now.follows(tile) }
 }
 
+// The tile here is real, and rain has fallen on it. Claims say this in place of `is_watered`, so
+// that they'd catch a slip there.
+pub spec fn Land.holds_rain(self, spot: Spot) -> Bool {
+  @tiles.get(spot) is some(tile) and tile.water > 0 and tile.sketch.kind is :lake | :forest | :town
+}
+
 // This is none once the map has been drawn right up to the mountains.
 pub fn Land.next_row(self) -> Row? { Row.of(@route.size) }
 
@@ -91,9 +97,7 @@ fn lawful(wanted: Sketch, spot: Spot, fate: Fate?, is_on_route: Bool) -> Sketch 
 
 pub fn Land.lay(edit self, proposal: Proposal) {
   claim every spot, tile in old @tiles { @tiles.get(spot) == tile }
-  claim every spot, tile in @tiles {
-    (old @tiles).has(spot) or (tile.dampness == :dry and tile.water == 0)
-  }
+  claim every spot, tile in @tiles { (old @tiles).has(spot) or tile.is_untouched() }
 
   claim @route.size == min(row_count, old @route.size + 1)
   claim identical(@last_year, old @last_year)

@@ -1,7 +1,7 @@
 // One year's monsoon, from the sea to the mountains.
 import ./cards { Card, drops_kept, pots_in_town, risen, strongest }
 import ./dry { Dry }
-import ./grid { Spot, all_spots, column_count, row_count }
+import ./grid { Spot, all_spots, all_spots_are_in_order, column_count, row_count }
 import ./ink { real_kind }
 import ./land { Land }
 import ./winds { Wind, gift_at }
@@ -28,6 +28,10 @@ pub type Season {
   pub readonly is_gale_blowing: Bool = false,
   has_arrived: Bool = false,
 }
+  // A year is never won without rain on real land in the far north.
+  claim if @has_arrived {
+    any spot: Spot { spot.row >= row_count - 2 and @land.holds_rain(spot) }
+  }
 
 // Spray from the sea wets both southern edges of the coast, so the first step is never a guess.
 pub fn Season.new(take land: Land, dry: Dry, take hand: List<Card>) -> Season {
@@ -41,6 +45,9 @@ pub fn Season.new(take land: Land, dry: Dry, take hand: List<Card>) -> Season {
 }
 
 pub fn Season.ending(self) -> Ending? {
+  claim (result == :arrived) == @has_arrived
+  claim (result is none) == (not @has_arrived and @days_left > 0 and @hand.size > 0)
+
   if @has_arrived { return :arrived }
   if @days_left == 0 { return :out_of_days }
   if @hand.is_empty() { return :out_of_rain }
@@ -53,18 +60,38 @@ fn Season.reach(self) -> Int {
   if @is_gale_blowing { 2 } else { 1 }
 }
 
-// Rain can fall within reach of the sea or of any watered land.
+// Rain can fall on the coast, or on or beside real land that has had some. A gale adds a step.
+spec fn Season.is_within_reach(self, spot: Spot) -> Bool {
+  steps = if @is_gale_blowing { 2 } else { 1 }
+  spot.row < steps or any from: Spot { @land.holds_rain(from) and from.steps_to(spot) <= steps }
+}
+
 fn Season.reaches(self, spot: Spot) -> Bool {
+  claim result == @is_within_reach(spot)
+
+  proof all_spots_are_in_order()
   spot.row < @reach()
     or all_spots.any(from => from.steps_to(spot) <= @reach() and @land.is_watered(from))
 }
 
 pub fn Season.reaches_mountains(self) -> Bool {
+  claim result == any from: Spot {
+    @land.holds_rain(from)
+      and (from.row == row_count - 1 or (@is_gale_blowing and from.row == row_count - 2))
+  }
+
+  proof all_spots_are_in_order()
   all_spots.any(from => from.row + @reach() >= row_count and @land.is_watered(from))
 }
 
 // Why rain can't fall on this spot now, or none if it can.
 pub fn Season.refusal_at(self, spot: Spot) -> Refusal? {
+  claim (result is none)
+    == (not @is_over()
+      and @is_within_reach(spot)
+      and @land.tiles.get(spot) is some(target)
+      and (target.water == 0 or target.sketch.kind.is_real))
+
   if @is_over() { return :season_over }
   tile = @land.tiles.get(spot) else return :out_of_reach
   if tile.is_rained_on() and not tile.is_watered() { return :dissolved }
@@ -91,6 +118,21 @@ pub fn Season.rain(edit self, place: Size, spot: Spot) {
     if target.sight().bleeds.size == 2
         and target.sight().could_be(real_kind(target.sight().drawing)) {
       @hand.size == old @hand.size
+    }
+  }
+
+  // The monsoon gains ground only where it rained, and only if that's real.
+  claim if succeeds and old @land.tiles.get(spot) is some(target) {
+    every other: Spot {
+      @land.holds_rain(other)
+        == ((old @land).holds_rain(other) or (other == spot and target.sketch.kind.is_real))
+    }
+  }
+
+  // Rain on a mirage brings nothing into reach, least of all the mountains.
+  claim if succeeds and old @land.tiles.get(spot)?.sketch.kind.is_real == false {
+    (old @reaches_mountains() or not @reaches_mountains()) and every other: Spot {
+      (old self).is_within_reach(other) or not @is_within_reach(other)
     }
   }
 

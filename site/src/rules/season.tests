@@ -130,3 +130,12 @@ test "a gale leaps from the sea, and to the mountains" {
   season.blow(:gale)
   expect season.reaches_mountains() and season.refusal_at(behind_coast) is none
 }
+
+test "a mirage in the last row doesn't lead to the mountains" {
+  var season = sample([9, 9, 9])
+  for row in 0..row_count - 1 { season.rain(row % 2, Spot { row, column: 2 }) }
+  season.rain(2, Spot { row: 8, column: 3 })
+  expect season.rain_on_mountains() fails Refusal.out_of_reach
+  season.rain(0, Spot { row: 8, column: 2 })
+  expect season.rain_on_mountains() succeeds
+}

@@ -44,6 +44,8 @@ pub fn Tile.dampened(take self, side: Side) -> Tile {
   self
 }
 
+pub spec fn Tile.is_untouched(self) -> Bool { @dampness == :dry and @water == 0 }
+
 // It's the same tile, and nothing on it has dried.
 pub spec fn Tile.follows(self, earlier: Tile) -> Bool {
   keeps_wet_edges = match (earlier.dampness, @dampness) {
