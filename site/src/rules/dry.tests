@@ -48,3 +48,17 @@ test "one wet edge never gives the Old Master away" {
   expect many_mirages(:tempter).any(sketch => not innocent_dyes(sketch).0)
   expect many_mirages(:master).all(sketch => innocent_dyes(sketch).0)
 }
+
+test "each trick shows from its own year on, and not before" {
+  year = each(1, 2, 3, 4, 5)
+  cunning = Cunning.all[year - 1]
+  (drawn, rows) = (many_mirages(cunning), many_rows(cunning, rained_column: 0))
+  expect drawn.all(sketch => innocent_dyes(sketch) != (false, false)) == (year >= 2)
+
+  // An ambush should put about 90 more mirages near the monsoon than far from it.
+  near = rows.count(row => not row[0].kind.is_real)
+  far = rows.count(row => not row[6].kind.is_real)
+  expect (near - far > 45) == (year >= 3)
+  expect (2 * drawn.count(sketch => sketch.drawing == :lake) > drawn.size) == (year >= 4)
+  expect drawn.all(sketch => innocent_dyes(sketch).0) == (year == 5)
+}

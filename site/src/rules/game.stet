@@ -25,6 +25,9 @@ pub type Game {
 }
   // Nothing that's dealt or played leaves a trace in the Dry, so it has only the map to go on.
   claim @season.dry == dry_of_year(@seed, @year)
+  // The Dry learns one trick each year.
+  claim Int(@season.dry.cunning) == @year - 1
+  claim @earlier.size == @year - 1
 
 // The hand and the Dry draw from separate streams, so neither follows from the other.
 fn dry_of_year(seed: u32, year: Year) -> Dry {
@@ -52,6 +55,13 @@ pub fn Game.play(edit self, move: Move) {
   claim if move != :next_year { @season.land.keeps_tiles_of(old @season.land) }
   claim if move != :next_year {
     identical(@season.land.last_year, old @season.land.last_year)
+  }
+
+  // A year goes into the score once, when it's over, and is never changed there.
+  claim if succeeds and move == :next_year {
+    old @season.is_over() and @earlier == old @earlier + [old @harvest()]
+  } else {
+    @earlier == old @earlier
   }
 
   // What the ink has shown stays on the map for the rest of the year.
@@ -90,6 +100,7 @@ pub fn Game.play(edit self, move: Move) {
 }
 
 fn Game.turn_year(edit self) {
+  claim succeeds == (old @season.is_over() and old @year < last_year)
   claim if succeeds {
     identical(@season, begin_season(@seed, @year, old @season.land.next_year()))
   }
@@ -109,6 +120,16 @@ fn Game.turn_year(edit self) {
 
 // This year's, so far.
 pub fn Game.harvest(self) -> Harvest {
+  claim result.has_arrived == (@season.ending() == :arrived)
+  claim result.pots == @season.land.tiles.values().sum(tile => {
+    if tile.sketch.kind == :town { min(tile.water, 3) } else { 0 }
+  })
+
+  // Rain on false towns scores nothing.
+  claim if every _, tile in @season.land.tiles { tile.water == 0 or not tile.sketch.kind.is_real } {
+    result.pots == 0
+  }
+
   towns = @season.land.tiles.values().filter(tile => tile.sketch.kind == :town)
   pots = towns.sum(town => min(town.water, pots_in_town))
   Harvest { has_arrived: @season.ending() == :arrived, pots }

@@ -23,6 +23,17 @@ test "every town skipped in one year is a false town in the next" {
   }
 }
 
+test "each year brings the next trick, whether the last was won or lost" {
+  var game = Game(1), met = List<Cunning>()
+  reads_ink = each(true, false)
+  while not game.is_over() {
+    game.play(choose_move(game.season, reads_ink))
+    if game.season.is_over() { met.push(game.season.dry.cunning) }
+  }
+
+  expect met == [:careless, :forger, :ambusher, :tempter, :master]
+}
+
 fn years_won_of_100(reads_ink: Bool) -> Int {
   List.filled_by(20, seed => play_through(u32(seed), reads_ink).years_won()).sum()
 }
