@@ -1,6 +1,7 @@
 // A rain card is just its strength, in drops.
 import random { Rng }
 
+import ./grid { row_count }
 import ./ink { Kind }
 
 pub const strongest = 9
@@ -23,6 +24,7 @@ pub fn drops_kept(card: Card, kind: Kind) -> Card {
 pub fn risen(card: Card, kind: Kind) -> Card? {
   claim (result is not none) == (kind.is_real and card > 1)
   claim if result is some(weaker) { weaker < card }
+  claim if result is some(weaker) { sure_plays(weaker) >= sure_plays(card) - 1 }
 
   Card.of(card - drops_kept(card, kind))
 }
@@ -35,8 +37,21 @@ pub table card_name(card: Card) -> Str {
   else  => "Deluge"
 }
 
+// How many times a card can be played on real land, if it always falls on the thirstiest.
+pub spec fn sure_plays(card: Card) -> Int {
+  match card {
+    1 => 1
+    2..=3 => 2
+    4..=7 => 3
+    else => 4
+  }
+}
+
 // Every hand holds the same water, shared out differently among its cards.
 pub fn deal(edit rng: Rng) -> List<Card> {
+  // That's enough for every row and the mountains.
+  claim result.sum(sure_plays) > row_count
+
   hands: List<List<Card>> = [
     [2, 4, 6, 8, 9],
     [3, 4, 6, 7, 9],

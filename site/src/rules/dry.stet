@@ -1,7 +1,7 @@
 // The opponent. It's given the map and nothing else, so it has no way to see the monsoon's hand.
 import random { Rng }
 
-import ./grid { Column, Row, Spot, all_spots, column_count }
+import ./grid { Column, Row, Spot, all_spots, column_count, row_count }
 import ./ink { Drawing, Kind, real_kind }
 import ./land { Land, Proposal }
 import ./tile { Sketch }
@@ -28,6 +28,8 @@ pub fn Dry.draw_ahead(self, edit land: Land) {
   claim land.keeps_tiles_of(old land)
   claim every spot, tile in old land.tiles { land.tiles.get(spot) == tile }
   claim every spot, tile in land.tiles { (old land.tiles).has(spot) or tile.is_untouched() }
+  claim land.route.size == max(old land.route.size, min(row_count, old land.rows_crossed() + 3))
+  claim every at, spot in old land.route { land.route[at] == spot }
 
   for _ in land.route.size..land.rows_crossed() + rows_ahead {
     row = land.next_row() else return

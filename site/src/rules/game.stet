@@ -2,9 +2,9 @@
 import json { Json }
 import random
 
-import ./cards { deal, pots_in_town }
+import ./cards { deal, pots_in_town, sure_plays }
 import ./dry { Cunning, Dry }
-import ./grid { Spot, all_spots }
+import ./grid { Spot, all_spots, row_count }
 import ./land { Fate, Land }
 import ./season { Refusal, Season, after_rain, after_wind }
 import ./winds { Wind }
@@ -145,4 +145,23 @@ pub fn Game.is_over(self) -> Bool { @year == last_year and @season.is_over() }
 
 pub fn Game.towns(self, fate: Fate) -> List<Spot> {
   all_spots.filter(spot => @season.land.fate(spot) == fate)
+}
+
+// Every year can be won, whatever became of last year's towns. Someone who knew the route would
+// find each step drawn and in reach, and have enough rain and days.
+pub fn route_wins_year(seed: u32, year: Year, land: Land) -> Bool {
+  claim succeeds and result
+
+  var season = begin_season(seed, year, land)
+  for row in 0..row_count {
+    invariant not season.is_over() and season.days_left > row_count - row
+    invariant season.hand.sum(sure_plays) > row_count - row
+    invariant row == 0
+      or (season.land.route.get(row - 1) is some(last) and season.land.holds_rain(last))
+
+    season.rain(0, season.land.route.get(row) else return false)
+  }
+
+  season.rain_on_mountains()
+  season.ending() == :arrived
 }

@@ -61,6 +61,10 @@ pub fn Land.is_remembered(self, spot: Spot) -> Bool { @last_year.get(spot) == :w
 
 // How many rows north the monsoon has come.
 pub fn Land.rows_crossed(self) -> Int {
+  claim every spot: Spot { spot.row < result or not @holds_rain(spot) }
+  claim result == 0 or any spot: Spot { spot.row == result - 1 and @holds_rain(spot) }
+
+  proof all_spots_are_in_order()
   northmost = all_spots.last_where(spot => @is_watered(spot)) else return 0
   northmost.row + 1
 }
@@ -100,6 +104,7 @@ pub fn Land.lay(edit self, proposal: Proposal) {
   claim every spot, tile in @tiles { (old @tiles).has(spot) or tile.is_untouched() }
 
   claim @route.size == min(row_count, old @route.size + 1)
+  claim every at, spot in old @route { @route[at] == spot }
   claim identical(@last_year, old @last_year)
 
   row = @next_row() else return

@@ -28,6 +28,11 @@ pub type Season {
   pub readonly is_gale_blowing: Bool = false,
   has_arrived: Bool = false,
 }
+  // The Dry has always drawn three rows beyond the sea and the monsoon, if there's room for them.
+  claim @land.route.size >= 3
+  claim every spot: Spot {
+    not @land.holds_rain(spot) or @land.route.size >= min(row_count, spot.row + 4)
+  }
   // A year is never won without rain on real land in the far north.
   claim if @has_arrived {
     any spot: Spot { spot.row >= row_count - 2 and @land.holds_rain(spot) }
@@ -103,6 +108,8 @@ pub fn Season.rain(edit self, place: Size, spot: Spot) {
   claim succeeds == (old @refusal_at(spot) is none and place < old @hand.size)
   claim if fails { identical(self, old self) } else { @days_left == old @days_left - 1 }
   claim @land.keeps_tiles_of(old @land)
+
+  claim every row, step in old @land.route { @land.route.get(row) == step }
 
   // Only the card that was played changes, and what's really on the tile decides how.
   claim if succeeds and old @land.tiles.get(spot) is some(target) {

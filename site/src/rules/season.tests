@@ -2,7 +2,8 @@ import random
 
 import ./dry { Cunning }
 import ./grid { Row }
-import ./land { Proposal }
+import ./ink { Drawing }
+import ./land { Fate, Proposal }
 import ./tile { Sketch }
 
 // Each row of this map has a lake, a town, a forest, and then four false lakes.
@@ -73,6 +74,48 @@ test "someone who knew the route would always arrive" (seed: Int, cunning: Cunni
   for row in 0..row_count { season.rain(0, season.land.route[row]) }
   season.rain_on_mountains()
   expect season.ending() == :arrived
+}
+
+// A blank map that remembers a town of this fate at each of the 27 sites.
+fn land_after(fates: [Fate?]) -> Land {
+  var land = Land()
+  for row in 0..row_count {
+    sketches = List.filled_by(column_count, column => {
+      has_town = column % 2 == 1 and fates[3 * row + column / 2] is not none
+      drawing: Drawing = if has_town { :town } else { :lake }
+      Sketch { kind: real_kind(drawing), drawing }
+    })
+
+    land.lay(Proposal { sketches, route_column: 0 })
+  }
+
+  for at, site in all_spots.filter(spot => spot.is_town_site()) {
+    if fates[at] == :watered { land.pour(site, 1) }
+  }
+
+  land.next_year()
+}
+
+fn follow_route(take season: Season) -> Ending? {
+  for row in 0..row_count { season.rain(0, season.land.route[row]) }
+  season.rain_on_mountains()
+  season.ending()
+}
+
+test "the route leads north whatever became of last year's towns" (dry: Dry, fates: [Fate?; 27]) {
+  land = land_after(fates)
+  expect land.last_year.values() == fates.filter_map(fate => fate)
+  var rng = random.new(dry.seed)
+  expect follow_route(Season(land, dry, cards.deal(edit rng))) == :arrived
+}
+
+test "the route leads north when every site has a town, and they all had the same fate" {
+  land = land_after(List<Fate?>.filled(27, each(Fate.watered, :skipped)))
+  for seed in 0..20 {
+    var rng = random.new(seed)
+    dry = Dry { seed, cunning: Cunning.all[seed % 5] }
+    expect follow_route(Season(land, dry, cards.deal(edit rng))) == :arrived
+  }
 }
 
 test "the Dry lays the same map whatever else is in the hand" (dry: Dry, held_back: List<Card>) {
