@@ -129,8 +129,19 @@ pub fn Land.dampen(edit self, spot: Spot, side: Side) {
 
 pub fn Land.dampen_all(edit self, spots: [Spot], side: Side) {
   claim @keeps_tiles_of(old self)
+  claim every spot, tile in old @tiles {
+    @tiles.get(spot) == if spots.has(spot) { tile.dampened(side) } else { tile }
+  }
 
-  for spot in spots { @dampen(spot, side) }
+  proof all_spots_are_in_order()
+  for at, spot in all_spots {
+    invariant every other, tile in old @tiles {
+      @tiles.get(other)
+        == if other.index() < at and spots.has(other) { tile.dampened(side) } else { tile }
+    }
+
+    if spots.has(spot) { @dampen(spot, side) }
+  }
 }
 
 // Leaves water on a tile, and wets the facing edge of each of its neighbors.

@@ -158,8 +158,23 @@ pub fn Season.rain(edit self, place: Size, spot: Spot) {
     }
   }
 
-  // Nobody can rain for free.
+  // Nobody can rain for free, and every drop that leaves the hand stays on the tile.
   claim if succeeds { @hand.sum() < old @hand.sum() }
+  claim if succeeds
+      and old @land.tiles.get(spot) is some(target)
+      and @land.tiles.get(spot) is some(now) {
+    now.water + @hand.sum() == target.water + old @hand.sum()
+  }
+
+  // A gale lasts for one rain. Only a real town sends a wind, and only as its third pot fills.
+  claim if succeeds { not @is_gale_blowing }
+  claim if old @land.tiles.get(spot) is some(target) and @land.tiles.get(spot) is some(now) {
+    if target.sketch.kind == :town and target.water < 3 and now.water >= 3 {
+      @winds == old @winds + [gift_at(spot)]
+    } else {
+      @winds == old @winds
+    }
+  }
 
   if @refusal_at(spot) is some(refusal) { fail refusal }
   card = @hand.get(place) else fail Refusal.no_such_card
@@ -194,6 +209,15 @@ pub fn Season.rain_on_mountains(edit self) {
 
 // The tiles in reach whose ink still has something to tell.
 fn Season.fog_targets(self) -> List<Spot> {
+  claim every spot: Spot {
+    result.has(spot)
+      == (@is_within_reach(spot)
+        and @land.tiles.get(spot) is some(target)
+        and target.water == 0
+        and target.dampness is not :two(_, _))
+  }
+
+  proof all_spots_are_in_order()
   all_spots.filter(spot => {
     tile = @land.tiles.get(spot) else return false
     not tile.is_rained_on() and tile.bleeds().size < 2 and @reaches(spot)
@@ -213,6 +237,23 @@ pub fn Season.blow(edit self, wind: Wind) {
   claim if fails { identical(self, old self) } else { @winds.size == old @winds.size - 1 }
   claim @land.keeps_tiles_of(old @land)
   claim @days_left == old @days_left and @hand.size == old @hand.size
+  claim succeeds == old (not @is_over() and @winds.has(wind) and not @would_waste(wind))
+  claim if succeeds { is_permutation(@winds + [wind], old @winds) }
+
+  // Each wind does its own job, and none of the others'.
+  claim if succeeds { @is_gale_blowing == (old @is_gale_blowing or wind == :gale) }
+  claim if succeeds {
+    every at, card in old @hand {
+      @hand[at] == if wind == :breeze { min(9, card + 1) } else { card }
+    }
+  }
+
+  claim if succeeds {
+    every spot, tile in old @land.tiles {
+      is_in_fog = wind == :fog and tile.water == 0 and (old self).is_within_reach(spot)
+      @land.tiles.get(spot) == if is_in_fog { tile.dampened(:south_west) } else { tile }
+    }
+  }
 
   if @is_over() { fail Refusal.season_over }
   place = @winds.find(wind) else fail Refusal.no_such_card
