@@ -80,6 +80,18 @@ pub fn Game.play(edit self, move: Move) {
     }
   }
 
+  // Nothing else that was laid is remembered, so rain on a false town doesn't make it real. A town
+  // of last year's that the map never reached counts as skipped.
+  claim if succeeds and move == :next_year {
+    every spot: Spot {
+      fate = @season.land.last_year.get(spot)
+      match old @season.land.tiles.get(spot) {
+        some(tile) => tile.sketch.kind == :town or fate is none
+        none => if old @season.land.last_year.has(spot) { fate == :skipped } else { fate is none }
+      }
+    }
+  }
+
   // The game adds nothing to a move, so what a season keeps from the Dry is kept from it here too.
   claim if succeeds {
     match move {

@@ -186,6 +186,7 @@ pub fn Land.fate(self, spot: Spot) -> Fate? {
 // A blank map that remembers this one's towns.
 pub fn Land.next_year(self) -> Land {
   claim every spot: Spot { result.last_year.get(spot) == @fate(spot) }
+  claim result.route.is_empty()
 
   var last_year = Map<Spot, Fate>()
   known = @tiles.keys() + @last_year.keys()

@@ -40,8 +40,17 @@ pub type Season {
 
 // Spray from the sea wets both southern edges of the coast, so the first step is never a guess.
 pub fn Season.new(take land: Land, dry: Dry, take hand: List<Card>) -> Season {
+  claim every spot, tile in result.land.tiles { spot.row > 0 or tile.bleeds().size == 2 }
+  claim every spot, tile in result.land.tiles {
+    (old land.tiles).has(spot) or (tile.water == 0 and (spot.row == 0 or tile.dampness == :dry))
+  }
+
   dry.draw_ahead(edit land)
   for column in 0..column_count {
+    invariant every spot, tile in land.tiles {
+      spot.row > 0 or spot.column >= column or tile.dampness is :two(_, _)
+    }
+
     land.dampen(Spot { row: 0, column }, :south_west)
     land.dampen(Spot { row: 0, column }, :south_east)
   }
