@@ -36,9 +36,7 @@ pub var news: Text? = none
 
 fn new_seed() -> u32 { u32(Random.below(1_000_000_000)) }
 
-pub fn sight_at(spot: Spot) -> Sight? {
-  @season.land.tiles.get(spot)?.sight(is_season_over: @season.is_over())
-}
+pub fn sight_at(spot: Spot) -> Sight? { @season.sight_at(spot) }
 
 pub fn look_at(spot: Spot) { @pointed_at = spot }
 pub fn choose(chosen: Size) { @place = chosen }

@@ -155,7 +155,11 @@ pub fn Game.pots_filled(self) -> Int { @earlier.sum(year => year.pots) + @harves
 pub fn Game.years_won(self) -> Int { @finished_years().count(year => year.has_arrived) }
 pub fn Game.is_over(self) -> Bool { @year == last_year and @season.is_over() }
 
+// This is empty until the year is over, since it tells the real towns from the false ones.
 pub fn Game.towns(self, fate: Fate) -> List<Spot> {
+  claim @season.is_over() or result.is_empty()
+
+  if not @season.is_over() { return [] }
   all_spots.filter(spot => @season.land.fate(spot) == fate)
 }
 

@@ -1,5 +1,6 @@
 // One year's map. The Dry only proposes rows, and this module decides what's laid, so the promises
-// here hold however the Dry plays.
+// here hold however the Dry plays. Whatever could give a mirage away is internal to this folder, so
+// that the page can't read it.
 import ./grid {
   Column, Row, Side, Spot, all_spots, all_spots_are_in_order, column_count, row_count,
 }
@@ -14,9 +15,9 @@ pub data Proposal { sketches: List<Sketch>, route_column: Column }
   where sketches.size == column_count
 
 pub type Land {
-  pub readonly tiles: Map<Spot, Tile> = Map(),
+  internal readonly tiles: Map<Spot, Tile> = Map(),
   // The real route north, with one spot in each row that's been laid.
-  pub readonly route: List<Spot> = [],
+  internal readonly route: List<Spot> = [],
   pub readonly last_year: Map<Spot, Fate> = Map(),
 }
   claim @route.size <= row_count
@@ -54,10 +55,16 @@ pub spec fn Land.holds_rain(self, spot: Spot) -> Bool {
 // This is none once the map has been drawn right up to the mountains.
 pub fn Land.next_row(self) -> Row? { Row.of(@route.size) }
 
+pub fn Land.last_row(self) -> Row? { Row.of(@route.size - 1) }
+
 pub fn Land.is_watered(self, spot: Spot) -> Bool { @tiles.get(spot)?.is_watered() else false }
 
 // Whether a town here was watered last year, and so is known to be real.
-pub fn Land.is_remembered(self, spot: Spot) -> Bool { @last_year.get(spot) == :watered }
+pub fn Land.is_remembered(self, spot: Spot) -> Bool {
+  claim if result and @tiles.get(spot) is some(tile) { tile.sketch.kind == :town }
+
+  @last_year.get(spot) == :watered
+}
 
 // How many rows north the monsoon has come.
 pub fn Land.rows_crossed(self) -> Int {
@@ -69,7 +76,7 @@ pub fn Land.rows_crossed(self) -> Int {
   northmost.row + 1
 }
 
-pub fn Land.can_carry_route(self, spot: Spot) -> Bool {
+internal fn Land.can_carry_route(self, spot: Spot) -> Bool {
   @last_year.get(spot) != :skipped and (@route.last()?.touches(spot) else true)
 }
 
@@ -99,7 +106,7 @@ fn lawful(wanted: Sketch, spot: Spot, fate: Fate?, is_on_route: Bool) -> Sketch 
   Sketch { ..wanted, kind, drawing }
 }
 
-pub fn Land.lay(edit self, proposal: Proposal) {
+internal fn Land.lay(edit self, proposal: Proposal) {
   claim every spot, tile in old @tiles { @tiles.get(spot) == tile }
   claim every spot, tile in @tiles { (old @tiles).has(spot) or tile.is_untouched() }
 
@@ -118,7 +125,7 @@ pub fn Land.lay(edit self, proposal: Proposal) {
   @route.push(step)
 }
 
-pub fn Land.dampen(edit self, spot: Spot, side: Side) {
+internal fn Land.dampen(edit self, spot: Spot, side: Side) {
   claim @keeps_tiles_of(old self)
   claim every other, tile in old @tiles {
     @tiles.get(other) == if other == spot { tile.dampened(side) } else { tile }
@@ -127,7 +134,7 @@ pub fn Land.dampen(edit self, spot: Spot, side: Side) {
   if edit @tiles.get(spot) is some(tile) { tile.dampen(side) }
 }
 
-pub fn Land.dampen_all(edit self, spots: [Spot], side: Side) {
+internal fn Land.dampen_all(edit self, spots: [Spot], side: Side) {
   claim @keeps_tiles_of(old self)
   claim every spot, tile in old @tiles {
     @tiles.get(spot) == if spots.has(spot) { tile.dampened(side) } else { tile }
@@ -145,7 +152,7 @@ pub fn Land.dampen_all(edit self, spots: [Spot], side: Side) {
 }
 
 // Leaves water on a tile, and wets the facing edge of each of its neighbors.
-pub fn Land.pour(edit self, spot: Spot, drops: Size) {
+internal fn Land.pour(edit self, spot: Spot, drops: Size) {
   claim @keeps_tiles_of(old self)
   claim every other, tile in old @tiles {
     @tiles.get(other) is some(now)
@@ -177,14 +184,14 @@ pub fn Land.pour(edit self, spot: Spot, drops: Size) {
 
 // What this year has done to the real town at a spot, if there is one. A town that's beyond the
 // last row laid got no rain either, and one that's owed as a mirage is still owed.
-pub fn Land.fate(self, spot: Spot) -> Fate? {
+internal fn Land.fate(self, spot: Spot) -> Fate? {
   tile = @tiles.get(spot) else return if @last_year.has(spot) { :skipped } else { none }
   if tile.sketch.kind != :town { return none }
   if tile.is_rained_on() { :watered } else { :skipped }
 }
 
 // A blank map that remembers this one's towns.
-pub fn Land.next_year(self) -> Land {
+internal fn Land.next_year(self) -> Land {
   claim every spot: Spot { result.last_year.get(spot) == @fate(spot) }
   claim result.route.is_empty()
 

@@ -4,6 +4,7 @@ import ./dry { Dry }
 import ./grid { Spot, all_spots, all_spots_are_in_order, column_count, row_count }
 import ./ink { real_kind }
 import ./land { Land }
+import ./tile { Sight }
 import ./winds { Wind, gift_at }
 
 pub const days_in_season = 16
@@ -69,6 +70,24 @@ pub fn Season.ending(self) -> Ending? {
 }
 
 pub fn Season.is_over(self) -> Bool { @ending() is not none }
+
+// This is the page's only way to look at a tile.
+pub fn Season.sight_at(self, spot: Spot) -> Sight? {
+  claim (result is none) == not @land.tiles.has(spot)
+  claim if result is some(sight) and @land.tiles.get(spot) is some(tile) {
+    sight.could_be(tile.sketch.kind)
+      and sight.bleeds == tile.bleeds()
+      and (sight.revealed is not none) == (tile.water > 0 or @is_over())
+  }
+
+  @land.tiles.get(spot)?.sight(is_season_over: @is_over())
+}
+
+pub fn Season.revealed_route(self) -> List<Spot>? {
+  claim if @is_over() { result == some(@land.route) } else { result is none }
+
+  if @is_over() { @land.route } else { none }
+}
 
 fn Season.reach(self) -> Int {
   if @is_gale_blowing { 2 } else { 1 }
@@ -275,8 +294,18 @@ pub fn Season.blow(edit self, wind: Wind) {
   }
 }
 
-// All that's in the open, which includes the map and the Dry that will draw the rest of it.
-pub fn Season.without_hand(self) -> Season { Season { ..self, hand: [], winds: [] } }
+// Being refused is free, so it mustn't tell two maps apart if they look the same.
+pub proof fn refusals_tell_nothing(season: Season, other: Season, spot: Spot) {
+  require season.is_over() == other.is_over() and season.is_gale_blowing == other.is_gale_blowing
+  require every seen: Spot { season.sight_at(seen) == other.sight_at(seen) }
+  claim season.refusal_at(spot) == other.refusal_at(spot)
+  claim season.reaches_mountains() == other.reaches_mountains()
+
+  prove every seen: Spot { season.land.holds_rain(seen) == other.land.holds_rain(seen) }
+}
+
+// All that the Dry may know, which includes the map and the Dry itself.
+internal fn Season.without_hand(self) -> Season { Season { ..self, hand: [], winds: [] } }
 
 // Playing the same card on the same spot comes to the same thing, whatever else is being held. So
 // two seasons that differ only in that still do afterward, and this applies to their next move too.
@@ -307,12 +336,12 @@ pub proof fn wind_does_not_show_hand(
   }
 }
 
-pub fn after_rain(take season: Season, place: Size, spot: Spot) -> Season? {
+internal fn after_rain(take season: Season, place: Size, spot: Spot) -> Season? {
   season.rain(place, spot) catch _ { return none }
   season.without_hand()
 }
 
-pub fn after_wind(take season: Season, wind: Wind) -> Season? {
+internal fn after_wind(take season: Season, wind: Wind) -> Season? {
   season.blow(wind) catch _ { return none }
   season.without_hand()
 }

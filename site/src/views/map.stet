@@ -4,7 +4,7 @@ import ../art/lettering { Letters }
 import ../art/shapes
 import ../art/tile_art { TileArt }
 import ../play
-import ../rules/grid { Row, Spot, all_spots }
+import ../rules/grid { Spot, all_spots }
 import ../rules/season { days_in_season }
 import ../rules/tile { Sight }
 import ../words
@@ -28,17 +28,17 @@ pub view Continent() {
       </g>
     }
     <LensRing/>
-    if play.season.is_over() { <RealRoute/> }
+    if play.season.revealed_route() is some(route) { <RealRoute route={route}/> }
     if play.season.ending() == :arrived { <Monsoon/> }
-    if Row.of(play.season.land.route.size - 1) is some(row) { <Pen key={row} row={row}/> }
+    if play.season.land.last_row() is some(row) { <Pen key={row} row={row}/> }
     if play.downpour is some(downpour) {
       <Rainfall key={words.reference(downpour.spot)} downpour={downpour}/>
     }
   </svg>
 }
 
-view RealRoute() {
-  trail = shapes.trail(play.season.land.route)
+view RealRoute(route: [Spot]) {
+  trail = shapes.trail(route)
 
   <g class="route"><path class="rim" d={trail}/><path class="dots" d={trail}/></g>
 }

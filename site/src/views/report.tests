@@ -3,6 +3,7 @@ import test_tabs { css }
 import ../helpers { label, open_game, rain, text, tile, way_north }
 import ../rules/diary { Diary }
 import ../rules/game { Game, Move }
+import ../rules/peek
 import ../rules/players { choose_move }
 
 with test_tabs
@@ -51,7 +52,7 @@ fn finished_game(wins: Int) -> Diary {
     season = game.season
     row = if game.year <= wins { season.land.rows_crossed() } else { 0 }
     is_raining = not season.is_over() and not season.reaches_mountains()
-    move = if is_raining { Move.rain(0, season.land.route[row]) } else { choose_move(season) }
+    move = if is_raining { Move.rain(0, peek.route(season)[row]) } else { choose_move(season) }
     game.play(move)
     moves.push(move)
   }
