@@ -9,6 +9,7 @@ import json
 import test_tabs { BrowserTab, css, open_blank_tab, wait }
 
 import ./rules/diary { Diary }
+import ./rules/grid { Spot }
 
 // These moves leave the mountains in reach, with one day to go.
 pub const way_north = "3A1 2B1 1B2 5C3 3B3 1C2 6D3 3D4 1E5 8D5 7C6 4D7 3C8 2C9 7D9"
@@ -24,6 +25,8 @@ pub fn open_game(diary: Diary = Diary { seed: 1 }, has_sound: Bool = false) -> B
 
 // The selector for the tile at a map reference, such as C1.
 pub fn tile(reference: Str) -> Text { "#tile-{reference[1] - '1'}-{reference[0] - 'A'}" }
+
+pub fn tile_at(spot: Spot) -> Text { "#tile-{spot.row}-{spot.column}" }
 
 pub fn label(tab: BrowserTab, reference: Str) -> Text { tab.name_of(css(tile(reference))) }
 pub fn hand(tab: BrowserTab) -> Text { tab.texts(css(".strength")).join(" ") }

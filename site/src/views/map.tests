@@ -1,0 +1,65 @@
+import test_tabs { BrowserTab, css }
+
+import ../helpers { open_game, text, tile_at }
+import ../rules/diary { Diary }
+import ../rules/grid { Spot }
+import ../rules/ink { Drawing }
+import ../rules/peek
+
+with test_tabs
+
+const landfall = Spot { row: 0, column: 3 }
+
+// Two games, one move old, whose tiles at this spot should look alike. Only the first is real.
+fn twins(spot: Spot, drawing: Drawing) -> (Diary, Diary) {
+  var real = Map<Text, Diary>()
+  for seed in 0..5000 {
+    diary = Diary { seed: u32(seed), moves: [:rain(0, landfall)] }
+    season = diary.replay().season
+    sight = season.sight_at(spot) else continue
+    if sight.drawing != drawing or not season.land.is_watered(landfall) { continue }
+    clues = "{season.hand[0]} {sight.bleeds.map(bleed => bleed.dye.name).join(" ")}"
+    if peek.tiles(season)[spot].sketch.kind.is_real {
+      real[clues] = diary
+    } else if real.get(clues) is some(twin) {
+      return (twin, diary)
+    }
+  }
+
+  panic("no two continents have such twins")
+}
+
+const attributes: List<Text> = [
+  "class", "style", "transform", "d", "opacity", "fill", "fill-opacity", "filter", "stroke",
+  "stroke-width", "stroke-opacity", "stroke-dasharray", "role", "tabindex", "aria-label",
+  "aria-description", "aria-disabled",
+]
+
+// A tab won't give its markup, so this asks about each element in turn.
+fn markup(tab: BrowserTab, selector: Str, names: [Text] = attributes) -> List<Text> {
+  var lines = names.map(name => "{selector} {name}={tab.attribute(css(selector), name) else ""}")
+  children = tab.count(css("{selector} > *"))
+  if children == 0 { return lines }
+  used_inside = names.filter(name => tab.count(css("{selector} [{name}]")) > 0)
+  for child in 1..=children {
+    lines.append(markup(tab, "{selector} > :nth-child({child})", names: used_inside))
+  }
+
+  lines
+}
+
+// What the map and the lens show of one tile. A town's name is left out, as it varies by continent.
+fn appearance(diary: Diary, spot: Spot) -> List<Text> {
+  tab = open_game(diary: diary)
+  tab.hover(css(tile_at(spot)))
+  shown = markup(tab, tile_at(spot)) + markup(tab, ".close-up") + [text(tab, ".lens p, .lens li")]
+  tab.close()
+  shown
+}
+
+test "a mirage looks just like real land, with dry ink or with one innocent edge" {
+  set_time_limit(120s)
+  spot = each(Spot { row: 1, column: 3 }, Spot { row: 2, column: 3 })
+  (real, mirage) = twins(spot, each(Drawing.lake, :forest, :town))
+  expect appearance(real, spot) == appearance(mirage, spot)
+}
