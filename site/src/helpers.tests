@@ -9,7 +9,10 @@ import json
 import test_tabs { BrowserTab, css, open_blank_tab, wait }
 
 import ./rules/diary { Diary }
+import ./rules/game { Game, Move }
 import ./rules/grid { Spot }
+import ./rules/players { choose_move }
+import ./rules/season { days_in_season }
 
 // These moves leave the mountains in reach, with one day to go.
 pub const way_north = "3A1 2B1 1B2 5C3 3B3 1C2 6D3 3D4 1E5 8D5 7C6 4D7 3C8 2C9 7D9"
@@ -21,6 +24,18 @@ pub fn open_game(diary: Diary = Diary { seed: 1 }, has_sound: Bool = false) -> B
   if not has_sound { tab.store(:local, "sound", "false") }
   tab.visit("/")
   tab
+}
+
+// A game that a simple player has brought to this year, and then played for some days.
+pub fn played_to(seed: u32, year: Int, days: Int) -> Diary {
+  var game = Game(seed), moves = List<Move>()
+  while game.year < year or game.season.days_left > days_in_season - days {
+    move = choose_move(game.season)
+    game.play(move)
+    moves.push(move)
+  }
+
+  Diary { seed, moves }
 }
 
 // The selector for the tile at a map reference, such as C1.
