@@ -1,8 +1,10 @@
 import json
 import test_tabs { css, open_blank_tab }
 
-import ../helpers { hand, open_game, rain, text, tile }
+import ../helpers { hand, open_game, played_to, rain, text, tile, tile_at }
 import ../rules/diary { Diary }
+import ../rules/land { Fate }
+import ../rules/peek
 
 with test_tabs
 
@@ -44,4 +46,49 @@ test "a finger's first tap looks, and its second rains" {
   expect text(tab, ".possible .kind") == "Lake" and hand(tab) == "3 5 6 7 8"
   tab.tap(css(tile("E1")))
   expect hand(tab) == "2 5 6 7 8"
+}
+
+test "the lens vouches for a town that was watered last year, and not for one that was skipped" {
+  set_time_limit(120s)
+  tab = open_game()
+
+  // This waters D2, skips B2, and uses up the hand.
+  rain(tab, "3C1 5F1 6G1 8D1 7D2 7E2 3D2 1D2")
+  tab.click("Begin year 2")
+  tab.hover(css(tile("D2")))
+  expect text(tab, ".verdict") == "You watered this town last year, so it's real."
+  expect text(tab, ".reading h2") == "Maranad" and not text(tab, "#lost").contains("Maranad")
+  tab.hover(css(tile("B2")))
+  expect text(tab, ".verdict") == "The ink is dry. Rain beside it to wet an edge."
+  expect text(tab, ".reading h2") == "Kesavari" and text(tab, "#lost").contains("Kesavari")
+}
+
+test "in later years, the lens is sure of a tile just when the player could be, and is right" {
+  set_time_limit(120s)
+  var fates_in_doubt = Set<Fate>()
+  for year in 2..=5 {
+    diary = played_to(1, year, year)
+    (tab, season) = (open_game(diary: diary), diary.replay().season)
+    for spot, truth in peek.tiles(season) {
+      (kind, fate) = (truth.sketch.kind, season.land.last_year.get(spot))
+      is_settled = truth.water > 0 or truth.bleeds().size == 2
+      is_known_real = kind.is_real and (is_settled or fate == :watered)
+      tab.hover(css(tile_at(spot)))
+      verdict = text(tab, ".verdict")
+      expect (verdict.starts_with("A real") or verdict.ends_with("s real.")) == is_known_real
+      expect not (kind.is_real and verdict.starts_with("A mirage"))
+      expect tab.texts(css(".possible .kind")).has(kind.label)
+      expect (tab.count(css("{tile_at(spot)} .pennant")) == 1) == (fate == :watered)
+      if season.refusal_at(spot) is not none { continue }
+
+      forecast = text(tab, ".forecast")
+      expect (forecast.starts_with("Your") and not forecast.contains("gone")) == is_known_real
+      if fate is some(known) and not is_settled { fates_in_doubt.add(known) }
+    }
+
+    tab.close()
+  }
+
+  // Towns of both fates were met in reach, before their ink had settled them.
+  expect fates_in_doubt.size == 2
 }

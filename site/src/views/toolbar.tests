@@ -1,6 +1,7 @@
 import test_tabs { css }
 
 import ../helpers { open_game, rain, text }
+import ../rules/ink { Dye }
 
 with test_tabs
 
@@ -22,6 +23,23 @@ test "the help opens and closes" {
   expect tab.count(css("dialog figure")) == 4
   tab.click("Back to the map")
   expect tab.count(css("dialog figure")) == 0
+}
+
+test "the help's examples show the dyes that their captions name" {
+  tab = open_game()
+  tab.click("How to play")
+  shown = List.filled_by(4, at => {
+    figure = "dialog figure:nth-child({at + 1})"
+    dyes = Dye.all.filter(dye => tab.count(css("{figure} .stain.dye-{dye.name}")) > 0)
+    "[{dyes.map(dye => dye.name).join(" ")}] {text(tab, figure)}"
+  })
+
+  expect shown == [
+    "[] Dry ink. Is it a lake?",
+    "[violet] Violet: a lake, dunes or stones.",
+    "[violet blue] With blue, it's a real lake.",
+    "[violet yellow] With yellow, it's only dunes.",
+  ]
 }
 
 test "sound stays off once it's turned off" {
