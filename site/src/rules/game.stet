@@ -37,6 +37,7 @@ fn dry_of_year(seed: u32, year: Year) -> Dry {
 
 fn begin_season(seed: u32, year: Year, land: Land) -> Season {
   claim identical(result.land.last_year, land.last_year)
+  claim result.dry == dry_of_year(seed, year)
 
   // The Dry opens the year just as it would against an empty hand.
   claim identical(result.without_hand(), Season(land, dry_of_year(seed, year), []).without_hand())

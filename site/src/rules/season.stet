@@ -268,6 +268,11 @@ pub fn Season.blow(edit self, wind: Wind) {
   claim succeeds == old (not @is_over() and @winds.has(wind) and not @would_waste(wind))
   claim if succeeds { is_permutation(@winds + [wind], old @winds) }
 
+  // A gale or a breeze is never spent for nothing.
+  claim if succeeds and wind != :fog {
+    @hand != old @hand or @is_gale_blowing != old @is_gale_blowing
+  }
+
   // Each wind does its own job, and none of the others'.
   claim if succeeds { @is_gale_blowing == (old @is_gale_blowing or wind == :gale) }
   claim if succeeds {
@@ -334,6 +339,10 @@ pub proof fn wind_does_not_show_hand(
       and after_wind(Season { ..season, hand, winds }, wind) is some(other) {
     identical(one, other)
   }
+}
+
+pub proof fn opening_does_not_show_hand(land: Land, dry: Dry, one: List<Card>, other: List<Card>) {
+  claim identical(Season(land, dry, one).without_hand(), Season(land, dry, other).without_hand())
 }
 
 internal fn after_rain(take season: Season, place: Size, spot: Spot) -> Season? {

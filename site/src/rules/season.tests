@@ -182,3 +182,10 @@ test "a mirage in the last row doesn't lead to the mountains" {
   season.rain(0, Spot { row: 8, column: 2 })
   expect season.rain_on_mountains() succeeds
 }
+
+test "a second gale would be wasted, and so would a breeze on cards that are all full" {
+  expect not sample([9]).would_waste(:gale)
+  expect Season { ..sample([9]), is_gale_blowing: true }.would_waste(:gale)
+  expect not sample([9, 8]).would_waste(:breeze)
+  expect sample([9, 9]).would_waste(:breeze)
+}
