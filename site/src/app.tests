@@ -45,6 +45,7 @@ test "rain on a mirage is gone, and the weakest card is chosen in its place" {
   rain(tab, "7C1")
   expect hand(tab) == "3 5 6 8" and tab.attribute("Drizzle 3", "aria-pressed") == "true"
   expect label(tab, "C1") == "C1 forest, a mirage over dunes"
+  expect text(tab, ".news") == "The forest was a mirage. Your 7 is gone for good."
   rain(tab, "3C1")
   expect hand(tab) == "3 5 6 8" and text(tab, ".news") == "There's nothing there to rain on."
 }

@@ -1,3 +1,5 @@
+import ./helpers { played_to }
+import ./rules/peek
 import ./rules/tile { Sketch, Tile }
 
 // A drawing of a lake, with this many wet edges.
@@ -19,4 +21,34 @@ test verdict_on_lake {
   :dunes, 2, 0 => "A mirage. No real lake bleeds violet and yellow."
   :lake, 0, 1  => "A real lake."
   :salt, 0, 1  => "A mirage, over nothing but salt pan."
+}
+
+test "what the lens forecasts for real land is what playing the card there does" {
+  set_time_limit(120s)
+  var gifts = Set<Wind>()
+  for seed in 0..10 {
+    season = played_to(u32(seed), 1, 4).replay().season
+    for spot, tile in peek.tiles(season) {
+      if not tile.sketch.kind.is_real or season.refusal_at(spot) is not none { continue }
+      for place, card in season.hand {
+        said = forecast(season, spot, tile.sight(), card)
+        var after = copy season
+        after.rain(place, spot)
+        has_risen = after.hand.size == season.hand.size
+        expect said.ends_with(if has_risen { " {after.hand[place]}." } else { " be used up." })
+
+        kept = peek.tiles(after)[spot].water - tile.water
+        if after.winds.get(season.winds.size) is some(earned) {
+          expect said.contains("fill every pot, earn a {earned.label.lower_ascii()} ")
+          gifts.add(earned)
+        } else if tile.sketch.kind == :town and tile.water < 3 {
+          expect said.contains("fill {kept} pot")
+        } else {
+          expect not said.contains("fill")
+        }
+      }
+    }
+  }
+
+  expect gifts.size == 3
 }

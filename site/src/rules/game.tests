@@ -34,6 +34,21 @@ test "each year brings the next trick, whether the last was won or lost" {
   expect met == [:careless, :forger, :ambusher, :tempter, :master]
 }
 
+test "the score agrees with a tally kept move by move" {
+  var game = Game(u32(each(0..5))), pots = 0, wins = 0
+  reads_ink = each(true, false)
+  while not game.is_over() {
+    (move, before) = (choose_move(game.season, reads_ink), copy game.season.land)
+    game.play(move)
+    if move == :mountains { wins += 1 }
+    if move is :rain(_, spot) and before.tiles[spot].sketch.kind == :town {
+      pots += min(3, game.season.land.tiles[spot].water) - min(3, before.tiles[spot].water)
+    }
+
+    expect game.pots_filled() == pots and game.years_won() == wins
+  }
+}
+
 fn years_won_of_100(reads_ink: Bool) -> Int {
   List.filled_by(20, seed => play_through(u32(seed), reads_ink).years_won()).sum()
 }

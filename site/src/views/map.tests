@@ -1,6 +1,6 @@
 import test_tabs { BrowserTab, css }
 
-import ../helpers { open_game, text, tile_at }
+import ../helpers { open_game, played_to, text, tile_at }
 import ../rules/diary { Diary }
 import ../rules/grid { Spot }
 import ../rules/ink { Drawing }
@@ -62,4 +62,31 @@ test "a mirage looks just like real land, with dry ink or with one innocent edge
   spot = each(Spot { row: 1, column: 3 }, Spot { row: 2, column: 3 })
   (real, mirage) = twins(spot, each(Drawing.lake, :forest, :town))
   expect appearance(real, spot) == appearance(mirage, spot)
+}
+
+table landmark(drawing: Drawing) -> Str {
+  :lake   => ".pool"
+  :forest => ".leaves"
+  :town   => ".roof"
+}
+
+test "each tile shows its drawing, what rain has made of it, and whether it's in reach" {
+  set_time_limit(120s)
+  diary = played_to(1, 1, 4)
+  dissolved = Diary { ..diary, moves: diary.moves + [:rain(0, Spot { row: 0, column: 2 })] }
+  (tab, season) = (open_game(diary: dissolved), dissolved.replay().season)
+  for spot, truth in peek.tiles(season) {
+    (tile, is_real) = (tile_at(spot), truth.sketch.kind.is_real)
+    is_gone = truth.water > 0 and not is_real
+    expect (tab.count(css("{tile} .barren")) == 1) == is_gone
+    expect (tab.count(css("{tile} .watered")) == 1) == (truth.water > 0 and is_real)
+    expect (tab.count(css("{tile}.in-reach")) == 1) == (season.refusal_at(spot) is none)
+    expect (tab.count(css("{tile}.far")) == 1) == (season.refusal_at(spot) == :out_of_reach)
+    for drawing in Drawing.all {
+      is_drawn = tab.count(css("{tile} {landmark(drawing)}")) > 0
+      expect is_drawn == (drawing == truth.sketch.drawing and not is_gone)
+    }
+  }
+
+  expect tab.count(css(".tile .barren")) > 0 and tab.count(css(".tile .watered")) > 0
 }

@@ -29,9 +29,20 @@ test "a won year lists its towns, and they come back as the list says" {
   expect text(tab, ".calendar h2") == "Year 2 of 5 16 days left"
   expect tab.count(css("{tile("B2")} .pennant")) == 1
     and tab.count(css("{tile("D2")} .pennant")) == 0
+  pots = text(tab, "#pots")
   rain(tab, "5D1 8D2")
-  expect label(tab, "D2").starts_with("D2 town, a mirage")
+  expect label(tab, "D2").starts_with("D2 town, a mirage") and text(tab, "#pots") == pots
   expect text(tab, ".news").starts_with("Maranad waited for you")
+}
+
+test "a town that was watered last year takes rain like any real one" {
+  set_time_limit(120s)
+  tab = open_game()
+  rain(tab, "3C1 5F1 6G1 8D1 7D2 7E2 3D2 1D2")
+  tab.click("Begin year 2")
+  rain(tab, "5D1 8D2")
+  expect text(tab, ".news").starts_with("The town is real. It keeps 4")
+  expect text(tab, "#pots") == "6 pots filled"
 }
 
 test "raining on one lake all season loses the year" {
@@ -66,6 +77,11 @@ test "three years of the five win the game" {
   tab = open_game(diary: finished_game(wins))
   expect text(tab, ".winner") == winner
   expect text(tab, "#final-score").starts_with("You won {wins} of the 5 years")
+  for year in 1..=5 {
+    expect tab.name_of(css(".score li:nth-child({year})"))
+      == "Year {year}, {if year <= wins { "won" } else { "lost" }}"
+  }
+
   tab.click("Play again")
   expect text(tab, ".calendar h2") == "Year 1 of 5 16 days left"
 }
