@@ -113,7 +113,6 @@ pub fn Season.reaches_mountains(self) -> Bool {
       and (from.row == row_count - 1 or (@is_gale_blowing and from.row == row_count - 2))
   }
 
-  proof all_spots_are_in_order()
   all_spots.any(from => from.row + @reach() >= row_count and @land.is_watered(from))
 }
 
@@ -136,7 +135,6 @@ pub fn Season.rain(edit self, place: Size, spot: Spot) {
   claim succeeds == (old @refusal_at(spot) is none and place < old @hand.size)
   claim if fails { identical(self, old self) } else { @days_left == old @days_left - 1 }
   claim @land.keeps_tiles_of(old @land)
-
   claim every row, step in old @land.route { @land.route.get(row) == step }
 
   // Only the card that was played changes, and what's really on the tile decides how.
