@@ -6,7 +6,7 @@ It's written in Stet, whose pages are experimental. It has only been tried in Ch
 
     stet run --watch    # serves it at http://127.0.0.1:8080, with Node 22.15 or later
     stet prove
-    stet test
+    stet test --scripts # needs Chromium
     stet release        # writes the site to site/dist
 
 ## How to play
@@ -25,20 +25,34 @@ The game is saved in the browser after every move.
 
 These are proved, for the rules in site/src/rules and for calls that return:
 
-- **Ink never lies.** A wet edge shows a dye that's in the tile's true mixture, and what you can see never rules out the truth. One wet edge rules something out, and two leave only the truth. Two dry tiles with the same drawing look the same.
-- **The Dry always leaves a real route north.** A chain of real, touching tiles runs from the coast to the last row laid, whatever the Dry proposes and however many towns you skipped.
+- **Ink never lies.** A wet edge shows a dye that's in the tile's true mixture, and what you can see never rules out the truth. One wet edge rules something out, and two leave only the truth.
+- **Nothing else on a tile gives it away.** Two dry tiles with the same drawing look the same, and whether rain is refused depends only on what you can see. A tile is revealed only by rain or the year's end. The route and the list of real towns are held back until the year ends.
+- **Water wets the ink, and it stays wet.** A year opens with two wet edges on each coast tile, and every other tile is laid dry. A downpour wets one more edge of each neighbor, up to two, and of no other tile. No edge dries within a year.
+- **The Dry always leaves a real route north.** A chain of real, touching tiles runs from the coast to the last row laid, whatever the Dry proposes and however many towns you skipped. The map is always drawn three rows ahead of you, or up to the mountains.
+- **Every year can be won.** Someone who knew the route would have enough rain and days to follow it, with any hand that's dealt, and whatever became of last year's towns. Someone who doesn't may have to guess.
 - **The Dry can't change a laid tile.** No move within a year changes a tile's drawing, truth or mixture of dyes.
-- **The Dry can't see your hand.** Playing the same card on the same tile leads to the same map, whatever else you hold. That claim doesn't cover a year's first three rows, which are laid by the same function. It's given only the map.
-- **Rain on real land rises as a weaker card,** unless it was a 1, and rain on a mirage never does. Your other cards stay as they were. A card above 1 is never lost to a tile that two wet edges show to be real.
-- **A real town that you skip is a mirage next year,** drawn as a town in the same place, once the map gets that far. One that you water is still real.
+- **The Dry can't see your hand.** It lays a year's first rows the same against any hand. Playing the same card on the same tile, or the same wind, leads to the same map whatever other cards and winds you hold, and the Dry carries nothing from one move to the next. Your deal and the Dry's luck come from two streams of one seed, and it isn't proved that those are unrelated.
+- **The Dry moves on to its next trick each year.** What each trick does is only tested.
+- **Rain on real land rises as a weaker card,** unless it was a 1, and rain on a mirage never does. What doesn't rise stays on the tile, and your other cards stay as they were. A card above 1 is never lost to a tile that two wet edges show to be real.
+- **Only real land leads north.** Rain can fall just on the coast, and on or beside real land that you've watered, except on a mirage that has dissolved. The mountains are in reach just when you've watered real land in the last row. A gale adds one step to both. A year ends just when you arrive, or run out of days or cards.
+- **A real town that you skip is a mirage next year,** drawn as a town in the same place, once the map gets that far. One that you water is still real. A town of last year's that the map never reaches counts as skipped, and a false town that was laid isn't remembered.
+- **Only real towns score,** with up to three pots each, and only they send a wind, as the third pot fills. A finished year's score never changes. Adding up the years is only tested.
+- **Each wind does what its card says,** uses up that one wind, and takes no day. Fog leaves alone the tiles that have had rain.
 - A move that's refused changes nothing.
 
-These are only tested:
+The compiler keeps the map's tiles and route private to site/src/rules, so a view can't read what a tile really is. It could still find out by playing moves on a copy of the game.
 
-- Which tiles are in reach, which edges a downpour wets, how much each kind of land keeps, what the winds do, how a year ends, and the score.
-- That the Dry keeps drawing ahead of you, and plays each year's trick.
-- That someone who knew the route would have enough rain and days to follow it. Someone who doesn't may have to guess. A simple player that reads the ink wins over 65 of 100 sample years, and one that ignores it wins under 40.
-- Saving, and the page's figures, lists, stains and controls, by mouse, keys and touch.
+Nothing that the page draws or says is proved. These are only tested:
+
+- That the page draws a mirage just as it draws real land with the same ink, on the map and in the lens. The test compares a fixed list of attributes, on six pairs of first-year tiles.
+- That each wet edge has its true dye's stain, line and mark, that the chart is right, and that each dye has the color that it's named for. A script checks in Chromium that the opening map is painted in the chart's colors.
+- That the lens calls a tile real just when you could know it, in later years too, and that its forecasts come true.
+- What each of the Dry's tricks does, and that it keeps the earlier ones.
+- Which edge faces the rain, how far two steps is, how much each kind of land keeps, which wind a town sends, and who wins the game.
+- That a simple player that reads the ink wins over 65 of 100 sample years, and one that ignores it wins under 40.
+- Saving, and the page's figures, lists and controls, by mouse, keys and touch.
+
+Checked at run time: a saved move is played by the rules as it's loaded, and is left out if they refuse it. It isn't proved that the game never panics.
 
 The animations were checked by eye. The sounds are run by a test, but nobody has listened to them.
 
