@@ -1,6 +1,6 @@
-import test_tabs { css }
+import test_tabs { css, wait }
 
-import ./helpers { hand, label, open_game, tile }
+import ./helpers { hand, label, open_game, text, tile }
 
 with test_tabs
 
@@ -16,4 +16,13 @@ test "Enter rains on the ringed tile, even if the mouse moved the ring" {
   tab.hover(css(tile("E1")))
   tab.press("enter")
   expect label(tab, "E1") == "E1 lake, watered" and hand(tab) == "2 5 6 7 8"
+}
+
+test "Enter that's held until the rain stops doesn't rain again" {
+  tab = open_game()
+  tab.focus(css(tile("D1")))
+  tab.key_down("enter")
+  wait(2s)
+  tab.key_repeat("enter")
+  expect text(tab, "#days") == "15 days left" and hand(tab) == "2 5 6 7 8"
 }
