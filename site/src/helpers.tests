@@ -26,6 +26,10 @@ pub fn open_game(diary: Diary = Diary { seed: 1 }, has_sound: Bool = false) -> B
   tab
 }
 
+pub fn saved_game(tab: BrowserTab) -> Diary {
+  json.decode<Diary>(tab.stored(:local, "game") else panic("no game is saved"))
+}
+
 // A game that a simple player has brought to this year, and then played for some days.
 pub fn played_to(seed: u32, year: Int, days: Int) -> Diary {
   var game = Game(seed), moves = List<Move>()

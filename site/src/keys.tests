@@ -1,6 +1,6 @@
 import test_tabs { css, wait }
 
-import ./helpers { hand, label, open_game, text, tile }
+import ./helpers { hand, label, open_game, rain, saved_game, text, tile }
 
 with test_tabs
 
@@ -25,4 +25,25 @@ test "Enter that's held until the rain stops doesn't rain again" {
   wait(2s)
   tab.key_repeat("enter")
   expect text(tab, "#days") == "15 days left" and hand(tab) == "2 5 6 7 8"
+}
+
+test "a held key makes just one move, on any control that could make several" {
+  set_time_limit(120s)
+  tab = open_game()
+
+  // This earns two sea breezes.
+  rain(tab, "8D1 5D2 3C2 2C3 6B3")
+  key = each("enter", "space")
+  for control in ["#wind-breeze", tile("D1"), tile("B1"), tile("D3")] {
+    moves_made = saved_game(tab).moves.size
+    tab.focus(css(control))
+    tab.key_down(key)
+    for pause in [30ms, 500ms, 2s, 5s] {
+      wait(pause)
+      tab.key_repeat(key)
+    }
+
+    tab.key_up(key)
+    expect saved_game(tab).moves.size == moves_made + 1
+  }
 }
