@@ -28,6 +28,11 @@ pub fn hear(event: KeyEvent) {
   }
 }
 
+// Enter or Space on the map. Rain can't be taken back, so a key that's held down counts only once.
+pub fn hear_rain_key(event: KeyEvent) {
+  if not event.repeat { play.rain_on(play.looked_at) }
+}
+
 // The lens follows the focus, so moving the focus is enough.
 fn step(northward: Int, eastward: Int) {
   (row, column) = (play.looked_at.row + northward, play.looked_at.column + eastward)

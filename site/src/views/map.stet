@@ -3,6 +3,7 @@ import ../art/dyes { WetPaper }
 import ../art/lettering { Letters }
 import ../art/shapes
 import ../art/tile_art { TileArt }
+import ../keys
 import ../play
 import ../rules/grid { Spot, all_spots }
 import ../rules/season { days_in_season }
@@ -78,8 +79,8 @@ view MapTile(spot: Spot, sight: Sight) {
     on.pointerdown={@is_first_tap = event.touch and play.pointed_at != spot}
     on.focus={play.look_at(spot)}
     on.click={press()}
-    on.keydown.enter={play.rain_on(play.looked_at)}
-    on.keydown.space.prevent={play.rain_on(play.looked_at)}
+    on.keydown.enter={keys.hear_rain_key(event)}
+    on.keydown.space.prevent={keys.hear_rain_key(event)}
   >
     <TileArt spot={spot} sight={sight}/>
     if play.season.land.is_remembered(spot) { <path class="pennant" d="M-2-17v-24l-17 6 17 6"/> }
