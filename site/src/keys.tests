@@ -1,6 +1,6 @@
 import test_tabs { css, wait }
 
-import ./helpers { hand, label, open_game, rain, saved_game, text, tile }
+import ./helpers { hand, label, open_game, rain, saved_game, text, tile, way_north }
 
 with test_tabs
 
@@ -46,4 +46,30 @@ test "a held key makes just one move, on any control that could make several" {
     tab.key_up(key)
     expect saved_game(tab).moves.size == moves_made + 1
   }
+}
+
+test "an arrow brings the ring back to the tile that the mouse took it from" {
+  tab = open_game()
+  tab.press("down")
+  tab.hover(css(tile("C1")))
+  for key in ["right", "enter"] { tab.press(key) }
+  expect label(tab, "D1") == "D1 lake, watered" and hand(tab) == "2 5 6 7 8"
+}
+
+test "Enter doesn't end the year once the mouse has gone from the mountains to a tile" {
+  set_time_limit(120s)
+  tab = open_game()
+  rain(tab, way_north)
+  tab.press("up")
+  tab.hover(css(tile("D8")))
+  tab.press("enter")
+  expect label(tab, "D8") == "D8 forest, watered"
+}
+
+test "south of the mountains is the last row" {
+  set_time_limit(120s)
+  tab = open_game()
+  rain(tab, way_north)
+  for key in ["up", "down"] { tab.press(key) }
+  expect tab.is_focused(css(tile("D9")))
 }
