@@ -1,6 +1,8 @@
 import test_tabs { css, wait }
 
-import ./helpers { hand, label, open_game, rain, saved_game, text, tile, way_north }
+import ./helpers {
+  hand, label, open_game, played_to, rain, saved_game, text, tile, tile_at, way_north,
+}
 
 with test_tabs
 
@@ -72,4 +74,42 @@ test "south of the mountains is the last row" {
   rain(tab, way_north)
   for key in ["up", "down"] { tab.press(key) }
   expect tab.is_focused(css(tile("D9")))
+}
+
+// The mouse keeps to a few tiles by the mountains, so that it often crosses the arrows' path.
+table Steer   | northward: Int | eastward: Int | hovered: Spot? {
+  up          | 1              | 0             | none
+  down        | -1             | 0             | none
+  left        | 0              | -1            | none
+  right       | 0              | 1             | none
+  mouse_to_c9 | 0              | 0             | Spot { row: 8, column: 2 }
+  mouse_to_d9 | 0              | 0             | Spot { row: 8, column: 3 }
+  mouse_to_d8 | 0              | 0             | Spot { row: 7, column: 3 }
+}
+
+test "Enter rains wherever the arrows and the mouse have led" (steers: [Steer; 6]) {
+  set_time_limit(120s)
+  diary = played_to(1, 1, 15)
+  tab = open_game(diary: diary)
+  var ringed = Spot { row: 8, column: 3 }, is_on_mountains = false
+  tab.focus(css(tile_at(ringed)))
+  for steer in steers {
+    if steer.hovered is some(spot) {
+      for target in ["h1", tile_at(spot)] { tab.hover(css(target)) }
+      ringed = spot
+      is_on_mountains = false
+    } else {
+      tab.press(steer.name)
+      row = (if is_on_mountains { 9 } else { Int(ringed.row) }) + steer.northward
+      ringed = Spot { row: row.clamp(0, 8), column: (ringed.column + steer.eastward).clamp(0, 6) }
+      is_on_mountains = steer == :up and row > 8
+    }
+
+    expect tab.attribute(css(tile_at(ringed)), "tabindex") == "0"
+  }
+
+  tab.press("enter")
+  var expected = diary.replay()
+  _ = expected.play(if is_on_mountains { :mountains } else { :rain(0, ringed) }) catch _ {}
+  expect saved_game(tab).replay() == expected
 }
