@@ -20,7 +20,7 @@ pub fn hear(event: KeyEvent) {
   order = @listener.press(event, commands) else return
   match order {
     :north => step(1, 0)
-    :south => step(-1, 0)
+    :south => step(if play.faces_mountains { 0 } else { -1 }, 0)
     :west => step(0, -1)
     :east => step(0, 1)
     :next_card =>
@@ -30,14 +30,20 @@ pub fn hear(event: KeyEvent) {
 
 // Enter or Space on the map. Rain can't be taken back, so a key that's held down counts only once.
 pub fn hear_rain_key(event: KeyEvent) {
-  if not event.repeat { play.rain_on(play.looked_at) }
+  if event.repeat { return }
+  if play.faces_mountains { play.rain_on_mountains() } else { play.rain_on(play.looked_at) }
 }
 
-// The lens follows the focus, so moving the focus is enough.
+// Moving the focus isn't enough. The mouse leaves it behind, so it may be there already.
 fn step(northward: Int, eastward: Int) {
   (row, column) = (play.looked_at.row + northward, play.looked_at.column + eastward)
-  if row == row_count { return Window.focus("mountains") }
+  if row == row_count {
+    play.face_mountains()
+    return Window.focus("mountains")
+  }
+
   spot = laid_spot(row, column) else play.looked_at
+  play.look_at(spot)
   Window.focus("tile-{spot.row}-{spot.column}")
 }
 

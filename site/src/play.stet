@@ -29,6 +29,10 @@ pub live card = @season.hand.get(@place)
 // The tile that the player last pointed at, which is the one under the lens.
 pub var pointed_at: Spot? = none
 pub live looked_at = @pointed_at else middle_of_coast
+
+// The player has turned from that tile to the mountains, so that's where Enter rains.
+pub var faces_mountains = false
+
 pub var downpour: Downpour? = none
 
 // What just happened, or why it couldn't.
@@ -38,7 +42,12 @@ fn new_seed() -> u32 { u32(Random.below(1_000_000_000)) }
 
 pub fn sight_at(spot: Spot) -> Sight? { @season.sight_at(spot) }
 
-pub fn look_at(spot: Spot) { @pointed_at = spot }
+pub fn look_at(spot: Spot) {
+  @pointed_at = spot
+  @faces_mountains = false
+}
+
+pub fn face_mountains() { @faces_mountains = true }
 pub fn choose(chosen: Size) { @place = chosen }
 
 fn choose_weakest() {
@@ -49,6 +58,7 @@ fn choose_weakest() {
 fn start_afresh() {
   @place = 0
   @pointed_at = none
+  @faces_mountains = false
   @downpour = none
   @news = none
 }

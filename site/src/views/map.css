@@ -28,7 +28,7 @@
 
 .banner { fill: none; stroke: white; stroke-width: 1.7; stroke-linecap: round; stroke-linejoin: round; animation: appear 0.6s; }
 .banner rect { fill: #1f6aa5; stroke: var(--black); stroke-width: 3; }
-.goal:focus:not(:focus-visible) { outline: none; }
+.goal:focus:not(.faced:focus-visible) { outline: none; }
 
 .touch-hint { display: none; fill: var(--night); font-size: 26px; font-style: italic; text-anchor: middle; }
 @media (hover: none) { .touch-hint { display: inline; } }

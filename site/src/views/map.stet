@@ -94,13 +94,15 @@ view Goal() {
     class="goal"
     class.in-reach={is_in_reach}
     class.reached={play.season.ending() == :arrived}
+    class.faced={play.faces_mountains}
     id="mountains"
     role="button"
     tabindex="0"
     aria-label="The mountains"
+    on.focus={play.face_mountains()}
     on.click={play.rain_on_mountains()}
-    on.keydown.enter={play.rain_on_mountains()}
-    on.keydown.space.prevent={play.rain_on_mountains()}
+    on.keydown.enter={keys.hear_rain_key(event)}
+    on.keydown.space.prevent={keys.hear_rain_key(event)}
   >
     <rect width="690" height="126" fill="transparent"/>
     <Mountains/>
