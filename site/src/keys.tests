@@ -1,8 +1,12 @@
-import test_tabs { css, wait }
+import json
+import random
+import test_tabs { BrowserTab, css, wait }
 
 import ./helpers {
   hand, label, open_game, played_to, rain, saved_game, text, tile, tile_at, way_north,
 }
+import ./rules/diary { Diary }
+import ./rules/game { Move }
 
 with test_tabs
 
@@ -76,6 +80,19 @@ test "south of the mountains is the last row" {
   expect tab.is_focused(css(tile("D9")))
 }
 
+test "the keys can win the year, by Tab or by going back to the mountains after the mouse" {
+  tab = open_game(diary: played_to(1, 1, 15))
+  tab.focus(css(tile("D1")))
+  tab.press("shift+tab")
+  if each(false, true) {
+    tab.hover(css(tile("D9")))
+    tab.press("up")
+  }
+
+  tab.press("enter")
+  expect text(tab, ".report h2") == "The rivers run"
+}
+
 // The mouse keeps to a few tiles by the mountains, so that it often crosses the arrows' path.
 table Steer   | northward: Int | eastward: Int | hovered: Spot? {
   up          | 1              | 0             | none
@@ -87,10 +104,8 @@ table Steer   | northward: Int | eastward: Int | hovered: Spot? {
   mouse_to_d8 | 0              | 0             | Spot { row: 7, column: 3 }
 }
 
-test "Enter rains wherever the arrows and the mouse have led" (steers: [Steer; 6]) {
-  set_time_limit(120s)
-  diary = played_to(1, 1, 15)
-  tab = open_game(diary: diary)
+// Steers the page from D9, and returns the move that Enter should then make.
+fn follow(tab: BrowserTab, steers: [Steer]) -> Move {
   var ringed = Spot { row: 8, column: 3 }, is_on_mountains = false
   tab.focus(css(tile_at(ringed)))
   for steer in steers {
@@ -108,8 +123,20 @@ test "Enter rains wherever the arrows and the mouse have led" (steers: [Steer; 6
     expect tab.attribute(css(tile_at(ringed)), "tabindex") == "0"
   }
 
-  tab.press("enter")
-  var expected = diary.replay()
-  _ = expected.play(if is_on_mountains { :mountains } else { :rain(0, ringed) }) catch _ {}
-  expect saved_game(tab).replay() == expected
+  if is_on_mountains { :mountains } else { :rain(0, ringed) }
+}
+
+// The walks share a tab, since opening one takes far longer than a walk.
+test "Enter rains wherever the arrows and the mouse have led" {
+  set_time_limit(120s)
+  diary = played_to(1, 1, 15)
+  tab = open_game(diary: diary)
+  var rng = random.new(each(0..3))
+  for _ in 0..20 {
+    move = follow(tab, List.filled_by(6, _ => Steer.all[rng.below(Steer.all.size)]))
+    tab.press("enter")
+    expect saved_game(tab).replay() == Diary { ..diary, moves: diary.moves + [move] }.replay()
+    tab.store(:local, "game", json.encode(diary))
+    tab.focus("Sound")
+  }
 }
