@@ -140,3 +140,32 @@ test "Enter rains wherever the arrows and the mouse have led" {
     tab.focus("Sound")
   }
 }
+
+test "a resting mouse doesn't take the ring when the arrows scroll the map" {
+  set_time_limit(120s)
+  tab = open_game()
+  tab.resize(1280, 450)
+  tab.hover(css(tile("C3")))
+  top = tab.bounding_box(css(".continent")).y
+  for key in ["right", "down", "down", "enter"] {
+    tab.press(key)
+    wait(1s)
+  }
+
+  expect tab.bounding_box(css(".continent")).y < top
+  expect label(tab, "D1") == "D1 lake, watered" and hand(tab) == "2 5 6 7 8"
+}
+
+test "a resting mouse doesn't take the ring when the Dry draws under it" {
+  set_time_limit(120s)
+  tab = open_game()
+
+  // This is where A4 will be.
+  tab.point_at(css(".continent"), 107.0, 550.0)
+  for key in ["down", "enter", "up", "enter"] {
+    tab.press(key)
+    wait(2s)
+  }
+
+  expect label(tab, "D2") == "D2 town, watered"
+}
