@@ -75,7 +75,8 @@ view MapTile(spot: Spot, sight: Sight) {
     role="button"
     tabindex={if spot == play.looked_at { 0 } else { -1 }}
     aria-label={words.tile_label(spot, sight)}
-    on.pointerenter={if not event.touch { play.look_at(spot) }}
+    // Unlike pointerenter, this isn't sent when the map moves under a resting mouse.
+    on.pointermove={if not event.touch { play.look_at(spot) }}
     on.pointerdown={@is_first_tap = event.touch and play.pointed_at != spot}
     on.focus={play.look_at(spot)}
     on.click={press()}
