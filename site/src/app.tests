@@ -1,6 +1,7 @@
+import json
 import test_tabs { css, open_tab }
 
-import ./helpers { hand, label, open_game, rain, text, tile }
+import ./helpers { hand, label, open_game, played_to, rain, saved_game, text, tile }
 
 with test_tabs
 
@@ -69,6 +70,13 @@ test "the game outlasts a reload, and a second tab follows it" {
   rain(tab, "8D1 5C1")
   tab.reload()
   expect hand(tab) == "3 6 7 7" and hand(other) == "3 6 7 7"
+}
+
+test "a tab that missed two years of play doesn't wipe them out" {
+  (tab, later) = (open_game(), played_to(1, 3, 2))
+  tab.store(:local, "game", json.encode(later), is_heard: false)
+  rain(tab, "8D1")
+  expect saved_game(tab) == later and text(tab, ".calendar h2") == "Year 3 of 5 14 days left"
 }
 
 test "the game can be played when storage is full" {
