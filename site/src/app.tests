@@ -1,7 +1,7 @@
 import json
 import test_tabs { css, open_tab }
 
-import ./helpers { hand, label, open_game, played_to, rain, saved_game, text, tile }
+import ./helpers { finished_game, hand, label, open_game, played_to, rain, saved_game, text, tile }
 
 with test_tabs
 
@@ -77,6 +77,23 @@ test "a tab that missed two years of play doesn't wipe them out" {
   tab.store(:local, "game", json.encode(later), is_heard: false)
   rain(tab, "8D1")
   expect saved_game(tab) == later and text(tab, ".calendar h2") == "Year 3 of 5 14 days left"
+}
+
+test "no control saves over a game that its tab hasn't shown, and the tab catches up instead" {
+  set_time_limit(120s)
+  (shown, control) = each(
+    (played_to(1, 1, 1), css(tile("D1"))),
+    (played_to(1, 1, 1), css("#wind-fog")),
+    (played_to(1, 1, 15), css("#mountains")),
+    (played_to(1, 1, 16), css("button", text: "Begin year 2")),
+    (finished_game(3), css("button", text: "Play again")),
+    (finished_game(3), css("button", text: "New game")),
+  )
+
+  (tab, unseen) = (open_game(diary: shown), played_to(2, 2, 3))
+  tab.store(:local, "game", json.encode(unseen), is_heard: false)
+  tab.click(control)
+  expect saved_game(tab) == unseen and text(tab, ".calendar h2") == "Year 2 of 5 13 days left"
 }
 
 test "the game can be played when storage is full" {

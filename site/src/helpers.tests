@@ -11,6 +11,7 @@ import test_tabs { BrowserTab, css, open_blank_tab, wait }
 import ./rules/diary { Diary }
 import ./rules/game { Game, Move }
 import ./rules/grid { Spot }
+import ./rules/peek
 import ./rules/players { choose_move }
 import ./rules/season { days_in_season }
 
@@ -40,6 +41,21 @@ pub fn played_to(seed: u32, year: Int, days: Int) -> Diary {
   }
 
   Diary { seed, moves }
+}
+
+// A whole game, whose first years are won by following the route, and the rest lost on the coast.
+pub fn finished_game(wins: Int) -> Diary {
+  var game = Game(1), moves = List<Move>()
+  while not game.is_over() {
+    season = game.season
+    row = if game.year <= wins { season.land.rows_crossed() } else { 0 }
+    is_raining = not season.is_over() and not season.reaches_mountains()
+    move = if is_raining { Move.rain(0, peek.route(season)[row]) } else { choose_move(season) }
+    game.play(move)
+    moves.push(move)
+  }
+
+  Diary { seed: 1, moves }
 }
 
 // The selector for the tile at a map reference, such as C1.

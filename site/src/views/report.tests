@@ -1,10 +1,6 @@
 import test_tabs { css }
 
-import ../helpers { label, open_game, rain, text, tile, way_north }
-import ../rules/diary { Diary }
-import ../rules/game { Game, Move }
-import ../rules/peek
-import ../rules/players { choose_move }
+import ../helpers { finished_game, label, open_game, rain, text, tile, way_north }
 
 with test_tabs
 
@@ -54,21 +50,6 @@ test "raining on one lake all season loses the year" {
     == "Kesavari, Maranad, Nilisund, Orupur, Tavadal, Amakot and Chandivari"
   tab.click(css(tile("E1")))
   expect label(tab, "E1") == "E1 lake, real"
-}
-
-// A whole game, whose first years are won by following the route, and the rest lost on the coast.
-fn finished_game(wins: Int) -> Diary {
-  var game = Game(1), moves = List<Move>()
-  while not game.is_over() {
-    season = game.season
-    row = if game.year <= wins { season.land.rows_crossed() } else { 0 }
-    is_raining = not season.is_over() and not season.reaches_mountains()
-    move = if is_raining { Move.rain(0, peek.route(season)[row]) } else { choose_move(season) }
-    game.play(move)
-    moves.push(move)
-  }
-
-  Diary { seed: 1, moves }
 }
 
 test "three years of the five win the game" {
