@@ -77,6 +77,9 @@ test "a tab that missed two years of play doesn't wipe them out" {
   tab.store(:local, "game", json.encode(later), is_heard: false)
   rain(tab, "8D1")
   expect saved_game(tab) == later and text(tab, ".calendar h2") == "Year 3 of 5 14 days left"
+  expect text(tab, ".news").starts_with("The game has moved on in another tab.")
+  tab.click(css(tile("D1")))
+  expect saved_game(tab).moves.size == later.moves.size + 1
 }
 
 test "no control saves over a game that its tab hasn't shown, and the tab catches up instead" {
@@ -109,6 +112,21 @@ test "a damaged save gives a new game" {
   tab.store(:local, "game", `{"seed": "x"}`)
   tab.reload()
   expect text(tab, "#days") == "16 days left"
+}
+
+test "moves and new games count with no save or a damaged one, however full storage is" {
+  tab = open_game()
+  tab.store(:local, "game", if each(false, true) { `{"seed": "x"}` } else { none })
+  tab.reload()
+  tab.set_storage_full(each(false, true))
+  for reference in ["A1", "B1"] { tab.click(css(tile(reference))) }
+  expect text(tab, "#days") == "14 days left"
+  tab.click("New game")
+  tab.click("Leave")
+  tab.set_storage_full(false)
+  tab.click(css(tile("C1")))
+  tab.reload()
+  expect text(tab, "#days") == "15 days left"
 }
 
 test "the page fits a phone, a tablet and a laptop" {

@@ -63,7 +63,25 @@ fn start_afresh() {
   @news = none
 }
 
-// Returns false, and tells the player why, if the rules refuse the move.
+// Returns false if another tab has played on unheard. The player chose by a map that's out of date,
+// so the page catches up and saves nothing.
+fn save(next: Diary) -> Bool {
+  shown = copy @diary.value
+  is_saved = @diary.change(newest => {
+    if newest != shown { return false }
+    newest = next
+    true
+  })
+
+  if not is_saved {
+    start_afresh()
+    @news = words.overtaken
+  }
+
+  is_saved
+}
+
+// Returns false, and tells the player why, if the move can't be made.
 fn make(move: Move) -> Bool {
   var trial = copy @game
   trial.play(move) catch refusal {
@@ -71,8 +89,7 @@ fn make(move: Move) -> Bool {
     return false
   }
 
-  @diary.set(Diary { ..@diary.value, moves: @diary.value.moves + [move] })
-  true
+  save(Diary { ..@diary.value, moves: @diary.value.moves + [move] })
 }
 
 pub fn rain_on(spot: Spot) {
@@ -116,6 +133,5 @@ pub fn next_year() {
 }
 
 pub fn new_continent() {
-  @diary.set(Diary { seed: new_seed() })
-  start_afresh()
+  if save(Diary { seed: new_seed() }) { start_afresh() }
 }

@@ -67,6 +67,8 @@ pub table refusal(why: Refusal) -> Str {
   :wasted_wind     => "That wind would change nothing now, so you keep it."
 }
 
+pub const overtaken = "The game has moved on in another tab. This is how it stands now."
+
 pub fn place_name(seed: u32, spot: Spot, sight: Sight) -> Text {
   if sight.drawing == :town { names.town(seed, spot) } else { real_kind(sight.drawing).label }
 }
