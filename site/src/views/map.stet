@@ -55,7 +55,7 @@ view LensRing() {
 }
 
 view MapTile(spot: Spot, sight: Sight) {
-  // A finger can't hover, so its first tap only puts the tile under the lens.
+  // A finger can't hover, and nor can every stylus, so a first tap only moves the lens.
   var is_first_tap = false
 
   fn press() {
@@ -77,7 +77,7 @@ view MapTile(spot: Spot, sight: Sight) {
     aria-label={words.tile_label(spot, sight)}
     // Unlike pointerenter, this isn't sent when the map moves under a resting mouse.
     on.pointermove={if not event.touch { play.look_at(spot) }}
-    on.pointerdown={@is_first_tap = event.touch and play.pointed_at != spot}
+    on.pointerdown={@is_first_tap = (event.touch or event.pen) and play.pointed_at != spot}
     on.focus={play.look_at(spot)}
     on.click={press()}
     on.keydown.enter={keys.hear_rain_key(event)}
