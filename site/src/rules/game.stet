@@ -6,7 +6,7 @@ import ./cards { deal, pots_in_town, sure_plays }
 import ./dry { Cunning, Dry }
 import ./grid { Spot, all_spots, row_count }
 import ./land { Fate, Land }
-import ./season { Refusal, Season, after_rain, after_wind }
+import ./season { Refusal, Season, after_mountains, after_rain, after_wind }
 import ./winds { Wind }
 
 pub const last_year = 5
@@ -93,15 +93,20 @@ pub fn Game.play(edit self, move: Move) {
     }
   }
 
-  // The game adds nothing to a move, so what a season keeps from the Dry is kept from it here too.
-  claim if succeeds {
+  // The game adds nothing to a move, and refuses none that the season allows. So all that's proved
+  // of a season, such as what it keeps from the Dry, holds here too.
+  claim {
+    played = if succeeds { some(@season) } else { none }
     match move {
-      :rain(place, spot) =>
-        identical(some(@season.without_hand()), after_rain(old @season, place, spot))
-      :blow(wind) => identical(some(@season.without_hand()), after_wind(old @season, wind))
-      :mountains => identical(@season.land, old @season.land)
-      :next_year => identical(@season, begin_season(@seed, @year, old @season.land.next_year()))
+      :rain(place, spot) => identical(played, after_rain(old @season, place, spot))
+      :blow(wind) => identical(played, after_wind(old @season, wind))
+      :mountains => identical(played, after_mountains(old @season))
+      :next_year => succeeds == old (@season.is_over() and @year < 5)
     }
+  }
+
+  claim if succeeds and move == :next_year {
+    identical(@season, begin_season(@seed, @year, old @season.land.next_year()))
   }
 
   match move {

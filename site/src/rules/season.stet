@@ -322,7 +322,7 @@ pub proof fn dry_cannot_see_hand(
   require place < season.hand.size and hand.get(place) == season.hand[place]
   claim if after_rain(season, place, spot) returns one
       and after_rain(Season { ..season, hand, winds }, place, spot) returns other {
-    identical(one, other)
+    identical(one?.without_hand(), other?.without_hand())
   }
 }
 
@@ -335,7 +335,7 @@ pub proof fn wind_does_not_show_hand(
 ) {
   claim if after_wind(season, wind) is some(one)
       and after_wind(Season { ..season, hand, winds }, wind) is some(other) {
-    identical(one, other)
+    identical(one.without_hand(), other.without_hand())
   }
 }
 
@@ -345,10 +345,15 @@ pub proof fn opening_does_not_show_hand(land: Land, dry: Dry, one: List<Card>, o
 
 internal fn after_rain(take season: Season, place: Size, spot: Spot) -> Season? {
   season.rain(place, spot) catch _ { return none }
-  season.without_hand()
+  season
 }
 
 internal fn after_wind(take season: Season, wind: Wind) -> Season? {
   season.blow(wind) catch _ { return none }
-  season.without_hand()
+  season
+}
+
+internal fn after_mountains(take season: Season) -> Season? {
+  season.rain_on_mountains() catch _ { return none }
+  season
 }
