@@ -310,18 +310,20 @@ pub proof fn refusals_tell_nothing(season: Season, other: Season, spot: Spot) {
 // All that the Dry may know, which includes the map and the Dry itself.
 internal fn Season.without_hand(self) -> Season { Season { ..self, hand: [], winds: [] } }
 
-// Playing the same card on the same spot comes to the same thing, whatever else is being held. So
-// two seasons that differ only in that still do afterward, and this applies to their next move too.
+// Playing the same card on the same spot comes to the same thing, whatever else is being held, and
+// wherever the card is among the rest. So two seasons that differ only in that still do afterward,
+// and this applies to their next move too.
 pub proof fn dry_cannot_see_hand(
   season: Season,
   hand: List<Card>,
   winds: List<Wind>,
   place: Size,
+  other_place: Size,
   spot: Spot,
 ) {
-  require place < season.hand.size and hand.get(place) == season.hand[place]
+  require place < season.hand.size and hand.get(other_place) == season.hand[place]
   claim if after_rain(season, place, spot) returns one
-      and after_rain(Season { ..season, hand, winds }, place, spot) returns other {
+      and after_rain(Season { ..season, hand, winds }, other_place, spot) returns other {
     identical(one?.without_hand(), other?.without_hand())
   }
 }
