@@ -41,6 +41,7 @@ pub type Season {
 
 // Spray from the sea wets both southern edges of the coast, so the first step is never a guess.
 pub fn Season.new(take land: Land, dry: Dry, take hand: List<Card>) -> Season {
+  claim result.days_left == 16 and result.hand == old hand and not result.has_arrived
   claim every spot, tile in result.land.tiles { spot.row > 0 or tile.bleeds().size == 2 }
   claim every spot, tile in result.land.tiles {
     (old land.tiles).has(spot) or (tile.water == 0 and (spot.row == 0 or tile.dampness == :dry))
@@ -136,6 +137,7 @@ pub fn Season.rain(edit self, place: Size, spot: Spot) {
   claim if fails { identical(self, old self) } else { @days_left == old @days_left - 1 }
   claim @land.keeps_tiles_of(old @land)
   claim every row, step in old @land.route { @land.route.get(row) == step }
+  claim @has_arrived == old @has_arrived
 
   // Only the card that was played changes, and what's really on the tile decides how.
   claim if succeeds and old @land.tiles.get(spot) is some(target) {
@@ -263,6 +265,7 @@ pub fn Season.blow(edit self, wind: Wind) {
   claim if fails { identical(self, old self) } else { @winds.size == old @winds.size - 1 }
   claim @land.keeps_tiles_of(old @land)
   claim @days_left == old @days_left and @hand.size == old @hand.size
+  claim @has_arrived == old @has_arrived
   claim succeeds == old (not @is_over() and @winds.has(wind) and not @would_waste(wind))
   claim if succeeds { is_permutation(@winds + [wind], old @winds) }
 
