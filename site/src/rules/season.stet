@@ -77,6 +77,8 @@ pub fn Season.sight_at(self, spot: Spot) -> Sight? {
   claim (result is none) == not @land.tiles.has(spot)
   claim if result is some(sight) and @land.tiles.get(spot) is some(tile) {
     sight.could_be(tile.sketch.kind)
+      and sight.drawing == tile.sketch.drawing
+      and sight.water == tile.water
       and sight.bleeds == tile.bleeds()
       and (sight.revealed is not none) == (tile.water > 0 or @is_over())
   }

@@ -30,6 +30,7 @@ pub fn Tile.dampen(edit self, side: Side) {
   claim @bleeds().size == min(2, old @bleeds().size + 1)
   claim every bleed in old @bleeds() { @bleeds().has(bleed) }
   claim old @bleeds().size == 2 or @bleeds().any(bleed => bleed.side == side)
+  claim old @bleeds().size != 1 or @bleeds()[0].side != @bleeds()[1].side
   claim @sketch == old @sketch and @water == old @water
 
   @dampness = match @dampness {
