@@ -9,9 +9,19 @@ It's written in Stet, whose pages are experimental. It has only been tried in Ch
     stet test --scripts # needs Chromium
     stet release        # writes the site to site/dist
 
+## Open questions for the owner
+
+SPEC.md doesn't settle these, and each can cost a player a card, a town or a year.
+
+1. **Should a 1 rise from real land?** The spec says that rain there rises as a weaker card, but nothing is weaker than a 1, so it's used up. If it's your last card, you lose the year, even with the mountains in reach. Watering the last row could win instead.
+2. **Is a town skipped if the map never reaches it?** Today it is. So after an early loss, a town under a green flag turns into a mirage though you never saw it, and one that's already a mirage is listed as skipped again. Each could keep the fate that it had, unlisted.
+3. **Should the lens know the skipped towns?** It says that one "may be real", while the page lists its name as skipped. That makes it a test of memory. The lens could call it a mirage.
+4. **May a year come down to a guess?** There's always a real route, but not always the days or the water to find it by ink alone. The Dry could be made to leave one that can be deduced.
+5. **What should a click on a dissolving mirage do?** For about three seconds it looms over its neighbors, and a click goes through it to rain on the tile behind. The click could dismiss it instead.
+
 ## How to play
 
-Pick a card, and click a tile on the coast, or on or beside land that you've watered. On a touch screen, tap once to look and again to rain. The keys are the arrows, C for the next card, and Enter.
+Pick a card, and click a tile on the coast, or on or beside land that you've watered. On a touch screen, tap once to look and again to rain. The keys are the arrows, C for the next card, and Enter, which rains once an arrow or Tab has taken you to the map. A tile ignores more rain until its downpour has stopped.
 
 - **Rain on the mountains within 16 days.** Each card takes a day. A game is five years, and three of them win it. The Dry learns a trick each year.
 - **Real land gives rain back.** A lake keeps one drop, a forest a third and a town half, rounded up. The rest rises as a weaker card, so a 1 is used up anywhere. A mirage takes everything.
@@ -19,38 +29,40 @@ Pick a card, and click a tile on the coast, or on or beside land that you've wat
 - **Towns remember.** A real town that gets any rain is there next year, under a green flag. One that gets none returns for a year as a mirage, with the same name. The page lists those names, but the lens won't remind you.
 - **Winds are free to play.** You start each year with a fog, and filling a town's three pots earns a fog, a gale or a sea breeze for that year.
 
-The game is saved in the browser after every move.
+The game is saved in the browser after every move, so a reload before your very first move deals a new continent. A tab that has missed another's moves catches up when you next play in it, and that play isn't made.
 
 ## The rules that it keeps
 
 These are proved, for the rules in site/src/rules and for calls that return:
 
 - **Ink never lies.** A wet edge shows a dye that's in the tile's true mixture, and what you can see never rules out the truth. One wet edge rules something out, and two leave only the truth.
-- **Nothing else on a tile gives it away.** Two dry tiles with the same drawing look the same, and whether rain is refused depends only on what you can see. A tile is revealed only by rain or the year's end. The route and the list of real towns are held back until the year ends.
+- **Nothing else on a tile gives it away.** The page is given each tile's own drawing, water and wet edges. Two dry tiles with the same drawing look the same, and whether rain is refused depends only on what you can see. A tile is revealed only by rain or the year's end. The route and the list of real towns are held back until the year ends.
 - **Water wets the ink, and it stays wet.** A year opens with two wet edges on each coast tile, and every other tile is laid dry. A downpour wets one more edge of each neighbor, up to two, and of no other tile. No edge dries within a year.
 - **The Dry always leaves a real route north.** A chain of real, touching tiles runs from the coast to the last row laid, whatever the Dry proposes and however many towns you skipped. The map is always drawn three rows ahead of you, or up to the mountains.
 - **Every year can be won.** Someone who knew the route would have enough rain and days to follow it, with any hand that's dealt, and whatever became of last year's towns. Someone who doesn't may have to guess.
 - **The Dry can't change a laid tile.** No move within a year changes a tile's drawing, truth or mixture of dyes.
-- **The Dry can't see your hand.** It lays a year's first rows the same against any hand. Playing the same card on the same tile, or the same wind, leads to the same map whatever other cards and winds you hold, and the Dry carries nothing from one move to the next. Your deal and the Dry's luck come from two streams of one seed, and it isn't proved that those are unrelated.
+- **The Dry can't see your hand.** It lays a year's first rows the same against any hand. Playing the same card on the same tile, or the same wind, leads to the same map whatever other cards and winds you hold, in whatever order, and the Dry carries nothing from one move to the next. Your deal and the Dry's luck come from two streams of one seed, and it isn't proved that those are unrelated.
 - **The Dry moves on to its next trick each year.** What each trick does is only tested.
 - **Rain on real land rises as a weaker card,** unless it was a 1, and rain on a mirage never does. What doesn't rise stays on the tile, and your other cards stay as they were. A card above 1 is never lost to a tile that two wet edges show to be real.
-- **Only real land leads north.** Rain can fall just on the coast, and on or beside real land that you've watered, except on a mirage that has dissolved. The mountains are in reach just when you've watered real land in the last row. A gale adds one step to both. A year ends just when you arrive, or run out of days or cards.
+- **Only real land leads north.** Rain can fall just on the coast, and on or beside real land that you've watered, except on a mirage that has dissolved. The mountains are in reach just when you've watered real land in the last row. A gale adds one step to both. A year ends just when you rain on the mountains, or run out of cards or of its 16 days. No other rain or wind wins it.
 - **A real town that you skip is a mirage next year,** drawn as a town in the same place, once the map gets that far. One that you water is still real. A town of last year's that the map never reaches counts as skipped, and a false town that was laid isn't remembered.
 - **Only real towns score,** with up to three pots each, and only they send a wind, as the third pot fills. A finished year's score never changes. Adding up the years is only tested.
 - **Each wind does what its card says,** uses up that one wind, and takes no day. Fog leaves alone the tiles that have had rain.
-- A move that's refused changes nothing.
+- A move that these rules allow is never refused, and one that's refused changes nothing.
 
-The compiler keeps the map's tiles and route private to site/src/rules, so a view can't read what a tile really is. It could still find out by playing moves on a copy of the game.
+The compiler keeps the map's tiles and route private to site/src/rules, so a view can't read what a tile really is. Nor can it find out by making moves on a copy of the game, which package.stet allows only in the rules and play.stet.
 
 Nothing that the page draws or says is proved. These are only tested:
 
 - That the page draws a mirage just as it draws real land with the same ink, on the map and in the lens. The test compares a fixed list of attributes, on six pairs of first-year tiles.
 - That each wet edge has its true dye's stain, line and mark, that the chart is right, and that each dye has the color that it's named for. A script checks in Chromium that the opening map is painted in the chart's colors.
-- That the lens calls a tile real just when you could know it, in later years too, and that its forecasts come true.
+- That the lens calls a tile real just when its ink, rain or a green flag has shown that, in later years too, and that its forecasts come true.
 - What each of the Dry's tricks does, and that it keeps the earlier ones.
 - Which edge faces the rain, how far two steps is, how much each kind of land keeps, which wind a town sends, and who wins the game.
 - That a simple player that reads the ink wins over 65 of 100 sample years, and one that ignores it wins under 40.
-- Saving, and the page's figures, lists and controls, by mouse, keys and touch.
+- That Enter rains where the arrows and the mouse have led, and only once if it's held.
+- That no control saves over a game that its tab hasn't shown.
+- Saving, and the page's figures, lists and controls, by mouse, keys, touch and stylus.
 
 Checked at run time: a saved move is played by the rules as it's loaded, and is left out if they refuse it. It isn't proved that the game never panics.
 
