@@ -9,24 +9,15 @@ It's written in Stet, whose pages are experimental. It has only been tried in Ch
     stet test --scripts # needs Chromium
     stet release        # writes the site to site/dist
 
-## Open questions for the owner
-
-SPEC.md doesn't settle these, and each can cost a player a card, a town or a year.
-
-1. **Should a 1 rise from real land?** The spec says that rain there rises as a weaker card, but nothing is weaker than a 1, so it's used up. If it's your last card, you lose the year, even with the mountains in reach. Watering the last row could win instead.
-2. **Is a town skipped if the map never reaches it?** Today it is. So after an early loss, a town under a green flag turns into a mirage though you never saw it, and one that's already a mirage is listed as skipped again. Each could keep the fate that it had, unlisted.
-3. **Should the lens know the skipped towns?** It says that one "may be real", while the page lists its name as skipped. That makes it a test of memory. The lens could call it a mirage.
-4. **May a year come down to a guess?** There's always a real route, but not always the days or the water to find it by ink alone. The Dry could be made to leave one that can be deduced.
-5. **What should a click on a dissolving mirage do?** For about three seconds it looms over its neighbors, and a click goes through it to rain on the tile behind. The click could dismiss it instead.
-
 ## How to play
 
 Pick a card, and click a tile on the coast, or on or beside land that you've watered. On a touch screen, tap once to look and again to rain. The keys are the arrows, C for the next card, and Enter, which rains once an arrow or Tab has taken you to the map. A tile ignores more rain until its downpour has stopped.
 
-- **Rain on the mountains within 16 days.** Each card takes a day. A game is five years, and three of them win it. The Dry learns a trick each year.
+- **Rain on the mountains within 16 days.** Each card takes a day. The mountains need a card too, so you lose the year if your hand runs out, even with them in reach. A game is five years, and three of them win it. The Dry learns a trick each year.
 - **Real land gives rain back.** A lake keeps one drop, a forest a third and a town half, rounded up. The rest rises as a weaker card, so a 1 is used up anywhere. A mirage takes everything.
 - **Read the ink.** Each of the six kinds of tile has its own pair of dyes. A downpour wets one more edge of each neighbor, up to two, and each wet edge shows one dye. The lens checks them against the chart. To wet a second edge, you can rain on the same land again.
-- **Towns remember.** A real town that gets any rain is there next year, under a green flag. One that gets none returns for a year as a mirage, with the same name. The page lists those names, but the lens won't remind you.
+- **A year may come down to a guess.** There's always a real route, but not always the days or the water to find it by ink alone.
+- **Towns remember.** A real town that gets any rain is there next year, under a green flag. One that gets none returns for a year as a mirage, with the same name. A town that the map never reaches counts as skipped, even if it was under a green flag or already a mirage. The page lists those names, but the lens won't remind you.
 - **Winds are free to play.** You start each year with a fog, and filling a town's three pots earns a fog, a gale or a sea breeze for that year.
 
 The game is saved in the browser after every move, so a reload before your very first move deals a new continent. A tab that has missed another's moves catches up when you next play in it, and that play isn't made.
