@@ -52,6 +52,7 @@ Nothing that the page draws or says is proved. These are only tested:
 - Which edge faces the rain, how far two steps is, how much each kind of land keeps, which wind a town sends, and who wins the game.
 - That a simple player that reads the ink wins over 65 of 100 sample years, and one that ignores it wins under 40.
 - That Enter rains where the arrows and the mouse have led, and only once if it's held.
+- That a saved game opens as it was left. A hundred recorded games must keep their maps, hands and scores in all five years, and the page must open one whole old save on its score.
 - That no control saves over a game that its tab hasn't shown.
 - Saving, and the page's figures, lists and controls, by mouse, keys, touch and stylus.
 
@@ -69,6 +70,6 @@ The animations were checked by eye. The sounds are run by a test, but nobody has
 | art/ | The felt-tip drawings, stains and lettering |
 | views/ | The map and the panels beside it |
 
-A saved game is a seed and a list of moves, so changing the rules or the Dry's odds also changes games that are under way.
+A saved game is a seed and a list of moves, so changing the rules, the deal or the Dry's odds would change games that are under way. rules/diary.tests then fails. Don't record new answers there: keep the old rules for old saves.
 
 The page uses Stet's look, icons, dialog and shortcuts. It leaves out data_table, since the ink chart is a fixed legend of six entries and not rows of data. It leaves out tooltips and zoomable, since the whole map is in view and the lens shows a tile large without covering its neighbors. It leaves out toasts, since the last move's news should stay until the next.

@@ -72,6 +72,17 @@ test "the game outlasts a reload, and a second tab follows it" {
   expect hand(tab) == "3 6 7 7" and hand(other) == "3 6 7 7"
 }
 
+// A whole game, as the page saved it in January 2027. Players have saves like it, so never remake
+// it.
+const old_save: [u8] = embed "saves/continent-6.json"
+
+test "an old save opens on the score that it was left with" {
+  tab = open_game()
+  tab.store(:local, "game", old_save.utf8())
+  tab.reload()
+  expect text(tab, "#final-score") == "You won 3 of the 5 years, and filled 1 pot."
+}
+
 test "a tab that missed two years of play doesn't wipe them out" {
   (tab, later) = (open_game(), played_to(1, 3, 2))
   tab.store(:local, "game", json.encode(later), is_heard: false)
