@@ -31,6 +31,23 @@ pub fn saved_game(tab: BrowserTab) -> Diary {
   json.decode<Diary>(tab.stored(:local, "game") else panic("no game is saved"))
 }
 
+// Opens year 2 after `way_north`, which watered B2, B3 and D3, and skipped D2, F2 and F3.
+pub fn open_year_2() -> BrowserTab {
+  diary = played(way_north)
+  open_game(diary: Diary { ..diary, moves: diary.moves + [:mountains, :next_year] })
+}
+
+// The game that `rain` would save after these moves, which is much quicker to open than to play.
+pub fn played(moves: Str) -> Diary {
+  var diary = Diary { seed: 1 }
+  for move in moves.split(' ') {
+    place = diary.replay().season.hand.find(move[0] - '0') else panic("that card isn't in the hand")
+    diary.moves.push(:rain(place, Spot { row: move[2] - '1', column: move[1] - 'A' }))
+  }
+
+  diary
+}
+
 // A game that a simple player has brought to this year, and then played for some days.
 pub fn played_to(seed: u32, year: Int, days: Int) -> Diary {
   var game = Game(seed), moves = List<Move>()

@@ -1,7 +1,7 @@
 import json
 import test_tabs { css, open_blank_tab }
 
-import ../helpers { hand, open_game, played_to, rain, text, tile, tile_at }
+import ../helpers { hand, open_game, open_year_2, played_to, rain, text, tile, tile_at }
 import ../rules/diary { Diary }
 import ../rules/land { Fate }
 import ../rules/peek
@@ -61,6 +61,31 @@ test "the lens vouches for a town that was watered last year, and not for one th
   tab.hover(css(tile("B2")))
   expect text(tab, ".verdict") == "The ink is dry. Rain beside it to wet an edge."
   expect text(tab, ".reading h2") == "Kesavari" and text(tab, "#lost").contains("Kesavari")
+}
+
+test "the lens calls a skipped town a mirage, though its one wet edge is innocent" {
+  tab = open_year_2()
+  rain(tab, "3G1")
+  tab.hover(css(tile("F2")))
+  expect tab.count(css(".close-up .stain.dye-yellow")) == 1
+  expect text(tab, ".verdict") == "You skipped this town last year, so it's a mirage."
+  expect text(tab, ".possible .kind") == "Dunes"
+  expect text(tab, ".forecast") == "Your 2 would be gone for good."
+  rain(tab, "2F2")
+  expect text(tab, ".news")
+    == "Nilisund waited for you, and you never came. Your 2 is gone for good."
+  expect text(tab, ".reading h2, .verdict") == "Nilisund | A mirage, over nothing but dunes."
+}
+
+test "the chart agrees with the verdict on last year's towns, while their ink is dry" {
+  tab = open_year_2()
+  tab.hover(css(tile("B2")))
+  expect text(tab, ".possible .kind") == "Town"
+  tab.hover(css(tile("D2")))
+  expect text(tab, ".reading h2, .verdict")
+    == "Maranad | You skipped this town last year, so it's a mirage."
+  expect text(tab, ".possible .kind") == "Dunes | Salt pan | Stones"
+  expect text(tab, ".forecast").starts_with("That's too far.")
 }
 
 test "in later years, the lens is sure of a tile just when the player could be, and is right" {
