@@ -47,6 +47,8 @@ fn begin_season(seed: u32, year: Year, land: Land) -> Season {
 }
 
 pub fn Game.new(seed: u32) -> Game {
+  claim result.season.land.last_year.size == 0
+
   Game { seed, year: 1, season: begin_season(seed, 1, Land()) }
 }
 
@@ -164,6 +166,11 @@ pub fn Game.is_over(self) -> Bool { @year == last_year and @season.is_over() }
 // This is empty until the year is over, since it tells the real towns from the false ones.
 pub fn Game.towns(self, fate: Fate) -> List<Spot> {
   claim @season.is_over() or result.is_empty()
+
+  // The year's end lists just the towns that next year remembers, so their fates are no secret.
+  claim if @season.is_over() {
+    every spot: Spot { result.has(spot) == (@season.land.next_year().last_year.get(spot) == fate) }
+  }
 
   if not @season.is_over() { return [] }
   all_spots.filter(spot => @season.land.fate(spot) == fate)

@@ -2,7 +2,7 @@
 import ./cards { Card, drops_kept, pots_in_town, risen, strongest }
 import ./dry { Dry }
 import ./grid { Spot, all_spots, all_spots_are_in_order, column_count, row_count }
-import ./ink { real_kind }
+import ./ink { Kind, real_kind }
 import ./land { Land }
 import ./tile { Sight }
 import ./winds { Wind, gift_at }
@@ -81,6 +81,11 @@ pub fn Season.sight_at(self, spot: Spot) -> Sight? {
       and sight.water == tile.water
       and sight.bleeds == tile.bleeds()
       and (sight.revealed is not none) == (tile.water > 0 or @is_over())
+  }
+
+  // Last year settled whether its towns are real, so they're never left in doubt.
+  claim if result is some(sight) and @land.last_year.get(spot) is some(fate) {
+    every kind: Kind { not sight.could_be(kind) or kind.is_real == (fate == :watered) }
   }
 
   @land.tiles.get(spot)?.sight(is_season_over: @is_over())
@@ -299,6 +304,21 @@ pub fn Season.blow(edit self, wind: Wind) {
     :fog => @land.dampen_all(@fog_targets(), :south_west)
     :gale => @is_gale_blowing = true
     :breeze => @hand = @hand.map(card => Card(min(strongest, card + 1)))
+  }
+}
+
+// Until rain or the year's end reveals a tile, it shows just its drawing, its wet edges and what
+// last year's end said of it. So a mirage looks the same as real land that shares those.
+pub proof fn sight_tells_nothing_new(season: Season, other: Season, spot: Spot) {
+  require not season.is_over() and not other.is_over()
+  require season.land.last_year.get(spot) == other.land.last_year.get(spot)
+  claim if season.land.tiles.get(spot) is some(tile) and other.land.tiles.get(spot) is some(twin) {
+    if tile.water == 0
+        and twin.water == 0
+        and tile.sketch.drawing == twin.sketch.drawing
+        and tile.bleeds() == twin.bleeds() {
+      season.sight_at(spot) == other.sight_at(spot)
+    }
   }
 }
 

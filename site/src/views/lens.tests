@@ -3,6 +3,7 @@ import test_tabs { css, open_blank_tab }
 
 import ../helpers { hand, open_game, open_year_2, played_to, rain, text, tile, tile_at }
 import ../rules/diary { Diary }
+import ../rules/ink { Kind, real_kind }
 import ../rules/land { Fate }
 import ../rules/peek
 
@@ -98,16 +99,25 @@ test "in later years, the lens is sure of a tile just when the player could be, 
       (kind, fate) = (truth.sketch.kind, season.land.last_year.get(spot))
       is_settled = truth.water > 0 or truth.bleeds().size == 2
       is_known_real = kind.is_real and (is_settled or fate == :watered)
+      is_ink_wrong =
+        truth.bleeds().any(bleed => not real_kind(truth.sketch.drawing).has_dye(bleed.dye))
+      is_known_false = not kind.is_real and (is_settled or is_ink_wrong or fate == :skipped)
       tab.hover(css(tile_at(spot)))
       verdict = text(tab, ".verdict")
       expect (verdict.starts_with("A real") or verdict.ends_with("s real.")) == is_known_real
-      expect not (kind.is_real and verdict.starts_with("A mirage"))
-      expect tab.texts(css(".possible .kind")).has(kind.label)
+      expect verdict.contains("mirage") == is_known_false
+
+      labels = tab.texts(css(".possible .kind"))
+      charted = Kind.all.filter(other => labels.has(other.label))
+      expect charted.has(kind)
+      expect charted.all(other => other.is_real) == is_known_real
+      expect charted.all(other => not other.is_real) == is_known_false
       expect (tab.count(css("{tile_at(spot)} .pennant")) == 1) == (fate == :watered)
       if season.refusal_at(spot) is not none { continue }
 
       forecast = text(tab, ".forecast")
       expect (forecast.starts_with("Your") and not forecast.contains("gone")) == is_known_real
+      expect forecast.contains("gone for good") == is_known_false
       if fate is some(known) and not is_settled { fates_in_doubt.add(known) }
     }
 
