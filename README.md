@@ -17,7 +17,7 @@ Pick a card, and click a tile on the coast, or on or beside land that you've wat
 - **Real land gives rain back.** A lake keeps one drop, a forest a third and a town half, rounded up. The rest rises as a weaker card, so a 1 is used up anywhere. A mirage takes everything.
 - **Read the ink.** Each of the six kinds of tile has its own pair of dyes. A downpour wets one more edge of each neighbor, up to two, and each wet edge shows one dye. The lens checks them against the chart. To wet a second edge, you can rain on the same land again.
 - **A year may come down to a guess.** There's always a real route, but not always the days or the water to find it by ink alone.
-- **Towns remember.** A real town that gets any rain is there next year, under a green flag. One that gets none returns for a year as a mirage, with the same name. A town that the map never reaches counts as skipped, even if it was under a green flag or already a mirage. The page lists those names, but the lens won't remind you.
+- **Towns remember.** A real town that gets any rain is there next year, under a green flag. One that gets none returns for a year as a mirage, with the same name. A town that the map never reaches counts as skipped, even if it was under a green flag or already a mirage. The page lists those names, and the lens calls each a mirage, though you may still rain on it.
 - **Winds are free to play.** You start each year with a fog, and filling a town's three pots earns a fog, a gale or a sea breeze for that year.
 
 The game is saved in the browser after every move, so a reload before your very first move deals a new continent. A tab that has missed another's moves catches up when you next play in it, and that play isn't made.
@@ -27,7 +27,7 @@ The game is saved in the browser after every move, so a reload before your very 
 These are proved, for the rules in site/src/rules and for calls that return:
 
 - **Ink never lies.** A wet edge shows a dye that's in the tile's true mixture, and what you can see never rules out the truth. One wet edge rules something out, and two leave only the truth.
-- **Nothing else on a tile gives it away.** The page is given each tile's own drawing, water and wet edges. Two dry tiles with the same drawing look the same, and whether rain is refused depends only on what you can see. A tile is revealed only by rain or the year's end. The route and the list of real towns are held back until the year ends.
+- **Nothing else on a tile gives it away.** The page is given each tile's own drawing, water and wet edges, and whether it's a town that you watered or skipped last year, just as that year's end listed it. Until they're revealed, a mirage and real land that share those look the same, and whether rain is refused depends only on what you can see. A tile is revealed only by rain or the year's end. The route and the list of real towns are held back until the year ends.
 - **Water wets the ink, and it stays wet.** A year opens with two wet edges on each coast tile, and every other tile is laid dry. A downpour wets one more edge of each neighbor, up to two, and of no other tile. No edge dries within a year.
 - **The Dry always leaves a real route north.** A chain of real, touching tiles runs from the coast to the last row laid, whatever the Dry proposes and however many towns you skipped. The map is always drawn three rows ahead of you, or up to the mountains.
 - **Every year can be won.** Someone who knew the route would have enough rain and days to follow it, with any hand that's dealt, and whatever became of last year's towns. Someone who doesn't may have to guess.
@@ -37,6 +37,7 @@ These are proved, for the rules in site/src/rules and for calls that return:
 - **Rain on real land rises as a weaker card,** unless it was a 1, and rain on a mirage never does. What doesn't rise stays on the tile, and your other cards stay as they were. A card above 1 is never lost to a tile that two wet edges show to be real.
 - **Only real land leads north.** Rain can fall just on the coast, and on or beside real land that you've watered, except on a mirage that has dissolved. The mountains are in reach just when you've watered real land in the last row. A gale adds one step to both. A year ends just when you rain on the mountains, or run out of cards or of its 16 days. No other rain or wind wins it.
 - **A real town that you skip is a mirage next year,** drawn as a town in the same place, once the map gets that far. One that you water is still real. A town of last year's that the map never reaches counts as skipped, and a false town that was laid isn't remembered.
+- **Last year's towns are never in doubt.** What you can see rules out every mirage for one that you watered, and real land for one that you skipped.
 - **Only real towns score,** with up to three pots each, and only they send a wind, as the third pot fills. A finished year's score never changes. Adding up the years is only tested.
 - **Each wind does what its card says,** uses up that one wind, and takes no day. Fog leaves alone the tiles that have had rain.
 - A move that these rules allow is never refused, and one that's refused changes nothing.

@@ -74,14 +74,15 @@ pub fn place_name(seed: u32, spot: Spot, sight: Sight) -> Text {
 }
 
 // What can be concluded about a tile.
-pub fn verdict(sight: Sight, is_remembered: Bool) -> Text {
+pub fn verdict(sight: Sight) -> Text {
   drawing = sight.drawing.name
   if sight.revealed is some(kind) {
     if kind.is_real { return "A real {drawing}." }
     return "A mirage, over nothing but {kind.label.lower_ascii()}."
   }
 
-  if is_remembered { return "You watered this town last year, so it's real." }
+  if sight.last_year == :watered { return "You watered this town last year, so it's real." }
+  if sight.last_year == :skipped { return "You skipped this town last year, so it's a mirage." }
   if not sight.could_be(real_kind(sight.drawing)) {
     return "A mirage. No real {drawing} bleeds {dyes(sight)}."
   }
@@ -102,7 +103,7 @@ pub fn forecast(season: Season, spot: Spot, sight: Sight, chosen: Card?) -> Text
   hoped_for = real_kind(sight.drawing)
   if not sight.could_be(hoped_for) { return "Your {card} would be gone for good." }
 
-  is_sure = sight.possibilities().size == 1 or season.land.is_remembered(spot)
+  is_sure = sight.possibilities().size == 1
   start = if is_sure { "Your {card}" } else { "If it's real, your {card}" }
   rise = if risen(card, hoped_for) is some(weaker) {
     "rise as {with_article(weaker)}"

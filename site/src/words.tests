@@ -10,7 +10,7 @@ fn lake(kind: Kind, wet_edges: Int, water: Size) -> Sight {
 }
 
 fn verdict_on_lake(kind: Kind, wet_edges: Int, water: Size) -> Text {
-  verdict(lake(kind, wet_edges, water), false)
+  verdict(lake(kind, wet_edges, water))
 }
 
 test verdict_on_lake {

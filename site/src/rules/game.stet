@@ -5,8 +5,9 @@ import random
 import ./cards { deal, pots_in_town, sure_plays }
 import ./dry { Cunning, Dry }
 import ./grid { Spot, all_spots, row_count }
-import ./land { Fate, Land }
+import ./land { Land }
 import ./season { Refusal, Season, after_mountains, after_rain, after_wind }
+import ./tile { Fate }
 import ./winds { Wind }
 
 pub const last_year = 5

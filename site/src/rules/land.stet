@@ -5,10 +5,7 @@ import ./grid {
   Column, Row, Side, Spot, all_spots, all_spots_are_in_order, column_count, row_count,
 }
 import ./ink { real_kind }
-import ./tile { Sketch, Tile }
-
-// What became of a real town last year.
-pub type Fate = watered | skipped
+import ./tile { Fate, Sketch, Tile }
 
 // A row as the Dry would like it, and the column in which it would like the real route to go on.
 pub data Proposal { sketches: List<Sketch>, route_column: Column }
@@ -58,13 +55,6 @@ pub fn Land.next_row(self) -> Row? { Row.of(@route.size) }
 pub fn Land.last_row(self) -> Row? { Row.of(@route.size - 1) }
 
 pub fn Land.is_watered(self, spot: Spot) -> Bool { @tiles.get(spot)?.is_watered() else false }
-
-// Whether a town here was watered last year, and so is known to be real.
-pub fn Land.is_remembered(self, spot: Spot) -> Bool {
-  claim if result and @tiles.get(spot) is some(tile) { tile.sketch.kind == :town }
-
-  @last_year.get(spot) == :watered
-}
 
 // How many rows north the monsoon has come.
 pub fn Land.rows_crossed(self) -> Int {

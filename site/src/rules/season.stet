@@ -80,15 +80,18 @@ pub fn Season.sight_at(self, spot: Spot) -> Sight? {
       and sight.drawing == tile.sketch.drawing
       and sight.water == tile.water
       and sight.bleeds == tile.bleeds()
+      and sight.last_year == @land.last_year.get(spot)
       and (sight.revealed is not none) == (tile.water > 0 or @is_over())
   }
 
   // Last year settled whether its towns are real, so they're never left in doubt.
   claim if result is some(sight) and @land.last_year.get(spot) is some(fate) {
-    every kind: Kind { not sight.could_be(kind) or kind.is_real == (fate == :watered) }
+    every kind: Kind {
+      not sight.could_be(kind) or kind.is_real == (fate == :watered)
+    }
   }
 
-  @land.tiles.get(spot)?.sight(is_season_over: @is_over())
+  @land.tiles.get(spot)?.sight(is_season_over: @is_over(), last_year: @land.last_year.get(spot))
 }
 
 pub fn Season.revealed_route(self) -> List<Spot>? {

@@ -3,8 +3,8 @@ import random
 import ./dry { Cunning }
 import ./grid { Row }
 import ./ink { Drawing }
-import ./land { Fate, Proposal }
-import ./tile { Sketch }
+import ./land { Proposal }
+import ./tile { Fate, Sketch }
 
 // Each row of this map has a lake, a town, a forest, and then four false lakes.
 fn sample(hand: List<Card>) -> Season {

@@ -72,22 +72,27 @@ pub fn Tile.bleeds(self) -> List<Bleed> {
   }
 }
 
-// All that the player can see of a tile. The page draws tiles from this alone, so a mirage can't
-// give itself away in the markup.
-pub data Sight { drawing: Drawing, bleeds: List<Bleed>, water: Size, revealed: Kind? }
+// What became of a real town last year.
+pub type Fate = watered | skipped
 
-pub fn Tile.sight(self, is_season_over: Bool = false) -> Sight {
+// All that the player knows of a tile. The page draws tiles from this alone, so a mirage can't
+// give itself away in the markup.
+pub data Sight { drawing: Drawing, bleeds: List<Bleed>, water: Size, revealed: Kind?, last_year: Fate? }
+
+pub fn Tile.sight(self, is_season_over: Bool = false, last_year: Fate? = none) -> Sight {
   is_revealed = is_season_over or @is_rained_on()
   Sight {
     drawing: @sketch.drawing,
     bleeds: @bleeds(),
     water: @water,
     revealed: if is_revealed { @sketch.kind } else { none },
+    last_year,
   }
 }
 
 pub fn Sight.could_be(self, kind: Kind) -> Bool {
   if @revealed is some(truth) { return kind == truth }
+  if @last_year is some(fate) and kind.is_real != (fate == :watered) { return false }
   kind.can_look_like(@drawing) and @bleeds.all(bleed => kind.has_dye(bleed.dye))
 }
 

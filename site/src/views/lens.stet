@@ -28,7 +28,7 @@ view CloseUp(spot: Spot, sight: Sight) {
   </svg>
   <div class="reading">
     <h2><Lettering text={words.place_name(play.game.seed, spot, sight)}/></h2>
-    <p class="verdict">{words.verdict(sight, play.season.land.is_remembered(spot))}</p>
+    <p class="verdict">{words.verdict(sight)}</p>
   </div>
 }
 

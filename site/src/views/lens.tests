@@ -4,8 +4,8 @@ import test_tabs { css, open_blank_tab }
 import ../helpers { hand, open_game, open_year_2, played_to, rain, text, tile, tile_at }
 import ../rules/diary { Diary }
 import ../rules/ink { Kind, real_kind }
-import ../rules/land { Fate }
 import ../rules/peek
+import ../rules/tile as tiles { Fate }
 
 with test_tabs
 
@@ -60,7 +60,7 @@ test "the lens vouches for a town that was watered last year, and not for one th
   expect text(tab, ".verdict") == "You watered this town last year, so it's real."
   expect text(tab, ".reading h2") == "Maranad" and not text(tab, "#lost").contains("Maranad")
   tab.hover(css(tile("B2")))
-  expect text(tab, ".verdict") == "The ink is dry. Rain beside it to wet an edge."
+  expect text(tab, ".verdict") == "You skipped this town last year, so it's a mirage."
   expect text(tab, ".reading h2") == "Kesavari" and text(tab, "#lost").contains("Kesavari")
 }
 

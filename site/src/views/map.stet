@@ -84,7 +84,7 @@ view MapTile(spot: Spot, sight: Sight) {
     on.keydown.space.prevent={keys.hear_rain_key(event)}
   >
     <TileArt spot={spot} sight={sight}/>
-    if play.season.land.is_remembered(spot) { <path class="pennant" d="M-2-17v-24l-17 6 17 6"/> }
+    if sight.last_year == :watered { <path class="pennant" d="M-2-17v-24l-17 6 17 6"/> }
   </g>
 }
 
