@@ -70,7 +70,8 @@ pub table refusal(why: Refusal) -> Str {
 pub const overtaken = "The game has moved on in another tab. This is how it stands now."
 
 pub fn place_name(seed: u32, spot: Spot, sight: Sight) -> Text {
-  if sight.drawing == :town { names.town(seed, spot) } else { real_kind(sight.drawing).label }
+  if sight.drawing == :town { return names.town(seed, spot) }
+  (sight.revealed else real_kind(sight.drawing)).label
 }
 
 // What can be concluded about a tile.

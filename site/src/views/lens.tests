@@ -1,7 +1,7 @@
 import json
-import test_tabs { css, open_blank_tab }
+import test_tabs { BrowserTab, css, open_blank_tab }
 
-import ../helpers { hand, open_game, open_year_2, played_to, rain, text, tile, tile_at }
+import ../helpers { hand, label, open_game, open_year_2, played_to, rain, text, tile, tile_at }
 import ../rules/diary { Diary }
 import ../rules/ink { Kind, real_kind }
 import ../rules/peek
@@ -32,6 +32,23 @@ test "the lens warns of a mirage that the ink has given away" {
   expect tab.count(css(".possible .dye-violet")) == 1 and tab.count(css(".possible .dye-red")) == 1
   expect text(tab, ".verdict").starts_with("A mirage. No real lake bleeds")
   expect text(tab, ".forecast") == "Your 3 would be gone for good."
+}
+
+fn headings(tab: BrowserTab, references: [Str]) -> List<Text> {
+  references.map(reference => {
+    tab.hover(css(tile(reference)))
+    text(tab, ".reading h2")
+  })
+}
+
+test "a false lake or forest is headed by what it is, once rain or the year's end reveals it" {
+  tab = open_game()
+  expect headings(tab, ["C1", "G1"]) == ["Forest", "Lake"]
+  rain(tab, "3C1 5F1 6G1 8D1 7D2 7E2 3D2")
+  expect headings(tab, ["C1", "G1", "A2", "D1"]) == ["Dunes", "Stones", "Lake", "Lake"]
+  rain(tab, "1D2")
+  expect headings(tab, ["A2", "A1", "D2"]) == ["Stones", "Forest", "Maranad"]
+  expect label(tab, "A2") == "A2 lake, a mirage over stones"
 }
 
 test "a finger's first tap looks, and its second rains" {
