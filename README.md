@@ -14,7 +14,7 @@ It's written in Stet, whose pages are experimental. It has only been tried in Ch
 Pick a card, and click a tile on the coast, or on or beside land that you've watered. On a touch screen, tap once to look and again to rain. The keys are the arrows, C for the next card, and Enter, which rains once an arrow or Tab has taken you to the map. A tile ignores more rain until its downpour has stopped.
 
 - **Rain on the mountains within 16 days.** Each card takes a day. The mountains need a card too, so you lose the year if your hand runs out, even with them in reach. A game is five years, and three of them win it. The Dry learns a trick each year.
-- **Real land gives rain back.** A lake keeps one drop, a forest a third and a town half, rounded up. The rest rises as a weaker card, so a 1 is used up anywhere. A mirage takes everything.
+- **Real land gives rain back.** A lake keeps one drop, a forest a third and a town half, rounded up. The rest rises as a weaker card, so a 1 is used up anywhere. A mirage takes everything. When your only card is a 1, the lens warns that it would lose the year.
 - **Read the ink.** Each of the six kinds of tile has its own pair of dyes. A downpour wets one more edge of each neighbor, up to two, and each wet edge shows one dye. The lens checks them against the chart. To wet a second edge, you can rain on the same land again.
 - **A year may come down to a guess.** There's always a real route, but not always the days or the water to find it by ink alone.
 - **Towns remember.** A real town that gets any rain is there next year, under a green flag. One that gets none returns for a year as a mirage, with the same name. A town that the map never reaches counts as skipped, even if it was under a green flag or already a mirage. The page lists those names, and the lens calls each a mirage, though you may still rain on it.
@@ -48,7 +48,7 @@ Nothing that the page draws or says is proved. These are only tested:
 
 - That the page draws a mirage just as it draws real land with the same ink, on the map and in the lens. The test compares a fixed list of attributes, on six pairs of first-year tiles.
 - That each wet edge has its true dye's stain, line and mark, that the chart is right, and that each dye has the color that it's named for. A script checks in Chromium that the opening map is painted in the chart's colors.
-- That the lens calls a tile real just when its ink, rain or a green flag has shown that, in later years too, and that its forecasts come true.
+- That the lens calls a tile real, or a mirage, just when its ink, rain or last year has shown that, and that its chart agrees. That its forecasts come true, including the warning about a last 1, and that it heads a revealed lake or forest by what it is.
 - What each of the Dry's tricks does, and that it keeps the earlier ones.
 - Which edge faces the rain, how far two steps is, how much each kind of land keeps, which wind a town sends, and who wins the game.
 - That a simple player that reads the ink wins over 65 of 100 sample years, and one that ignores it wins under 40.

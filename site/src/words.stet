@@ -101,6 +101,12 @@ fn dyes(sight: Sight) -> Text { sight.bleeds.map(bleed => bleed.dye.name).join("
 pub fn forecast(season: Season, spot: Spot, sight: Sight, chosen: Card?) -> Text {
   if season.refusal_at(spot) is some(why) { return refusal(why) }
   card = chosen else return refusal(:no_such_card)
+  effect = card_effect(spot, sight, card)
+  if season.hand != [1] { return effect }
+  "{effect} That's your last rain, so the year would go to the Dry."
+}
+
+fn card_effect(spot: Spot, sight: Sight, card: Card) -> Text {
   hoped_for = real_kind(sight.drawing)
   if not sight.could_be(hoped_for) { return "Your {card} would be gone for good." }
 

@@ -1,4 +1,8 @@
+import random
+
 import ./helpers { played_to }
+import ./rules/game { Game }
+import ./rules/grid { all_spots }
 import ./rules/peek
 import ./rules/tile { Sketch, Tile }
 
@@ -51,4 +55,35 @@ test "what the lens forecasts for real land is what playing the card there does"
   }
 
   expect gifts.size == 3
+}
+
+test "a forecast warns just when a lone 1 can be played, and that always loses the year" {
+  set_time_limit(120s)
+  var rng = random.new(1), warnings = List<Text>()
+  for seed in 0..10 {
+    var game = Game(u32(seed))
+    while not game.is_over() {
+      if game.season.is_over() { game.play(:next_year) }
+      season = copy game.season
+      place = rng.below(season.hand.size)
+      open = all_spots.filter(spot => season.refusal_at(spot) is none)
+      for spot in all_spots {
+        said = forecast(season, spot, season.sight_at(spot) else continue, season.hand[place])
+        is_warned = said.ends_with(". That's your last rain, so the year would go to the Dry.")
+        expect is_warned == (season.hand.sum() == 1 and open.has(spot))
+        if not is_warned { continue }
+
+        var after = copy season
+        after.rain(place, spot)
+        expect after.is_over() and after.ending() != :arrived
+        warnings.push(said)
+      }
+
+      game.play(:rain(place, open[rng.below(open.size)]))
+    }
+  }
+
+  for words in ["gone for good", "If it's real", "fill 1 pot", "fill every pot"] {
+    expect warnings.any(said => said.contains(words))
+  }
 }

@@ -51,6 +51,18 @@ test "a false lake or forest is headed by what it is, once rain or the year's en
   expect label(tab, "A2") == "A2 lake, a mirage over stones"
 }
 
+test "the forecast warns that a last 1 would lose the year, and it does" {
+  tab = open_game()
+  rain(tab, "3C1 5F1 6G1 8D1 7D2 7E2")
+  tab.hover(css(tile("D2")))
+  expect hand(tab) == "3" and text(tab, ".forecast") == "Your 3 would rise as a 1."
+  rain(tab, "3D2")
+  expect text(tab, ".forecast")
+    == "Your 1 would be used up. That's your last rain, so the year would go to the Dry."
+  rain(tab, "1D2")
+  expect text(tab, ".report h2") == "The sky is empty"
+}
+
 test "a finger's first tap looks, and its second rains" {
   tab = open_blank_tab()
   tab.add_touch_screen()
