@@ -170,7 +170,9 @@ pub fn Game.towns(self, fate: Fate) -> List<Spot> {
 
   // The year's end lists just the towns that next year remembers, so their fates are no secret.
   claim if @season.is_over() {
-    every spot: Spot { result.has(spot) == (@season.land.next_year().last_year.get(spot) == fate) }
+    every spot: Spot {
+      result.has(spot) == (@season.land.next_year().last_year.get(spot) == fate)
+    }
   }
 
   if not @season.is_over() { return [] }

@@ -77,7 +77,13 @@ pub type Fate = watered | skipped
 
 // All that the player knows of a tile. The page draws tiles from this alone, so a mirage can't
 // give itself away in the markup.
-pub data Sight { drawing: Drawing, bleeds: List<Bleed>, water: Size, revealed: Kind?, last_year: Fate? }
+pub data Sight {
+  drawing: Drawing,
+  bleeds: List<Bleed>,
+  water: Size,
+  revealed: Kind?,
+  last_year: Fate?,
+}
 
 pub fn Tile.sight(self, is_season_over: Bool = false, last_year: Fate? = none) -> Sight {
   is_revealed = is_season_over or @is_rained_on()
