@@ -17,7 +17,7 @@ Pick a card, and click a tile on the coast, or on or beside land that you've wat
 - **Real land gives rain back.** A lake keeps one drop, a forest a third and a town half, rounded up. The rest rises as a weaker card, so a 1 is used up anywhere. A mirage takes everything. When your only card is a 1, the lens warns that it would lose the year.
 - **Read the ink.** Each of the six kinds of tile has its own pair of dyes. A downpour wets one more edge of each neighbor, up to two, and each wet edge shows one dye. The lens checks them against the chart. To wet a second edge, you can rain on the same land again.
 - **A year may come down to a guess.** There's always a real route, but not always the days or the water to find it by ink alone.
-- **Towns remember.** A real town that gets any rain is there next year, under a green flag. One that gets none returns for a year as a mirage, with the same name. A town that the map never reaches counts as skipped, even if it was under a green flag or already a mirage. The page lists those names, and the lens calls each a mirage, though you may still rain on it.
+- **Towns remember.** A real town that gets any rain is there next year, under a green flag. One that gets none returns for a year as a mirage, with the same name, under a torn flag. A town that the map never reaches counts as skipped, even if it was under a green flag or already a mirage. The page lists those names, and the lens calls each a mirage, though you may still rain on it.
 - **Winds are free to play.** You start each year with a fog, and filling a town's three pots earns a fog, a gale or a sea breeze for that year.
 
 The game is saved in the browser after every move, so a reload before your very first move deals a new continent. A tab that has missed another's moves catches up when you next play in it, and that play isn't made.
@@ -49,6 +49,7 @@ Nothing that the page draws or says is proved. These are only tested:
 - That the page draws a mirage just as it draws real land with the same ink, on the map and in the lens. The test compares a fixed list of attributes, on six pairs of first-year tiles.
 - That each wet edge has its true dye's stain, line and mark, that the chart is right, and that each dye has the color that it's named for. A script checks in Chromium that the opening map is painted in the chart's colors.
 - That the lens calls a tile real, or a mirage, just when its ink, rain or last year has shown that, and that its chart agrees. That its forecasts come true, including the warning about a last 1, and that it heads a revealed lake or forest by what it is.
+- That last year's towns fly the right flags, clear of the dyes' marks, and that a screen reader is told of them.
 - What each of the Dry's tricks does, and that it keeps the earlier ones.
 - Which edge faces the rain, how far two steps is, how much each kind of land keeps, which wind a town sends, and who wins the game.
 - That a simple player that reads the ink wins over 65 of 100 sample years, and one that ignores it wins under 40.

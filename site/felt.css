@@ -13,6 +13,11 @@
 .person .hair { fill: var(--black); stroke: none; }
 .person .raised-arms { display: none; }
 
+/* Last year's towns are drawn smaller, to make room for their flags. */
+.under-flag { translate: 0 12px; scale: 0.75; }
+.pennant { fill: #1fb84e; stroke-width: 2; }
+.torn-flag { fill: #ff9a2e; stroke-width: 1.5; }
+
 /* Wet ink. */
 .dye-violet { --dye: #8a3fd1; --deep: #53208c; }
 .dye-blue { --dye: #12a5e8; --deep: #0a6aa6; }

@@ -12,14 +12,21 @@ pub fn reference(spot: Spot) -> Text { "{Char("ABCDEFG"[spot.column])}{spot.row 
 
 // All that the drawing of a tile shows, for a screen reader.
 pub fn tile_label(spot: Spot, sight: Sight) -> Text {
-  start = "{reference(spot)} {sight.drawing.name}"
+  label = "{reference(spot)} {sight.drawing.name}, {condition(sight)}"
+  match sight.last_year {
+    some(:watered) => "{label}, under a green flag"
+    some(:skipped) => "{label}, under a torn flag"
+    none => label
+  }
+}
+
+fn condition(sight: Sight) -> Text {
   if sight.revealed is some(kind) {
-    if not kind.is_real { return "{start}, a mirage over {kind.label.lower_ascii()}" }
-    return "{start}, {if sight.water > 0 { "watered" } else { "real" }}"
+    if not kind.is_real { return "a mirage over {kind.label.lower_ascii()}" }
+    return if sight.water > 0 { "watered" } else { "real" }
   }
 
-  if sight.bleeds.is_empty() { return "{start}, dry ink" }
-  "{start}, bleeding {dyes(sight)}"
+  if sight.bleeds.is_empty() { "dry ink" } else { "bleeding {dyes(sight)}" }
 }
 
 // What to do next, for when there's no news.

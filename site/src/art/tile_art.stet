@@ -3,6 +3,7 @@ import ../rules/grid { Side, Spot }
 import ../rules/tile { Sight }
 import ./drawings { Scene, Wasteland }
 import ./dyes { EdgeMark, Stain }
+import ./flags { Flag }
 import ./shapes
 
 pub view TileArt(spot: Spot, sight: Sight) {
@@ -24,13 +25,17 @@ pub view TileArt(spot: Spot, sight: Sight) {
         d={shapes.edge(spot, side)}
       />
     }
-    <g transform="scale({if (spot.row + spot.column) % 3 == 0 { -1 } else { 1 }} 1)">
+    <g
+      class.under-flag={sight.last_year is not none}
+      transform="scale({if (spot.row + spot.column) % 3 == 0 { -1 } else { 1 }} 1)"
+    >
       if sight.revealed is some(kind) and not kind.is_real {
         <Wasteland kind={kind}/>
       } else {
         <Scene drawing={sight.drawing} water={sight.water}/>
       }
     </g>
+    if sight.last_year is some(fate) { <Flag fate={fate}/> }
     for bleed in sight.bleeds { <EdgeMark bleed={bleed}/> }
   </g>
 }

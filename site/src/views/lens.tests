@@ -142,6 +142,7 @@ test "in later years, the lens is sure of a tile just when the player could be, 
       expect charted.all(other => other.is_real) == is_known_real
       expect charted.all(other => not other.is_real) == is_known_false
       expect (tab.count(css("{tile_at(spot)} .pennant")) == 1) == (fate == :watered)
+      expect (tab.count(css("{tile_at(spot)} .torn-flag")) == 1) == (fate == :skipped)
       if season.refusal_at(spot) is not none { continue }
 
       forecast = text(tab, ".forecast")

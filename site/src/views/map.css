@@ -20,7 +20,6 @@
 @keyframes beckon { to { filter: drop-shadow(0 0 10px var(--water)); } }
 
 .lens-ring { fill: none; stroke: var(--water); stroke-width: 4; stroke-linejoin: round; pointer-events: none; }
-.pennant { fill: #3fa35a; stroke: var(--black); stroke-width: 2; stroke-linejoin: round; }
 
 .route { fill: none; stroke-dasharray: 0 14; stroke-linecap: round; pointer-events: none; animation: appear 1.5s 0.5s backwards; }
 .route .rim { stroke: white; stroke-width: 11; }

@@ -84,7 +84,6 @@ view MapTile(spot: Spot, sight: Sight) {
     on.keydown.space.prevent={keys.hear_rain_key(event)}
   >
     <TileArt spot={spot} sight={sight}/>
-    if sight.last_year == :watered { <path class="pennant" d="M-2-17v-24l-17 6 17 6"/> }
   </g>
 }
 

@@ -1,6 +1,6 @@
 import test_tabs { BrowserTab, css }
 
-import ../helpers { open_game, played_to, text, tile_at }
+import ../helpers { label, open_game, open_year_2, played_to, rain, text, tile_at }
 import ../rules/diary { Diary }
 import ../rules/grid { Spot }
 import ../rules/ink { Drawing }
@@ -89,4 +89,31 @@ test "each tile shows its drawing, what rain has made of it, and whether it's in
   }
 
   expect tab.count(css(".tile .barren")) > 0 and tab.count(css(".tile .watered")) > 0
+}
+
+test "last year's towns fly a green flag or a torn one, and a screen reader is told which" {
+  tab = open_year_2()
+  expect ["B2", "D2", "F2", "B1"].map(reference => label(tab, reference)) == [
+    "B2 town, dry ink, under a green flag",
+    "D2 town, dry ink, under a torn flag",
+    "F2 town, dry ink, under a torn flag",
+    "B1 town, bleeding red and yellow",
+  ]
+
+  expect tab.count(css(".tile .pennant")) == 3 and tab.count(css(".tile .torn-flag")) == 3
+  expect tab.attribute(css("{helpers.tile("B2")} .pennant"), "d")
+    != tab.attribute(css("{helpers.tile("D2")} .torn-flag"), "d")
+}
+
+test "a flag is over half as wide as its tile, and clear of every dye's mark" {
+  set_time_limit(120s)
+  tab = open_year_2()
+
+  // This wets towns of both fates from the north, where their flags are.
+  rain(tab, "8A1 7A2 6B3 5C3 4D3 4E3")
+  width = tab.bounding_box(css("{helpers.tile("D2")} .ground")).width
+  marks = tab.bounding_boxes(css(".tile .mark"))
+  for flag in tab.bounding_boxes(css(".tile .flag")) {
+    expect flag.width > width / 2.0 and not marks.any(mark => mark.overlaps(flag))
+  }
 }
