@@ -15,12 +15,13 @@ pub view Help(on.close) {
     <p>
       "You are the monsoon, and have {days_in_season} days to rain on the northern mountains. "
       "Each day, play a card on the coast, or on or beside land that you've watered. "
+      "The mountains need a card too, so keep one for them. "
       "Get there in three years out of five to beat the Dry."
     </p>
     <p>
       <strong>"Real land gives some rain back. "</strong>
       "A lake keeps one drop, a forest a third and a town half, rounded up. "
-      "The rest rises as a weaker card. A mirage takes it all, and leads nowhere."
+      "The rest rises as a weaker card, but a 1 is used up anywhere. A mirage takes it all, and leads nowhere."
     </p>
     <p>
       <strong>"The ink tells them apart. "</strong>
@@ -47,7 +48,8 @@ pub view Help(on.close) {
     </div>
     <p>
       <strong>"Towns remember. "</strong>
-      "Water a real one, and it's there next year under a green flag. Skip it, and it returns as a mirage. "
+      "Water a real one, and it's there next year under a green flag. "
+      "Skip it, and it returns as a mirage under a torn flag. "
       "Fill all three pots, and it sends a wind that you can play this year for free."
     </p>
     <p>
@@ -56,7 +58,10 @@ pub view Help(on.close) {
     </p>
     <details>
       <summary>"Touch and keys"</summary>
-      <p>"Tap a tile to look at it, and again to rain on it. On a keyboard, Enter rains."</p>
+      <p>
+        "Tap a tile to look at it, and again to rain on it. "
+        "On a keyboard, Enter rains once the arrows have picked a tile."
+      </p>
       <shortcuts.Sheet commands={keys.commands}/>
     </details>
     <button class="primary" on.click={on.close()}>"Back to the map"</button>
