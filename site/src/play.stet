@@ -120,6 +120,11 @@ action show(falling: Downpour) {
   @downpour = none
 }
 
+pub fn dismiss_mirage() {
+  show.stop()
+  @downpour = none
+}
+
 pub fn rain_on_mountains() {
   if make(:mountains) { sound.arrival() }
 }

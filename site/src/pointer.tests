@@ -41,6 +41,7 @@ fn scenes() -> List<(Diary, Text)> {
 // Goes back to this game and rains on a mirage. Returns the middle of where that looms on the map.
 fn raise_mirage(tab: BrowserTab, diary: Diary, reference: Str) -> Point {
   tab.store(:local, "game", json.encode(diary))
+  tab.focus("Sound")
   tab.press_in(css(tile(reference)), "enter")
   wait(3.6s)
   (paper, mirage) = (tab.bounding_box(map), tab.bounding_box(css(".dissolving .ground")))

@@ -2,6 +2,7 @@
 // Checks that nobody rains on a tile without first seeing it under the lens, and that a double
 // press counts once. A page test has no stylus, and its taps never make a double tap.
 import assert from "node:assert/strict";
+import { setTimeout as sleep } from "node:timers/promises";
 import { withFirstContinent } from "./chromium.mjs";
 
 // These run in the page.
@@ -29,22 +30,30 @@ async function readPage() {
   return { days: text("#days"), lens: text(".possible .kind") };
 }
 
-let clock = Date.now() / 1000;
-
-// A tap's click comes some time after the finger lifts, so this waits for it.
-async function press(tab, point, pointerType, clickCount = 1) {
-  // Chromium counts taps by their times, so a slow machine mustn't set those.
-  const timestamp = clock += clickCount > 1 ? 0.1 : 1;
-  await tab.run(() => { window.clicked = new Promise(done => addEventListener("click", () => done(), true)); });
+async function downAndUp(tab, point, pointerType, clickCount) {
   if (pointerType === "touch") {
-    await tab.send("Input.dispatchTouchEvent", { type: "touchStart", touchPoints: [point], timestamp });
-    await tab.send("Input.dispatchTouchEvent", { type: "touchEnd", touchPoints: [], timestamp });
+    await tab.send("Input.dispatchTouchEvent", { type: "touchStart", touchPoints: [point] });
+    await tab.send("Input.dispatchTouchEvent", { type: "touchEnd", touchPoints: [] });
   } else {
     const button = { ...point, pointerType, button: "left", clickCount };
     await tab.send("Input.dispatchMouseEvent", { type: "mousePressed", ...button });
     await tab.send("Input.dispatchMouseEvent", { type: "mouseReleased", ...button });
   }
+}
+
+// A tap's click comes some time after the finger lifts, so this waits for it.
+async function press(tab, point, pointerType, clickCount = 1) {
+  await tab.run(() => { window.clicked = new Promise(done => addEventListener("click", () => done(), true)); });
+  await downAndUp(tab, point, pointerType, clickCount);
   await tab.run(() => window.clicked);
+}
+
+// The mouse's is a slow one. The second half may never come as a click, so this waits by the clock.
+async function doublePress(tab, point, pointerType) {
+  await downAndUp(tab, point, pointerType, 1);
+  if (pointerType === "mouse") await sleep(600);
+  await downAndUp(tab, point, pointerType, 2);
+  await sleep(600);
 }
 
 function hover(tab, point, pointerType) {
@@ -67,17 +76,16 @@ for (const [pointerType, arrive] of pointers) {
 // The second half of a double press does nothing, whether the first rained or dismissed a mirage.
 for (const [pointerType, arrive] of pointers) {
   await withFirstContinent(async tab => {
-    const [falseForest, lake] = [await tab.run(middleOf, "tile-0-2"), await tab.run(middleOf, "tile-0-3")];
+    const falseForest = await tab.run(middleOf, "tile-0-2");
+    const lake = await tab.run(middleOf, "tile-0-3");
     const expect = async (days, looms) =>
       assert.deepEqual({ pointerType, ...await tab.run(loom) }, { pointerType, days, looms });
 
     await arrive(tab, falseForest, pointerType);
-    for (const [point, looms] of [[falseForest, true], [lake, false]]) {
-      for (const clickCount of [1, 2]) {
-        await press(tab, point, pointerType, clickCount);
-        await expect("15 days left", looms);
-      }
-    }
+    await doublePress(tab, falseForest, pointerType);
+    await expect("15 days left", true);
+    await doublePress(tab, lake, pointerType);
+    await expect("15 days left", false);
 
     // But a tap that only looks can be followed at once by one that rains.
     await arrive(tab, lake, pointerType);

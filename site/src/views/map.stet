@@ -5,6 +5,7 @@ import ../art/shapes
 import ../art/tile_art { TileArt }
 import ../keys
 import ../play
+import ../pointer
 import ../rules/grid { Spot, all_spots }
 import ../rules/season { days_in_season }
 import ../rules/tile { Sight }
@@ -12,7 +13,7 @@ import ../words
 import ./weather { Monsoon, Pen, Rainfall }
 
 pub view Continent() {
-  <svg class="continent" viewBox="0 0 690 880" role="group" aria-label="The continent">
+  <svg class="continent" viewBox="0 0 690 880" role="group" aria-label="The continent" on.mousedown={pointer.hold_focus(event)}>
     <WetPaper/>
     <Sun days_gone={days_in_season - play.season.days_left}/>
     <Goal/>
@@ -55,15 +56,6 @@ view LensRing() {
 }
 
 view MapTile(spot: Spot, sight: Sight) {
-  // A finger can't hover, and nor can every stylus, so a first tap only moves the lens.
-  var is_first_tap = false
-
-  fn press() {
-    play.look_at(spot)
-    if not @is_first_tap { play.rain_on(spot) }
-    @is_first_tap = false
-  }
-
   refusal = play.season.refusal_at(spot)
 
   <g
@@ -77,9 +69,9 @@ view MapTile(spot: Spot, sight: Sight) {
     aria-label={words.tile_label(spot, sight)}
     // Unlike pointerenter, this isn't sent when the map moves under a resting mouse.
     on.pointermove={if not event.touch { play.look_at(spot) }}
-    on.pointerdown={@is_first_tap = (event.touch or event.pen) and play.pointed_at != spot}
+    on.pointerdown={pointer.press_tile(spot, event)}
     on.focus={play.look_at(spot)}
-    on.click={press()}
+    on.click={pointer.click_tile(spot, event)}
     on.keydown.enter={keys.hear_rain_key(event)}
     on.keydown.space.prevent={keys.hear_rain_key(event)}
   >
@@ -100,7 +92,8 @@ view Goal() {
     tabindex="0"
     aria-label="The mountains"
     on.focus={play.face_mountains()}
-    on.click={play.rain_on_mountains()}
+    on.pointerdown={pointer.press_mountains()}
+    on.click={pointer.click_mountains(event)}
     on.keydown.enter={keys.hear_rain_key(event)}
     on.keydown.space.prevent={keys.hear_rain_key(event)}
   >

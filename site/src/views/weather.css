@@ -15,7 +15,7 @@
 }
 
 /* A mirage looms, its people turn round, the scenery washes away, and their faces go last. */
-.dissolving { scale: 2.6; animation: loom 3.8s ease-in-out both; }
+.dissolving { scale: 2.6; pointer-events: auto; animation: loom 3.8s ease-in-out both; }
 .dissolving :global(.hair) { transform-box: fill-box; transform-origin: right; animation: turn-round 0.6s 1.1s both; }
 .dissolving :global(.eyes) { animation: look-out 0.6s 1.1s both; }
 .dissolving :global(.scenery) { animation: wash-away 1.2s 1.5s ease-in both; }

@@ -4,6 +4,7 @@ import ../art/lettering { Letters }
 import ../art/shapes
 import ../art/tile_art { TileArt }
 import ../play { Downpour }
+import ../pointer
 import ../rules/grid { Row, Spot, row_count }
 
 pub view Rainfall(downpour: Downpour) {
@@ -13,7 +14,14 @@ pub view Rainfall(downpour: Downpour) {
     if not downpour.kind.is_real {
       // The tile grows, so one near the border has to move inward to stay on the paper.
       (east, south) = (center.x.clamp(130.0, 560.0) - center.x, min(center.y, 735.0) - center.y)
-      <g class="dissolving" style.--east="{east}px" style.--south="{south}px">
+      <g
+        class="dissolving"
+        style.--east="{east}px"
+        style.--south="{south}px"
+        role="presentation"
+        on.pointerdown={pointer.press_mirage()}
+        on.click={pointer.click_mirage(event)}
+      >
         <TileArt spot={downpour.spot} sight={downpour.before}/>
       </g>
     }

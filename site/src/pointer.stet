@@ -1,0 +1,46 @@
+// Playing by mouse, finger or stylus.
+import ./play
+import ./rules/grid { Spot }
+
+type Aim = look | rain | dismiss
+
+// What a press is for is settled as it begins, since a mirage may be gone when the finger lifts.
+var aim = Aim.rain
+
+// A finger can't hover, and nor can every stylus, so a first tap only moves the lens.
+pub fn press_tile(spot: Spot, event: PointerEvent) {
+  @aim = if is_tap(event) and play.pointed_at != spot { :look } else { :rain }
+}
+
+pub fn press_mountains() { @aim = :rain }
+pub fn press_mirage() { @aim = :dismiss }
+
+// The lens follows the focus, and a tap rains on the tile under the lens. So a press that dismisses
+// a mirage mustn't give the focus to what was behind it.
+pub fn hold_focus(event: PointerEvent) {
+  if @aim == :dismiss or event.click_count > 1 { event.prevent_default() }
+}
+
+pub fn click_tile(spot: Spot, event: PointerEvent) {
+  wanted = end_press(event) else return
+  if wanted != :dismiss { play.look_at(spot) }
+  if wanted == :rain { play.rain_on(spot) }
+}
+
+pub fn click_mountains(event: PointerEvent) {
+  if end_press(event) == :rain { play.rain_on_mountains() }
+}
+
+pub fn click_mirage(event: PointerEvent) {
+  if end_press(event) is not none { play.dismiss_mirage() }
+}
+
+// Gives none for the second half of a double click. Stet drops a quick second press on something
+// new, but a mouse can be set to a slower pace than that allows for.
+fn end_press(event: PointerEvent) -> Aim? {
+  // A screen reader's click may come with no press before it.
+  wanted = replace(edit @aim, :rain)
+  if event.click_count > 1 and not is_tap(event) { none } else { wanted }
+}
+
+fn is_tap(event: PointerEvent) -> Bool { event.touch or event.pen }
