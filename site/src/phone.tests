@@ -1,0 +1,51 @@
+import json
+import test_tabs { BrowserTab, css, open_blank_tab }
+
+import ./helpers { hand, label, played, text, tile_at, way_north }
+import ./rules/diary { Diary }
+import ./rules/grid { Spot }
+
+with test_tabs
+
+fn open_on_phone(diary: Diary, width: Int, height: Int) -> BrowserTab {
+  tab = open_blank_tab()
+  tab.add_touch_screen()
+  tab.resize(width, height)
+  tab.store(:local, "game", json.encode(diary))
+  tab.store(:local, "sound", "false")
+  tab.visit("/")
+  tab
+}
+
+// Taps a tile, which must stay where it is. It, the lens's parts and the cards must then all be in
+// the window, and clear of one another.
+fn look_at(tab: BrowserTab, spot: Spot, width: Int, height: Int) {
+  ground = css("{tile_at(spot)} .ground")
+  before = tab.bounding_box(ground)
+  tab.tap(css(tile_at(spot)))
+  expect tab.bounding_box(ground) == before
+
+  parts = [before] + tab.bounding_boxes(css(".verdict, .chart, .forecast, .hand"))
+  for at, part in parts {
+    expect part.x >= 0.0 and part.x + part.width <= F64(width)
+    expect part.y >= 0.0 and part.y + part.height <= F64(height)
+    expect not parts[..at].any(other => other.overlaps(part))
+  }
+}
+
+test "a first tap on the coast leaves the tile, the lens and the hand in view, and a second rains" {
+  set_time_limit(120s)
+  (width, height) = each((360, 640), (390, 700), (390, 800))
+  tab = open_on_phone(Diary { seed: 1 }, width, height)
+  lake = Spot { row: 0, column: 4 }
+  look_at(tab, lake, width, height)
+  expect text(tab, ".forecast") == "Your 3 would rise as a 2." and hand(tab) == "3 5 6 7 8"
+  tab.tap(css(tile_at(lake)))
+  expect label(tab, "E1") == "E1 lake, watered" and hand(tab) == "2 5 6 7 8"
+}
+
+test "a first tap in the far north leaves the tile, the lens and the hand in view" {
+  set_time_limit(120s)
+  tab = open_on_phone(played(way_north.replace(" 7D9", "")), 360, 640)
+  look_at(tab, Spot { row: 8, column: 3 }, 360, 640)
+}
