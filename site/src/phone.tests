@@ -1,9 +1,10 @@
 import json
 import test_tabs { BrowserTab, css, open_blank_tab }
 
-import ./helpers { hand, label, played, text, tile_at, way_north }
+import ./helpers { hand, label, played, played_to, text, tile_at, way_north }
 import ./rules/diary { Diary }
-import ./rules/grid { Spot }
+import ./rules/grid { Spot, all_spots }
+import ./words
 
 with test_tabs
 
@@ -48,4 +49,23 @@ test "a first tap in the far north leaves the tile, the lens and the hand in vie
   set_time_limit(120s)
   tab = open_on_phone(played(way_north.replace(" 7D9", "")), 360, 640)
   look_at(tab, Spot { row: 8, column: 3 }, 360, 640)
+}
+
+test "on any upright phone, a first tap shows all that the lens has to say, and moves nothing" {
+  set_time_limit(120s)
+  (width, height) = each((360, 640), (375, 667), (390, 700), (430, 932), (540, 720))
+  tab = open_on_phone(Diary { seed: 1 }, width, height)
+
+  // These have the longest advice, a whole map with flags, and the longest forecast.
+  for diary in [Diary { seed: 1 }, played_to(1, 2, 9), played("5C1 6F1 7G1 8D1 3D2 7E2")] {
+    tab.store(:local, "game", json.encode(diary))
+    season = diary.replay().season
+    var readings = Set<Text>()
+    for spot in all_spots.reversed() {
+      sight = season.sight_at(spot) else continue
+      reading = words.verdict(sight) + words.forecast(season, spot, sight, season.hand[0])
+      if spot.column == 0 or not readings.has(reading) { look_at(tab, spot, width, height) }
+      readings.add(reading)
+    }
+  }
 }
