@@ -11,7 +11,7 @@ It's written in Stet, whose pages are experimental. It has only been tried in Ch
 
 ## How to play
 
-Pick a card, and click a tile on the coast, or on or beside land that you've watered. On a touch screen, tap once to look and again to rain. The keys are the arrows, C for the next card, and Enter, which rains once an arrow or Tab has taken you to the map. A tile ignores more rain until its downpour has stopped. A click or tap on a looming mirage only dismisses it, and a double click counts as one.
+Pick a card, and click a tile on the coast, or on or beside land that you've watered. On a touch screen, tap once to look and again to rain. An upright phone shows the map, the lens and the hand together. The keys are the arrows, C for the next card, and Enter, which rains once an arrow or Tab has taken you to the map. A tile ignores more rain until its downpour has stopped. A click or tap on a looming mirage only dismisses it, and a double click counts as one.
 
 - **Rain on the mountains within 16 days.** Each card takes a day. The mountains need a card too, so you lose the year if your hand runs out, even with them in reach. A game is five years, and three of them win it. The Dry learns a trick each year.
 - **Real land gives rain back.** A lake keeps one drop, a forest a third and a town half, rounded up. The rest rises as a weaker card, so a 1 is used up anywhere. A mirage takes everything. When your only card is a 1, the lens warns that it would lose the year.
@@ -54,6 +54,7 @@ Nothing that the page draws or says is proved. These are only tested:
 - Which edge faces the rain, how far two steps is, how much each kind of land keeps, which wind a town sends, and who wins the game.
 - That a simple player that reads the ink wins over 65 of 100 sample years, and one that ignores it wins under 40.
 - That a press on a looming mirage only dismisses it, even one that's held until the mirage has gone, and that tiles it doesn't cover still take rain. A script checks in Chromium that a double press counts once, by mouse, finger and stylus.
+- That on upright phones from 360 by 640 up, a first tap leaves the tile where it was, and in view with the lens and the hand. Six sizes are tried.
 - That Enter rains where the arrows and the mouse have led, and only once if it's held.
 - That a saved game opens as it was left. A hundred recorded games must keep their maps, hands and scores in all five years, and the page must open one whole old save on its score.
 - That no control saves over a game that its tab hasn't shown.

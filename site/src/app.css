@@ -36,3 +36,16 @@ h1 .dry { font-size: 33.5px; color: var(--gold); }
   .desk { display: flex; flex-direction: column; justify-content: start; max-width: 520px; margin-inline: auto; padding: 8px; }
   .middle { align-self: stretch; }
 }
+
+/* An upright phone has everything down to the hand on its first screen. The empty ::before holds
+   those rows to the screen's height, and the map takes what the others leave. */
+@media (max-width: 740px) and (orientation: portrait) {
+  .desk { display: grid; grid-template: auto auto minmax(45svh, 1fr) auto auto / auto minmax(0, 1fr); gap: 4px 8px; padding-top: 4px; }
+  .desk::before { content: ""; grid-area: 1 / 1 / 6; height: calc(100svh - 4px); max-height: calc(100vw * 880 / 690 + 280px); }
+  .left > :global(*), .right > :global(*) { grid-column: 1 / -1; }
+  .left > h1 { grid-area: 1 / 1; align-items: center; gap: 7px; }
+  h1 .rain, h1 .dry { font-size: min(3.7vw, 22px); }
+  .left > :global(.calendar) { grid-area: 1 / 2; }
+  .news { grid-row: 2; min-height: 2.4em; font-size: 14px; line-height: 1.2; }
+  .middle { grid-area: 3 / 1 / auto / -1; display: grid; place-items: center; container-type: size; }
+}

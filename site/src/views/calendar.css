@@ -7,3 +7,7 @@ svg { display: block; width: 100%; }
   svg { display: none; }
   .caption { margin-bottom: -4px; }
 }
+
+@media (max-width: 740px) and (orientation: portrait) {
+  .caption { flex-wrap: wrap; justify-content: end; gap: 0 6px; margin: 0; font-size: 14px; }
+}

@@ -42,3 +42,10 @@
   .caption { display: none; }
   .rain-card { flex-basis: 56px; }
 }
+
+@media (max-width: 740px) and (orientation: portrait) {
+  .hand { grid-row: 5; padding-bottom: 4px; }
+  .cards { padding-top: 8px; }
+  .rain-card { grid-template-columns: auto 1fr; align-items: center; flex-basis: 62px; height: 46px; padding: 2px 3px; }
+  .rain-card > svg { margin-top: 0; }
+}

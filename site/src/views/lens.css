@@ -32,3 +32,13 @@ li:not(.possible) :global(.swatch) { opacity: 0.5; }
   ul { grid-template-columns: repeat(3, 1fr); }
   .kind { margin-left: 3px; }
 }
+
+/* The map takes the height that's left, so it would move if this one depended on the tile. */
+@media (max-width: 740px) and (orientation: portrait) {
+  .lens { grid-row: 4; align-content: start; gap: 2px 8px; height: 11.2em; padding: 4px 8px 2px; overflow-y: auto; }
+  .close-up { height: 48px; }
+  .reading { gap: 1px; }
+  p { line-height: 1.15; }
+  .verdict, .forecast { min-height: 2.3em; }
+  .chart { padding-block: 2px; line-height: 1.4; }
+}

@@ -10,3 +10,8 @@ dd + dt { margin-top: 8px; }
 @media (max-width: 1020px) {
   .report { order: 1; }
 }
+
+@media (max-width: 740px) and (orientation: portrait) {
+  .report { grid-row: 5; gap: 6px; margin-top: 4px; padding: 8px 10px; font-size: 14px; }
+  dt, .aside { font-size: 14px; }
+}
