@@ -18,20 +18,23 @@ fn open_on_phone(diary: Diary, width: Int, height: Int) -> BrowserTab {
   tab
 }
 
-// Taps a tile, which must stay where it is. It, the lens's parts and the cards must then all be in
-// the window, and clear of one another.
+// Taps a tile, which must stay where it is. The whole map, the lens's parts and the hand must then
+// all be in the window, and clear of one another.
 fn look_at(tab: BrowserTab, spot: Spot, width: Int, height: Int) {
   ground = css("{tile_at(spot)} .ground")
   before = tab.bounding_box(ground)
   tab.tap(css(tile_at(spot)))
   expect tab.bounding_box(ground) == before
 
-  parts = [before] + tab.bounding_boxes(css(".verdict, .chart, .forecast, .hand"))
+  parts = tab.bounding_boxes(css(".continent, .verdict, .chart, .forecast, .hand"))
   for at, part in parts {
     expect part.x >= 0.0 and part.x + part.width <= F64(width)
     expect part.y >= 0.0 and part.y + part.height <= F64(height)
     expect not parts[..at].any(other => other.overlaps(part))
   }
+
+  [lens, forecast] = tab.bounding_boxes(css(".lens, .forecast")) else panic("no forecast shows")
+  expect parts.size == 5 and forecast.y + forecast.height <= lens.y + lens.height
 }
 
 test "a first tap on the coast leaves the tile, the lens and the hand in view, and a second rains" {
@@ -55,17 +58,17 @@ test "on any upright phone, a first tap shows all that the lens has to say, and 
   set_time_limit(120s)
   (width, height) = each((360, 640), (375, 667), (390, 700), (430, 932), (540, 720))
   tab = open_on_phone(Diary { seed: 1 }, width, height)
+  var seen = Set<Text>()
 
   // These have the longest advice, a whole map with flags, and the longest forecast.
   for diary in [Diary { seed: 1 }, played_to(1, 2, 9), played("5C1 6F1 7G1 8D1 3D2 7E2")] {
     tab.store(:local, "game", json.encode(diary))
     season = diary.replay().season
-    var readings = Set<Text>()
     for spot in all_spots.reversed() {
       sight = season.sight_at(spot) else continue
-      reading = words.verdict(sight) + words.forecast(season, spot, sight, season.hand[0])
-      if spot.column == 0 or not readings.has(reading) { look_at(tab, spot, width, height) }
-      readings.add(reading)
+      reading = [words.verdict(sight), words.forecast(season, spot, sight, season.hand[0])]
+      if reading.any(line => not seen.has(line)) { look_at(tab, spot, width, height) }
+      for line in reading { seen.add(line) }
     }
   }
 }
