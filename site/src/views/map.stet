@@ -13,7 +13,13 @@ import ../words
 import ./weather { Monsoon, Pen, Rainfall }
 
 pub view Continent() {
-  <svg class="continent" viewBox="0 0 690 880" role="group" aria-label="The continent" on.mousedown={pointer.hold_focus(event)}>
+  <svg
+    class="continent"
+    viewBox="0 0 690 880"
+    role="group"
+    aria-label="The continent"
+    on.mousedown={pointer.hold_focus(event)}
+  >
     <WetPaper/>
     <Sun days_gone={days_in_season - play.season.days_left}/>
     <Goal/>
