@@ -94,3 +94,15 @@ for (const [pointerType, arrive] of pointers) {
     await expect("14 days left", false);
   });
 }
+
+// A tile keeps a press that began on it, but mustn't take rain if a mirage has since grown over it.
+await withFirstContinent(async tab => {
+  const falseForest = await tab.run(middleOf, "tile-0-2");
+  const button = { ...await tab.run(middleOf, "tile-0-3"), button: "left", clickCount: 1 };
+  await tab.send("Animation.setPlaybackRate", { playbackRate: 0 });
+  await press(tab, falseForest, "mouse");
+  await tab.send("Input.dispatchMouseEvent", { type: "mousePressed", ...button });
+  assert.deepEqual(await tab.run(loom), { days: "15 days left", looms: true });
+  await tab.send("Input.dispatchMouseEvent", { type: "mouseReleased", ...button });
+  assert.deepEqual(await tab.run(loom), { days: "15 days left", looms: false });
+});
