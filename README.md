@@ -53,7 +53,7 @@ Nothing that the page draws or says is proved. These are only tested:
 - What each of the Dry's tricks does, and that it keeps the earlier ones.
 - Which edge faces the rain, how far two steps is, how much each kind of land keeps, which wind a town sends, and who wins the game.
 - That a simple player that reads the ink wins over 65 of 100 sample years, and one that ignores it wins under 40.
-- That a press on a looming mirage only dismisses it, even one that's held until the mirage has gone, and that tiles it doesn't cover still take rain. A script checks in Chromium that a double press counts once, by mouse, finger and stylus.
+- That a press on a looming mirage only dismisses it, even if the mirage grows over it or goes while it's held, and that tiles it doesn't cover still take rain. A script checks in Chromium that a double press counts once, by mouse, finger and stylus.
 - That on upright phones from 360 by 640 up, a first tap leaves the tile where it was, and in view with the lens and the hand. Six sizes are tried.
 - That Enter rains where the arrows and the mouse have led, and only once if it's held.
 - That a saved game opens as it was left. A hundred recorded games must keep their maps, hands and scores in all five years, and the page must open one whole old save on its score.

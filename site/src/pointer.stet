@@ -1,4 +1,6 @@
 // Playing by mouse, finger or stylus.
+import browser
+
 import ./play
 import ./rules/grid { Spot }
 
@@ -23,7 +25,8 @@ pub fn hold_focus(event: PointerEvent) {
 
 pub fn click_tile(spot: Spot, event: PointerEvent) {
   wanted = end_press(event) else return
-  if wanted != :dismiss { play.look_at(spot) }
+  if wanted == :dismiss { return play.dismiss_mirage() }
+  play.look_at(spot)
   if wanted == :rain { play.rain_on(spot) }
 }
 
@@ -40,7 +43,15 @@ pub fn click_mirage(event: PointerEvent) {
 fn end_press(event: PointerEvent) -> Aim? {
   // A screen reader's click may come with no press before it.
   wanted = replace(edit @aim, :rain)
-  if event.click_count > 1 and not is_tap(event) { none } else { wanted }
+  if event.click_count > 1 and not is_tap(event) { return none }
+  if is_over_mirage(event) { :dismiss } else { wanted }
+}
+
+// A mouse's click goes to the tile that it began on, even if a mirage has since grown over that.
+fn is_over_mirage(event: PointerEvent) -> Bool {
+  play.downpour?.kind.is_real == false
+    and document.element_from_point(event.client_x, event.client_y)?.closest(".dissolving")
+      is not none
 }
 
 fn is_tap(event: PointerEvent) -> Bool { event.touch or event.pen }
