@@ -30,10 +30,10 @@ async function readPage() {
   return { days: text("#days"), lens: text(".possible .kind") };
 }
 
-async function downAndUp(tab, point, pointerType, clickCount) {
+async function downAndUp(tab, point, pointerType, clickCount, timestamp) {
   if (pointerType === "touch") {
-    await tab.send("Input.dispatchTouchEvent", { type: "touchStart", touchPoints: [point] });
-    await tab.send("Input.dispatchTouchEvent", { type: "touchEnd", touchPoints: [] });
+    await tab.send("Input.dispatchTouchEvent", { type: "touchStart", touchPoints: [point], timestamp });
+    await tab.send("Input.dispatchTouchEvent", { type: "touchEnd", touchPoints: [], timestamp });
   } else {
     const button = { ...point, pointerType, button: "left", clickCount };
     await tab.send("Input.dispatchMouseEvent", { type: "mousePressed", ...button });
@@ -48,11 +48,13 @@ async function press(tab, point, pointerType, clickCount = 1) {
   await tab.run(() => window.clicked);
 }
 
-// The mouse's is a slow one. The second half may never come as a click, so this waits by the clock.
+// The second half is late, as with a slow mouse, or a busy phone that's told when it really came.
+// It may never be sent on as a click, so this waits by the clock.
 async function doublePress(tab, point, pointerType) {
-  await downAndUp(tab, point, pointerType, 1);
-  if (pointerType === "mouse") await sleep(600);
-  await downAndUp(tab, point, pointerType, 2);
+  const start = Date.now() / 1000;
+  await downAndUp(tab, point, pointerType, 1, start);
+  await sleep(600);
+  await downAndUp(tab, point, pointerType, 2, start + 0.1);
   await sleep(600);
 }
 
