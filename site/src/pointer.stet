@@ -9,9 +9,12 @@ type Aim = look | rain | dismiss
 // What a press is for is settled as it begins, since a mirage may be gone when the finger lifts.
 var aim = Aim.rain
 
+// A tap that only looked may be followed at once by one that rains.
+var has_only_looked = false
+
 // A finger can't hover, and nor can every stylus, so a first tap only moves the lens.
 pub fn press_tile(spot: Spot, event: PointerEvent) {
-  @aim = if is_tap(event) and play.pointed_at != spot { :look } else { :rain }
+  @aim = if (event.touch or event.pen) and play.pointed_at != spot { :look } else { :rain }
 }
 
 pub fn press_mountains() { @aim = :rain }
@@ -38,12 +41,13 @@ pub fn click_mirage(event: PointerEvent) {
   if end_press(event) is not none { play.dismiss_mirage() }
 }
 
-// Gives none for the second half of a double click. Stet drops a quick second press on something
-// new, but a mouse can be set to a slower pace than that allows for.
+// Gives none for the second half of a double click or tap. Stet drops one that lands on something
+// new, but only for half a second, and a slow mouse or a busy phone can take longer.
 fn end_press(event: PointerEvent) -> Aim? {
   // A screen reader's click may come with no press before it.
   wanted = replace(edit @aim, :rain)
-  if event.click_count > 1 and not is_tap(event) { return none }
+  if event.click_count > 1 and not @has_only_looked { return none }
+  @has_only_looked = wanted == :look
   if is_over_mirage(event) { :dismiss } else { wanted }
 }
 
@@ -53,5 +57,3 @@ fn is_over_mirage(event: PointerEvent) -> Bool {
     and document.element_from_point(event.client_x, event.client_y)?.closest(".dissolving")
       is not none
 }
-
-fn is_tap(event: PointerEvent) -> Bool { event.touch or event.pen }
