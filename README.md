@@ -13,14 +13,19 @@ It's written in Stet, whose pages are experimental. It has only been tried in Ch
 
 Pick a card, and click a tile on the coast, or on or beside land that you've watered. On a touch screen, tap once to look and again to rain. An upright phone shows the map, the lens and the hand together. The keys are the arrows, C for the next card, and Enter, which rains once an arrow or Tab has taken you to the map. A tile ignores more rain until its downpour has stopped. A click or tap on a looming mirage only dismisses it, and a double click counts as one.
 
-- **Rain on the mountains within 16 days.** Each card takes a day. The mountains need a card too, so you lose the year if your hand runs out, even with them in reach. A game is five years, and three of them win it. The Dry learns a trick each year.
+- **Rain on the mountains before the days run out.** Each card takes a day. The mountains need a card too, so you lose the year if your hand runs out, even with them in reach. A game is five years, and three of them win it. The Dry learns a trick each year.
 - **Real land gives rain back.** A lake keeps one drop, a forest a third and a town half, rounded up. The rest rises as a weaker card, so a 1 is used up anywhere. A mirage takes everything. When your only card is a 1, the lens warns that it would lose the year.
 - **Read the ink.** Each of the six kinds of tile has its own pair of dyes. A downpour wets one more edge of each neighbor, up to two, and each wet edge shows one dye. The lens checks them against the chart. To wet a second edge, you can rain on the same land again.
 - **A year may come down to a guess.** There's always a real route, but not always the days or the water to find it by ink alone.
 - **Towns remember.** A real town that gets any rain is there next year, under a green flag. One that gets none returns for a year as a mirage, with the same name, under a torn flag. A town that the map never reaches counts as skipped, even if it was under a green flag or already a mirage. The page lists those names, and the lens calls each a mirage, though you may still rain on it.
+- **The drought deepens.** The five years have 16, 14, 13, 12 and 12 days. Every card that's dealt is weaker by 0, 1, 2, 3 and 4 drops in turn, but never below 2.
+- **A win sends a river.** When you rain on the mountains, every drop in your hand runs down to the empty pots of the real towns that had rain this year, a drop to a pot. It fills each town before the next, from north to south and from west to east within a row, and what's left goes to the sea. Those pots score. The river sends no wind and saves no skipped town, and a lost year has none.
+- **Full towns dig wells.** A real town that ends a year with three full pots, won or lost, has a well for the next. Your first rain there takes no day, even on your last. The card plays as usual, and then a new 4 joins the right end of your hand, unless it would be a seventh card. So a last 1 is safe there. Winds use no wells. The pots start empty, and must be filled again to keep the well.
 - **Winds are free to play.** You start each year with a fog, and filling a town's three pots earns a fog, a gale or a sea breeze for that year.
 
 The game is saved in the browser after every move, so a reload before your very first move deals a new continent. A tab that has missed another's moves catches up when you next play in it, and that play isn't made.
+
+A game that was saved before the drought came plays on to its end as it began: 16 days and a full hand each year, with no river and no wells. Every game begun since has all three, even by "New game" or "Play again" from an old one.
 
 ## The rules that it keeps
 
