@@ -72,22 +72,11 @@ test "the game outlasts a reload, and a second tab follows it" {
   expect hand(tab) == "3 6 7 7" and hand(other) == "3 6 7 7"
 }
 
-// A whole game, as the page saved it in January 2027. Players have saves like it, so never remake
-// it.
-const old_save: [u8] = embed "saves/continent-6.json"
-
-test "an old save opens on the score that it was left with" {
-  tab = open_game()
-  tab.store(:local, "game", old_save.utf8())
-  tab.reload()
-  expect text(tab, "#final-score") == "You won 3 of the 5 years, and filled 1 pot."
-}
-
 test "a tab that missed two years of play doesn't wipe them out" {
   (tab, later) = (open_game(), played_to(1, 3, 2))
   tab.store(:local, "game", json.encode(later), is_heard: false)
   rain(tab, "8D1")
-  expect saved_game(tab) == later and text(tab, ".calendar h2") == "Year 3 of 5 14 days left"
+  expect saved_game(tab) == later and text(tab, ".calendar h2") == "Year 3 of 5 11 days left"
   expect text(tab, ".news").starts_with("The game has moved on in another tab.")
   tab.click(css(tile("D1")))
   expect saved_game(tab).moves.size == later.moves.size + 1
@@ -107,7 +96,7 @@ test "no control saves over a game that its tab hasn't shown, and the tab catche
   (tab, unseen) = (open_game(diary: shown), played_to(2, 2, 3))
   tab.store(:local, "game", json.encode(unseen), is_heard: false)
   tab.click(control)
-  expect saved_game(tab) == unseen and text(tab, ".calendar h2") == "Year 2 of 5 13 days left"
+  expect saved_game(tab) == unseen and text(tab, ".calendar h2") == "Year 2 of 5 11 days left"
 }
 
 test "the game can be played when storage is full" {

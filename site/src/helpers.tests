@@ -13,13 +13,12 @@ import ./rules/game { Game, Move }
 import ./rules/grid { Spot }
 import ./rules/peek
 import ./rules/players { choose_move }
-import ./rules/season { days_in_season }
 
 // These moves leave the mountains in reach, with one day to go.
 pub const way_north = "3A1 2B1 1B2 5C3 3B3 1C2 6D3 3D4 1E5 8D5 7C6 4D7 3C8 2C9 7D9"
 
 // Sound needs a real browser, which is much slower, so a test has it only if it asks.
-pub fn open_game(diary: Diary = Diary { seed: 1 }, has_sound: Bool = false) -> BrowserTab {
+pub fn open_game(diary: Diary = Diary(1), has_sound: Bool = false) -> BrowserTab {
   tab = open_blank_tab()
   tab.store(:local, "game", json.encode(diary))
   if not has_sound { tab.store(:local, "sound", "false") }
@@ -39,7 +38,7 @@ pub fn open_year_2() -> BrowserTab {
 
 // The game that `rain` would save after these moves, which is much quicker to open than to play.
 pub fn played(moves: Str) -> Diary {
-  var diary = Diary { seed: 1 }
+  var diary = Diary(1)
   for move in moves.split(' ') {
     place = diary.replay().season.hand.find(move[0] - '0') else panic("that card isn't in the hand")
     diary.moves.push(:rain(place, Spot { row: move[2] - '1', column: move[1] - 'A' }))
@@ -49,20 +48,22 @@ pub fn played(moves: Str) -> Diary {
 }
 
 // A game that a simple player has brought to this year, and then played for some days.
-pub fn played_to(seed: u32, year: Int, days: Int) -> Diary {
-  var game = Game(seed), moves = List<Move>()
-  while game.year < year or game.season.days_left > days_in_season - days {
+pub fn played_to(seed: u32, year: Int, days: Int) -> Diary { played_on(Diary(seed), year, days) }
+
+pub fn played_on(take diary: Diary, year: Int, days: Int) -> Diary {
+  var game = diary.replay()
+  while game.year < year or game.season.days_left > game.season.terms.days - days {
     move = choose_move(game.season)
     game.play(move)
-    moves.push(move)
+    diary.moves.push(move)
   }
 
-  Diary { seed, moves }
+  diary
 }
 
 // A whole game, whose first years are won by following the route, and the rest lost on the coast.
 pub fn finished_game(wins: Int) -> Diary {
-  var game = Game(1), moves = List<Move>()
+  var game = Game(:drought, 1), moves = List<Move>()
   while not game.is_over() {
     season = game.season
     row = if game.year <= wins { season.land.rows_crossed() } else { 0 }
@@ -72,7 +73,7 @@ pub fn finished_game(wins: Int) -> Diary {
     moves.push(move)
   }
 
-  Diary { seed: 1, moves }
+  Diary { ..Diary(1), moves }
 }
 
 // The selector for the tile at a map reference, such as C1.

@@ -40,7 +40,7 @@ fn look_at(tab: BrowserTab, spot: Spot, width: Int, height: Int) {
 test "a first tap on the coast leaves the tile, the lens and the hand in view, and a second rains" {
   set_time_limit(120s)
   (width, height) = each((360, 640), (390, 700), (390, 800))
-  tab = open_on_phone(Diary { seed: 1 }, width, height)
+  tab = open_on_phone(Diary(1), width, height)
   lake = Spot { row: 0, column: 4 }
   look_at(tab, lake, width, height)
   expect text(tab, ".forecast") == "Your 3 would rise as a 2." and hand(tab) == "3 5 6 7 8"
@@ -57,11 +57,11 @@ test "a first tap in the far north leaves the tile, the lens and the hand in vie
 test "on any upright phone, a first tap shows all that the lens has to say, and moves nothing" {
   set_time_limit(120s)
   (width, height) = each((360, 640), (375, 667), (390, 700), (430, 932), (540, 720))
-  tab = open_on_phone(Diary { seed: 1 }, width, height)
+  tab = open_on_phone(Diary(1), width, height)
   var seen = Set<Text>()
 
   // These have the longest advice, a whole map with flags, and the longest forecast.
-  for diary in [Diary { seed: 1 }, played_to(1, 2, 9), played("5C1 6F1 7G1 8D1 3D2 7E2")] {
+  for diary in [Diary(1), played_to(1, 2, 9), played("5C1 6F1 7G1 8D1 3D2 7E2")] {
     tab.store(:local, "game", json.encode(diary))
     season = diary.replay().season
     for spot in all_spots.reversed() {

@@ -17,7 +17,7 @@ pub data Downpour { spot: Spot, card: Card, kind: Kind, before: Sight }
 const middle_of_coast = Spot { row: 0, column: 3 }
 
 var first_seed = new_seed()
-live diary = storage.slot("game", Diary { seed: @first_seed }, on.outside_change: start_afresh())
+live diary = storage.slot("game", Diary(@first_seed), on.outside_change: start_afresh())
 
 pub live game = @diary.value.replay()
 pub live season = @game.season
@@ -138,5 +138,5 @@ pub fn next_year() {
 }
 
 pub fn new_continent() {
-  if save(Diary { seed: new_seed() }) { start_afresh() }
+  if save(Diary(new_seed())) { start_afresh() }
 }

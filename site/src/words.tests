@@ -61,7 +61,7 @@ test "a forecast warns just when a lone 1 can be played, and that always loses t
   set_time_limit(120s)
   var rng = random.new(1), warnings = List<Text>()
   for seed in 0..10 {
-    var game = Game(u32(seed))
+    var game = Game(:drought, u32(seed))
     while not game.is_over() {
       if game.season.is_over() { game.play(:next_year) }
       season = copy game.season

@@ -38,7 +38,7 @@ async function openFirstContinent(chromium, url) {
   const { targetId } = await sendToBrowser("Target.createTarget", { url: "about:blank" });
   const { sessionId } = await sendToBrowser("Target.attachToTarget", { targetId, flatten: true });
   const send = (method, params) => sendToBrowser(method, params, sessionId);
-  const source = `localStorage.setItem("game", '{"seed":1,"moves":[]}')`;
+  const source = `localStorage.setItem("game", '{"seed":1,"moves":[],"edition":"drought"}')`;
   await send("Page.enable", {});
   await send("Page.addScriptToEvaluateOnNewDocument", { source });
   await Promise.all([once(chromium, "Page.loadEventFired"), send("Page.navigate", { url })]);

@@ -1,14 +1,18 @@
-// A game is saved as its seed and its moves. Reading it back plays those moves by the rules, so no
-// saved text can produce a map that breaks them.
+// A game is saved as its edition, its seed and its moves. Reading it back plays those moves by the
+// rules, so no saved text can produce a map that breaks them.
 import json { Json }
 
+import ./drought { Edition }
 import ./game { Game, Move }
 
-pub data Diary is Json { seed: u32, moves: List<Move> = [] }
+// A save that names no edition is from before the drought. So begin a game with `Diary.new`.
+pub data Diary is Json { seed: u32, moves: List<Move> = [], edition: Edition = :original }
+
+pub fn Diary.new(seed: u32) -> Diary { Diary { seed, edition: :drought } }
 
 // A move that the rules refuse changes nothing, and the rest are still played.
 pub fn Diary.replay(self) -> Game {
-  var game = Game(@seed)
+  var game = Game(@edition, @seed)
   for move in @moves {
     game.play(move) catch _ { continue }
   }

@@ -49,7 +49,7 @@ test "a hundred old games still have the same maps, hands and scores, in each of
   var years = List.filled(last_year, Sha256()), endings = Set<(Int, Ending)>(), winds = Set<Wind>()
   for number in 0..100 {
     var rng = random.new(number)
-    var game = Game(u32(rng.below(1_000_000_000)))
+    var game = Game(:original, u32(rng.below(1_000_000_000)))
     while not game.is_over() {
       move = wander(game.season, 0.5 + F64(number) / 200.0, edit rng)
       years[game.year - 1].add(describe_play(game))

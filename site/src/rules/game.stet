@@ -2,11 +2,12 @@
 import json { Json }
 import random
 
-import ./cards { deal, pots_in_town, sure_plays }
+import ./cards { Card, deal, pots_in_town, sure_plays }
+import ./drought { Edition }
 import ./dry { Cunning, Dry }
 import ./grid { Spot, all_spots, row_count }
 import ./land { Land }
-import ./season { Refusal, Season, after_mountains, after_rain, after_wind }
+import ./season { Refusal, Season, Terms, after_mountains, after_rain, after_wind }
 import ./tile { Fate }
 import ./winds { Wind }
 
@@ -19,6 +20,7 @@ pub Move is Json
 pub data Harvest { has_arrived: Bool, pots: Int }
 
 pub type Game {
+  pub readonly edition: Edition,
   pub readonly seed: u32,
   pub readonly year: Year,
   pub readonly season: Season,
@@ -29,6 +31,8 @@ pub type Game {
   // The Dry learns one trick each year.
   claim Int(@season.dry.cunning) == @year - 1
   claim @earlier.size == @year - 1
+  claim @season.terms.days
+    == if @edition == :drought { [16, 14, 13, 12, 12][@year - 1] } else { 16 }
 
 // The hand and the Dry draw from separate streams, so neither follows from the other.
 fn dry_of_year(seed: u32, year: Year) -> Dry {
@@ -36,26 +40,43 @@ fn dry_of_year(seed: u32, year: Year) -> Dry {
   Dry { seed: rng.below(Int.max_value()), cunning: Cunning.all[year - 1] }
 }
 
-fn begin_season(seed: u32, year: Year, land: Land) -> Season {
-  claim identical(result.land.last_year, land.last_year)
-  claim result.dry == dry_of_year(seed, year)
-
-  // The Dry opens the year just as it would against an empty hand.
-  claim identical(result.without_hand(), Season(land, dry_of_year(seed, year), []).without_hand())
-
+fn full_hand(seed: u32, year: Year) -> List<Card> {
   var rng = random.stream(seed, 2 * year)
-  Season(land, dry_of_year(seed, year), deal(edit rng))
+  deal(edit rng)
 }
 
-pub fn Game.new(seed: u32) -> Game {
+fn begin_season(edition: Edition, seed: u32, year: Year, land: Land) -> Season {
+  claim identical(result.land.last_year, land.last_year)
+  claim result.dry == dry_of_year(seed, year)
+  claim result.days_left == result.terms.days
+
+  // The drought takes a drop more from each card every year, but leaves it two.
+  claim result.hand.size == full_hand(seed, year).size
+  claim every at, card in full_hand(seed, year) {
+    result.hand[at]
+      == if edition == :drought { max(2, card - [0, 1, 2, 3, 4][year - 1]) } else { card }
+  }
+
+  // The Dry opens the year just as it would against an empty hand, and with no drought.
+  claim identical(result.land, Season(land, dry_of_year(seed, year), []).land)
+  claim identical(
+    result.without_hand(),
+    Season(land, dry_of_year(seed, year), [], terms: result.terms).without_hand(),
+  )
+
+  hand = full_hand(seed, year).map(card => edition.weaken(card, year))
+  Season(land, dry_of_year(seed, year), hand, terms: Terms { days: edition.days_in(year) })
+}
+
+pub fn Game.new(edition: Edition, seed: u32) -> Game {
   claim result.season.land.last_year.size == 0
 
-  Game { seed, year: 1, season: begin_season(seed, 1, Land()) }
+  Game { edition, seed, year: 1, season: begin_season(edition, seed, 1, Land()) }
 }
 
 pub fn Game.play(edit self, move: Move) {
   claim if fails { identical(self, old self) }
-  claim @seed == old @seed
+  claim @seed == old @seed and @edition == old @edition
   claim if move != :next_year { @season.land.keeps_tiles_of(old @season.land) }
   claim if move != :next_year {
     identical(@season.land.last_year, old @season.land.last_year)
@@ -109,7 +130,7 @@ pub fn Game.play(edit self, move: Move) {
   }
 
   claim if succeeds and move == :next_year {
-    identical(@season, begin_season(@seed, @year, old @season.land.next_year()))
+    identical(@season, begin_season(@edition, @seed, @year, old @season.land.next_year()))
   }
 
   match move {
@@ -123,7 +144,7 @@ pub fn Game.play(edit self, move: Move) {
 fn Game.turn_year(edit self) {
   claim succeeds == (old @season.is_over() and old @year < last_year)
   claim if succeeds {
-    identical(@season, begin_season(@seed, @year, old @season.land.next_year()))
+    identical(@season, begin_season(@edition, @seed, @year, old @season.land.next_year()))
   }
 
   claim if succeeds {
@@ -136,7 +157,7 @@ fn Game.turn_year(edit self) {
   year = Year.of(@year + 1) else fail Refusal.season_over
   @earlier.push(@harvest())
   @year = year
-  @season = begin_season(@seed, year, @season.land.next_year())
+  @season = begin_season(@edition, @seed, year, @season.land.next_year())
 }
 
 // This year's, so far.
@@ -181,10 +202,10 @@ pub fn Game.towns(self, fate: Fate) -> List<Spot> {
 
 // Every year can be won, whatever became of last year's towns. Someone who knew the route would
 // find each step drawn and in reach, and have enough rain and days.
-pub fn route_wins_year(seed: u32, year: Year, land: Land) -> Bool {
+pub fn route_wins_year(edition: Edition, seed: u32, year: Year, land: Land) -> Bool {
   claim succeeds and result
 
-  var season = begin_season(seed, year, land)
+  var season = begin_season(edition, seed, year, land)
   for row in 0..row_count {
     invariant not season.is_over() and season.days_left > row_count - row
     invariant season.hand.sum(sure_plays) > row_count - row

@@ -2,15 +2,15 @@ import ./diary { Diary }
 import ./players { choose_move, play_through }
 
 test "a year can't be left early, and there's no sixth" {
-  var game = Game(1)
+  var game = Game(:drought, 1)
   expect game.play(:next_year) fails Refusal.season_not_over
-  game = play_through(1, true)
+  game = play_through(:drought, 1, true)
   expect game.finished_years().size == 5
   expect game.play(:next_year) fails Refusal.season_over
 }
 
 test "every town skipped in one year is a false town in the next" {
-  var game = Game(u32(each(0..10)))
+  var game = Game(:drought, u32(each(0..10)))
   while not game.season.is_over() { game.play(choose_move(game.season)) }
   skipped = game.towns(:skipped)
   expect not skipped.is_empty()
@@ -24,7 +24,7 @@ test "every town skipped in one year is a false town in the next" {
 }
 
 test "each year brings the next trick, whether the last was won or lost" {
-  var game = Game(1), met = List<Cunning>()
+  var game = Game(:drought, 1), met = List<Cunning>()
   reads_ink = each(true, false)
   while not game.is_over() {
     game.play(choose_move(game.season, reads_ink))
@@ -35,7 +35,7 @@ test "each year brings the next trick, whether the last was won or lost" {
 }
 
 test "the score agrees with a tally kept move by move" {
-  var game = Game(u32(each(0..5))), pots = 0, wins = 0
+  var game = Game(:drought, u32(each(0..5))), pots = 0, wins = 0
   reads_ink = each(true, false)
   while not game.is_over() {
     (move, before) = (choose_move(game.season, reads_ink), copy game.season.land)
@@ -49,14 +49,14 @@ test "the score agrees with a tally kept move by move" {
   }
 }
 
-fn years_won_of_100(reads_ink: Bool) -> Int {
-  List.filled_by(20, seed => play_through(u32(seed), reads_ink).years_won()).sum()
+fn years_won_of_100(edition: Edition, reads_ink: Bool) -> Int {
+  List.filled_by(20, seed => play_through(edition, u32(seed), reads_ink).years_won()).sum()
 }
 
-test "reading the ink wins most years, and ignoring it loses most" {
+test "in an old game, reading the ink wins most years, and ignoring it loses most" {
   set_time_limit(120s)
-  expect years_won_of_100(true) > 65
-  expect years_won_of_100(false) < 40
+  expect years_won_of_100(:original, true) > 65
+  expect years_won_of_100(:original, false) < 40
 }
 
 test "a saved move that breaks the rules is left out" {

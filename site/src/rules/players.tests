@@ -1,4 +1,5 @@
 // Simple players for the tests. They see only what a person would.
+import ./drought { Edition }
 import ./game { Game, Move }
 import ./grid { Spot, all_spots }
 import ./season { Season }
@@ -34,8 +35,8 @@ pub fn choose_move(season: Season, reads_ink: Bool = true) -> Move {
   :rain(season.hand.find(card) else panic("no such card"), best)
 }
 
-pub fn play_through(seed: u32, reads_ink: Bool) -> Game {
-  var game = Game(seed)
+pub fn play_through(edition: Edition, seed: u32, reads_ink: Bool) -> Game {
+  var game = Game(edition, seed)
   while not game.is_over() { game.play(choose_move(game.season, reads_ink)) }
   game
 }

@@ -7,9 +7,9 @@ import ./land { Land }
 import ./tile { Sight }
 import ./winds { Wind, gift_at }
 
-pub const days_in_season = 16
+pub const most_days = 16
 
-pub type Days = Int where 0 <= it <= days_in_season
+pub type Days = Int where 0 <= it <= most_days
 pub type Ending = arrived | out_of_days | out_of_rain
 
 pub type Refusal =
@@ -20,11 +20,15 @@ pub type Refusal =
   | dissolved
   | wasted_wind
 
+// What a year allows the monsoon. The Dry is never shown it.
+pub data Terms { days: Days = most_days }
+
 pub type Season {
   pub readonly land: Land,
   pub readonly dry: Dry,
+  pub readonly terms: Terms,
   pub readonly hand: List<Card>,
-  pub readonly days_left: Days = days_in_season,
+  pub readonly days_left: Days,
   pub readonly winds: List<Wind> = [:fog],
   pub readonly is_gale_blowing: Bool = false,
   has_arrived: Bool = false,
@@ -40,8 +44,14 @@ pub type Season {
   }
 
 // Spray from the sea wets both southern edges of the coast, so the first step is never a guess.
-pub fn Season.new(take land: Land, dry: Dry, take hand: List<Card>) -> Season {
-  claim result.days_left == 16 and result.hand == old hand and not result.has_arrived
+pub fn Season.new(
+  take land: Land,
+  dry: Dry,
+  take hand: List<Card>,
+  terms: Terms = Terms {},
+) -> Season {
+  claim result.terms == terms and result.days_left == terms.days
+  claim result.hand == old hand and not result.has_arrived
   claim every spot, tile in result.land.tiles { spot.row > 0 or tile.bleeds().size == 2 }
   claim every spot, tile in result.land.tiles {
     (old land.tiles).has(spot) or (tile.water == 0 and (spot.row == 0 or tile.dampness == :dry))
@@ -57,7 +67,7 @@ pub fn Season.new(take land: Land, dry: Dry, take hand: List<Card>) -> Season {
     land.dampen(Spot { row: 0, column }, :south_east)
   }
 
-  Season { land, dry, hand }
+  Season { land, dry, terms, hand, days_left: terms.days }
 }
 
 pub fn Season.ending(self) -> Ending? {

@@ -1,6 +1,6 @@
 import ../play
 import ../rules/game { last_year }
-import ../rules/season { days_in_season }
+import ../rules/season { most_days }
 
 pub view Calendar() {
   days_left = play.season.days_left
@@ -12,8 +12,9 @@ pub view Calendar() {
         "{days_left.with_noun("day", "days")} left"
       </span>
     </h2>
-    <svg viewBox="0 0 {20 * days_in_season} 22" aria-hidden="true">
-      for day in 0..days_in_season {
+    // A shorter year keeps the same scale, so that it looks shorter.
+    <svg viewBox="0 0 {20 * most_days} 22" aria-hidden="true">
+      for day in 0..play.season.terms.days {
         <g transform="translate({20 * day + 10} 12)">
           if day < days_left {
             <path class="wet-day" d="M0-10C-4-4-6-1-6 2A6 6 0 0 0 6 2C6-1 4-4 0-10Z"/>

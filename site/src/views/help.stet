@@ -4,16 +4,16 @@ import widgets/shortcuts
 import ../art/lettering { Lettering }
 import ../art/tile_art { TileArt }
 import ../keys
+import ../play
 import ../rules/grid { Spot }
 import ../rules/ink { Kind }
-import ../rules/season { days_in_season }
 import ../rules/tile { Dampness, Sketch, Tile }
 
 pub view Help(on.close) {
   <dialog.Dialog class="help" aria-label="How to play" on.close={on.close()}>
     <h2 tabindex="-1" autofocus><Lettering text="How to play"/></h2>
     <p>
-      "You are the monsoon, and have {days_in_season} days to rain on the northern mountains. "
+      "You are the monsoon, and have {play.season.terms.days} days to rain on the northern mountains. "
       "Each day, play a card on the coast, or on or beside land that you've watered. "
       "The mountains need a card too, so keep one for them. "
       "Get there in three years out of five to beat the Dry."

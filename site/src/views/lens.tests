@@ -66,7 +66,7 @@ test "the forecast warns that a last 1 would lose the year, and it does" {
 test "a finger's first tap looks, and its second rains" {
   tab = open_blank_tab()
   tab.add_touch_screen()
-  tab.store(:local, "game", json.encode(Diary { seed: 1 }))
+  tab.store(:local, "game", json.encode(Diary(1)))
   tab.visit("/")
 
   // The lens starts on D1, but that isn't a tap.
@@ -95,15 +95,15 @@ test "the lens vouches for a town that was watered last year, and not for one th
 
 test "the lens calls a skipped town a mirage, though its one wet edge is innocent" {
   tab = open_year_2()
-  rain(tab, "3G1")
+  rain(tab, "2G1")
   tab.hover(css(tile("F2")))
   expect tab.count(css(".close-up .stain.dye-yellow")) == 1
   expect text(tab, ".verdict") == "You skipped this town last year, so it's a mirage."
   expect text(tab, ".possible .kind") == "Dunes"
-  expect text(tab, ".forecast") == "Your 2 would be gone for good."
-  rain(tab, "2F2")
+  expect text(tab, ".forecast") == "Your 1 would be gone for good."
+  rain(tab, "1F2")
   expect text(tab, ".news")
-    == "Nilisund waited for you, and you never came. Your 2 is gone for good."
+    == "Nilisund waited for you, and you never came. Your 1 is gone for good."
   expect text(tab, ".reading h2, .verdict") == "Nilisund | A mirage, over nothing but dunes."
 }
 

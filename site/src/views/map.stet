@@ -7,7 +7,6 @@ import ../keys
 import ../play
 import ../pointer
 import ../rules/grid { Spot, all_spots }
-import ../rules/season { days_in_season }
 import ../rules/tile { Sight }
 import ../words
 import ./weather { Monsoon, Pen, Rainfall }
@@ -21,7 +20,7 @@ pub view Continent() {
     on.mousedown={pointer.hold_focus(event)}
   >
     <WetPaper/>
-    <Sun days_gone={days_in_season - play.season.days_left}/>
+    <Sun days_gone={play.season.terms.days - play.season.days_left}/>
     <Goal/>
     <Sea/>
     <text class="touch-hint" x="345" y="862">"Tap a tile to look at it, and again to rain."</text>

@@ -14,7 +14,7 @@ const landfall = Spot { row: 0, column: 3 }
 fn twins(spot: Spot, drawing: Drawing) -> (Diary, Diary) {
   var real = Map<Text, Diary>()
   for seed in 0..5000 {
-    diary = Diary { seed: u32(seed), moves: [:rain(0, landfall)] }
+    diary = Diary { ..Diary(u32(seed)), moves: [:rain(0, landfall)] }
     season = diary.replay().season
     sight = season.sight_at(spot) else continue
     if sight.drawing != drawing or not season.land.is_watered(landfall) { continue }
@@ -110,7 +110,7 @@ test "a flag is over half as wide as its tile, and clear of every dye's mark" {
   tab = open_year_2()
 
   // This wets towns of both fates from the north, where their flags are.
-  rain(tab, "8A1 7A2 6B3 5C3 4D3 4E3")
+  rain(tab, "7A1 6A2 5B3 4C3 4D3 3E3")
   width = tab.bounding_box(css("{helpers.tile("D2")} .ground")).width
   marks = tab.bounding_boxes(css(".tile .mark"))
   for flag in tab.bounding_boxes(css(".tile .flag")) {

@@ -22,11 +22,11 @@ test "a won year lists its towns, and they come back as the list says" {
   expect text(tab, "#watered") == "Kesavari, Orupur, Tavadal and Chandivari"
   expect text(tab, "#skipped") == "Maranad, Nilisund and Amakot"
   tab.click("Begin year 2")
-  expect text(tab, ".calendar h2") == "Year 2 of 5 16 days left"
+  expect text(tab, ".calendar h2") == "Year 2 of 5 14 days left"
   expect tab.count(css("{tile("B2")} .pennant")) == 1
     and tab.count(css("{tile("D2")} .pennant")) == 0
   pots = text(tab, "#pots")
-  rain(tab, "5D1 8D2")
+  rain(tab, "5D1 7D2")
   expect label(tab, "D2").starts_with("D2 town, a mirage") and text(tab, "#pots") == pots
   expect text(tab, ".news").starts_with("Maranad waited for you")
 }
@@ -36,7 +36,7 @@ test "a town that was watered last year takes rain like any real one" {
   tab = open_game()
   rain(tab, "3C1 5F1 6G1 8D1 7D2 7E2 3D2 1D2")
   tab.click("Begin year 2")
-  rain(tab, "5D1 8D2")
+  rain(tab, "5D1 7D2")
   expect text(tab, ".news").starts_with("The town is real. It keeps 4")
   expect text(tab, "#pots") == "6 pots filled"
 }

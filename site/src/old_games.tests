@@ -1,0 +1,57 @@
+import json
+import test_tabs { BrowserTab, css }
+
+import ./helpers { hand, open_game, played_on, rain, saved_game, text }
+
+with test_tabs
+
+// These are games as the page saved them before the drought came. Players have saves like them, so
+// never remake one.
+const first_year_won: [u8] = embed "saves/continent-1.json"
+const whole_game: [u8] = embed "saves/continent-6.json"
+
+fn open_save(save: [u8]) -> BrowserTab {
+  tab = open_game()
+  tab.store(:local, "game", save.utf8())
+  tab.reload()
+  tab
+}
+
+fn skip_to_year_2(tab: BrowserTab) {
+  tab.store(:local, "game", json.encode(played_on(saved_game(tab), 2, 0)))
+}
+
+test "an old save opens on the score that it was left with" {
+  expect text(open_save(whole_game), "#final-score")
+    == "You won 3 of the 5 years, and filled 1 pot."
+}
+
+test "an old game plays on by the old rules, even once it's been saved again" {
+  tab = open_save(first_year_won)
+  expect text(tab, "#pots") == "8 pots filled"
+  tab.click("Begin year 2")
+  expect hand(tab) == "3 5 6 7 8" and text(tab, "#days") == "16 days left"
+  rain(tab, "8B1 3B2")
+  tab.reload()
+  expect hand(tab) == "1 5 6 7 4" and text(tab, "#days") == "14 days left"
+  expect tab.count(css(".wet-day, .dry-day")) == 16
+}
+
+test "a game that's begun from an old one has the drought" {
+  (save, buttons) =
+    each((whole_game, ["Play again"][..]), (first_year_won, ["New game", "Leave"][..]))
+  tab = open_save(save)
+  for button in buttons { tab.click(button) }
+  tab.reload()
+  skip_to_year_2(tab)
+  expect text(tab, ".calendar h2") == "Year 2 of 5 14 days left"
+}
+
+test "so has a first game, and one that replaces a damaged save" {
+  tab = open_game()
+  tab.store(:local, "game", if each(false, true) { `{"seed": "x"}` } else { none })
+  tab.reload()
+  tab.click(css(helpers.tile("A1")))
+  skip_to_year_2(tab)
+  expect text(tab, ".calendar h2") == "Year 2 of 5 14 days left"
+}
