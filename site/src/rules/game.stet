@@ -33,6 +33,7 @@ pub type Game {
   claim @earlier.size == @year - 1
   claim @season.terms.days
     == if @edition == :drought { [16, 14, 13, 12, 12][@year - 1] } else { 16 }
+  claim @season.terms.has_river == (@edition == :drought)
 
 // The hand and the Dry draw from separate streams, so neither follows from the other.
 fn dry_of_year(seed: u32, year: Year) -> Dry {
@@ -65,7 +66,8 @@ fn begin_season(edition: Edition, seed: u32, year: Year, land: Land) -> Season {
   )
 
   hand = full_hand(seed, year).map(card => edition.weaken(card, year))
-  Season(land, dry_of_year(seed, year), hand, terms: Terms { days: edition.days_in(year) })
+  terms = Terms { days: edition.days_in(year), has_river: edition == :drought }
+  Season(land, dry_of_year(seed, year), hand, terms: terms)
 }
 
 pub fn Game.new(edition: Edition, seed: u32) -> Game {

@@ -35,12 +35,18 @@ test "each year brings the next trick, whether the last was won or lost" {
 }
 
 test "the score agrees with a tally kept move by move" {
-  var game = Game(:drought, u32(each(0..5))), pots = 0, wins = 0
+  var game = Game(each(Edition.original, :drought), u32(each(0..5))), pots = 0, wins = 0
   reads_ink = each(true, false)
   while not game.is_over() {
     (move, before) = (choose_move(game.season, reads_ink), copy game.season.land)
+    drops = game.season.hand.sum()
     game.play(move)
     if move == :mountains { wins += 1 }
+    if move == :mountains and game.edition == :drought {
+      towns = before.tiles.values().filter(tile => tile.sketch.kind == :town and tile.water > 0)
+      pots += min(drops, towns.sum(town => max(0, 3 - town.water)))
+    }
+
     if move is :rain(_, spot) and before.tiles[spot].sketch.kind == :town {
       pots += min(3, game.season.land.tiles[spot].water) - min(3, before.tiles[spot].water)
     }

@@ -49,6 +49,10 @@ pub spec fn Land.holds_rain(self, spot: Spot) -> Bool {
   @tiles.get(spot) is some(tile) and tile.water > 0 and tile.sketch.kind is :lake | :forest | :town
 }
 
+pub spec fn Land.full_pots(self) -> Int {
+  @tiles.values().sum(tile => if tile.sketch.kind == :town { min(tile.water, 3) } else { 0 })
+}
+
 // This is none once the map has been drawn right up to the mountains.
 pub fn Land.next_row(self) -> Row? { Row.of(@route.size) }
 
@@ -141,6 +145,11 @@ internal fn Land.dampen_all(edit self, spots: [Spot], side: Side) {
   }
 }
 
+// Leaves water on a tile, and wets no ink.
+internal fn Land.soak(edit self, spot: Spot, drops: Size) {
+  if edit @tiles.get(spot) is some(tile) { tile.water += drops }
+}
+
 // Leaves water on a tile, and wets the facing edge of each of its neighbors.
 internal fn Land.pour(edit self, spot: Spot, drops: Size) {
   claim @keeps_tiles_of(old self)
@@ -155,7 +164,7 @@ internal fn Land.pour(edit self, spot: Spot, drops: Size) {
         }
   }
 
-  if edit @tiles.get(spot) is some(tile) { tile.water += drops }
+  @soak(spot, drops)
   spec watered = @tiles
   proof all_spots_are_in_order()
   for at, neighbor in all_spots {

@@ -4,6 +4,7 @@ import ./dry { Dry }
 import ./grid { Spot, all_spots, all_spots_are_in_order, column_count, row_count }
 import ./ink { Kind, real_kind }
 import ./land { Land }
+import ./river { River, run_down }
 import ./tile { Sight }
 import ./winds { Wind, gift_at }
 
@@ -21,7 +22,7 @@ pub type Refusal =
   | wasted_wind
 
 // What a year allows the monsoon. The Dry is never shown it.
-pub data Terms { days: Days = most_days }
+pub data Terms { days: Days = most_days, has_river: Bool = false }
 
 pub type Season {
   pub readonly land: Land,
@@ -31,6 +32,7 @@ pub type Season {
   pub readonly days_left: Days,
   pub readonly winds: List<Wind> = [:fog],
   pub readonly is_gale_blowing: Bool = false,
+  pub readonly river: River? = none,
   has_arrived: Bool = false,
 }
   // The Dry has always drawn three rows beyond the sea and the monsoon, if there's room for them.
@@ -42,6 +44,7 @@ pub type Season {
   claim if @has_arrived {
     any spot: Spot { spot.row >= row_count - 2 and @land.holds_rain(spot) }
   }
+  claim (@river is not none) == (@has_arrived and @terms.has_river)
 
 // Spray from the sea wets both southern edges of the coast, so the first step is never a guess.
 pub fn Season.new(
@@ -245,14 +248,32 @@ pub fn Season.rain(edit self, place: Size, spot: Spot) {
 pub fn Season.rain_on_mountains(edit self) {
   claim succeeds == (not old @is_over() and old @reaches_mountains())
   claim if fails { identical(self, old self) } else { @ending() == :arrived }
-  claim if succeeds {
+  claim if succeeds and not @terms.has_river {
     identical(self, Season { ..old self, days_left: old @days_left - 1, has_arrived: true })
   }
+
+  // The river takes the whole hand, and sends no wind.
+  claim if succeeds and @terms.has_river {
+    arrived = Season { ..old self, days_left: old @days_left - 1, has_arrived: true, river: @river }
+    identical(self, Season { ..arrived, land: @land, hand: [] })
+  }
+
+  claim if @river is some(river) and succeeds {
+    @land.full_pots() + river.drops_to_sea == old @land.full_pots() + old @hand.sum()
+  }
+
+  // It fills no more pots than there were drops, and saves no skipped town.
+  claim old @land.full_pots() <= @land.full_pots() <= old @land.full_pots() + old @hand.sum()
+  claim every spot: Spot { @land.fate(spot) == old @land.fate(spot) }
 
   if @is_over() { fail Refusal.season_over }
   if not @reaches_mountains() { fail Refusal.out_of_reach }
   @days_left -= 1
   @has_arrived = true
+  if @terms.has_river {
+    @river = run_down(edit @land, @hand.sum())
+    @hand.clear()
+  }
 }
 
 // The tiles in reach whose ink still has something to tell.
