@@ -30,15 +30,17 @@ pub fn saved_game(tab: BrowserTab) -> Diary {
   json.decode<Diary>(tab.stored(:local, "game") else panic("no game is saved"))
 }
 
-// Opens year 2 after `way_north`, which watered B2, B3 and D3, and skipped D2, F2 and F3.
-pub fn open_year_2() -> BrowserTab {
+// Year 2 after `way_north`, which filled B2, B3, D3 and D4, and skipped D2, F2 and F3.
+pub fn year_2() -> Diary {
   diary = played(way_north)
-  open_game(diary: Diary { ..diary, moves: diary.moves + [:mountains, :next_year] })
+  Diary { ..diary, moves: diary.moves + [:mountains, :next_year] }
 }
 
+pub fn open_year_2() -> BrowserTab { open_game(diary: year_2()) }
+
 // The game that `rain` would save after these moves, which is much quicker to open than to play.
-pub fn played(moves: Str) -> Diary {
-  var diary = Diary(1)
+pub fn played(moves: Str, from: Diary = Diary(1)) -> Diary {
+  var diary = copy from
   for move in moves.split(' ') {
     place = diary.replay().season.hand.find(move[0] - '0') else panic("that card isn't in the hand")
     diary.moves.push(:rain(place, Spot { row: move[2] - '1', column: move[1] - 'A' }))

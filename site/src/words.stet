@@ -5,6 +5,7 @@ import ./rules/grid { Spot }
 import ./rules/ink { Drawing, Kind, real_kind }
 import ./rules/season { Refusal, Season }
 import ./rules/tile { Sight }
+import ./rules/wells { well_card, well_gift }
 import ./rules/winds { Wind, gift_at }
 
 // A map reference, such as C1 for the third tile of the coast.
@@ -109,6 +110,13 @@ pub fn forecast(season: Season, spot: Spot, sight: Sight, chosen: Card?) -> Text
   if season.refusal_at(spot) is some(why) { return refusal(why) }
   card = chosen else return refusal(:no_such_card)
   effect = card_effect(spot, sight, card)
+  if sight.well == :full {
+    return match well_gift(season.hand.size, card) {
+      :day => "{effect} Its well would give you the day."
+      :day_and_card => "{effect} Its well would give you the day and a {well_card}."
+    }
+  }
+
   if season.hand != [1] { return effect }
   "{effect} That's your last rain, so the year would go to the Dry."
 }

@@ -1,6 +1,6 @@
 import random
 
-import ./helpers { played_to }
+import ./helpers { played, played_to, year_2 }
 import ./rules/game { Game }
 import ./rules/grid { all_spots }
 import ./rules/peek
@@ -57,7 +57,7 @@ test "what the lens forecasts for real land is what playing the card there does"
   expect gifts.size == 3
 }
 
-test "a forecast warns just when a lone 1 can be played, and that always loses the year" {
+test "a forecast warns just when a lone 1 can be played with no well to use, and that always loses the year" {
   set_time_limit(120s)
   var rng = random.new(1), warnings = List<Text>()
   for seed in 0..10 {
@@ -70,7 +70,8 @@ test "a forecast warns just when a lone 1 can be played, and that always loses t
       for spot in all_spots {
         said = forecast(season, spot, season.sight_at(spot) else continue, season.hand[place])
         is_warned = said.ends_with(". That's your last rain, so the year would go to the Dry.")
-        expect is_warned == (season.hand.sum() == 1 and open.has(spot))
+        has_well = season.terms.wells.has(spot) and peek.tiles(season)[spot].water == 0
+        expect is_warned == (season.hand.sum() == 1 and open.has(spot) and not has_well)
         if not is_warned { continue }
 
         var after = copy season
@@ -86,4 +87,30 @@ test "a forecast warns just when a lone 1 can be played, and that always loses t
   for words in ["gone for good", "If it's real", "fill 1 pot", "fill every pot"] {
     expect warnings.any(said => said.contains(words))
   }
+}
+
+test "a forecast promises what a well gives, and only where rain would use one" {
+  var endings = Set<Text>()
+  for moves in ["7B1", "7B1 2B2", "7B1 2B2 5B3", "4F1 5E1 6D2 7G1 6F2 3B1 1B1 2A1"] {
+    season = played(moves, from: year_2()).replay().season
+    for spot in all_spots {
+      for place, card in season.hand {
+        said = forecast(season, spot, season.sight_at(spot) else continue, card)
+        var after = copy season
+        _ = after.rain(place, spot) catch _ {}
+        if after == season or after.days_left < season.days_left {
+          expect not said.contains("well")
+          continue
+        }
+
+        kept = peek.tiles(after)[spot].water
+        given = after.hand.sum() + kept - season.hand.sum()
+        ending = ". Its well would give you the day{if given > 0 { " and a {given}" } else { "" }}."
+        expect said.ends_with(ending)
+        endings.add(ending)
+      }
+    }
+  }
+
+  expect endings.size == 2
 }

@@ -34,6 +34,8 @@ pub type Game {
   claim @season.terms.days
     == if @edition == :drought { [16, 14, 13, 12, 12][@year - 1] } else { 16 }
   claim @season.terms.has_river == (@edition == :drought)
+  claim @edition == :drought or @season.terms.wells.is_empty()
+  claim @season.hand.size <= 6
 
 // The hand and the Dry draw from separate streams, so neither follows from the other.
 fn dry_of_year(seed: u32, year: Year) -> Dry {
@@ -46,7 +48,9 @@ fn full_hand(seed: u32, year: Year) -> List<Card> {
   deal(edit rng)
 }
 
-fn begin_season(edition: Edition, seed: u32, year: Year, land: Land) -> Season {
+fn begin_season(edition: Edition, seed: u32, year: Year, land: Land, wells: List<Spot>) -> Season {
+  proved require every spot in wells { land.last_year.get(spot) == :watered }
+  claim result.terms.wells == wells
   claim identical(result.land.last_year, land.last_year)
   claim result.dry == dry_of_year(seed, year)
   claim result.days_left == result.terms.days
@@ -66,14 +70,14 @@ fn begin_season(edition: Edition, seed: u32, year: Year, land: Land) -> Season {
   )
 
   hand = full_hand(seed, year).map(card => edition.weaken(card, year))
-  terms = Terms { days: edition.days_in(year), has_river: edition == :drought }
+  terms = Terms { days: edition.days_in(year), has_river: edition == :drought, wells }
   Season(land, dry_of_year(seed, year), hand, terms: terms)
 }
 
 pub fn Game.new(edition: Edition, seed: u32) -> Game {
-  claim result.season.land.last_year.size == 0
+  claim result.season.land.last_year.size == 0 and result.season.terms.wells.is_empty()
 
-  Game { edition, seed, year: 1, season: begin_season(edition, seed, 1, Land()) }
+  Game { edition, seed, year: 1, season: begin_season(edition, seed, 1, Land(), []) }
 }
 
 pub fn Game.play(edit self, move: Move) {
@@ -119,6 +123,25 @@ pub fn Game.play(edit self, move: Move) {
     }
   }
 
+  // A well stands just where a real town ended last year full, and once used it stays so.
+  claim if succeeds and move == :next_year {
+    every spot: Spot {
+      @season.terms.wells.has(spot)
+        == (@edition == :drought
+          and old @season.land.tiles.get(spot) is some(tile)
+          and tile.sketch.kind == :town
+          and tile.water >= 3)
+    }
+  } else {
+    @season.terms == old @season.terms
+  }
+
+  claim if move != :next_year {
+    every spot: Spot {
+      old @season.sight_at(spot)?.well != :used or @season.sight_at(spot)?.well == :used
+    }
+  }
+
   // The game adds nothing to a move, and refuses none that the season allows. So all that's proved
   // of a season, such as what it keeps from the Dry, holds here too.
   claim {
@@ -132,7 +155,10 @@ pub fn Game.play(edit self, move: Move) {
   }
 
   claim if succeeds and move == :next_year {
-    identical(@season, begin_season(@edition, @seed, @year, old @season.land.next_year()))
+    identical(
+      @season,
+      begin_season(@edition, @seed, @year, old @season.land.next_year(), old @new_wells()),
+    )
   }
 
   match move {
@@ -146,7 +172,10 @@ pub fn Game.play(edit self, move: Move) {
 fn Game.turn_year(edit self) {
   claim succeeds == (old @season.is_over() and old @year < last_year)
   claim if succeeds {
-    identical(@season, begin_season(@edition, @seed, @year, old @season.land.next_year()))
+    identical(
+      @season,
+      begin_season(@edition, @seed, @year, old @season.land.next_year(), old @new_wells()),
+    )
   }
 
   claim if succeeds {
@@ -157,9 +186,10 @@ fn Game.turn_year(edit self) {
 
   if not @season.is_over() { fail Refusal.season_not_over }
   year = Year.of(@year + 1) else fail Refusal.season_over
+  wells = @new_wells()
   @earlier.push(@harvest())
   @year = year
-  @season = begin_season(@edition, @seed, year, @season.land.next_year())
+  @season = begin_season(@edition, @seed, year, @season.land.next_year(), wells)
 }
 
 // This year's, so far.
@@ -202,12 +232,27 @@ pub fn Game.towns(self, fate: Fate) -> List<Spot> {
   all_spots.filter(spot => @season.land.fate(spot) == fate)
 }
 
-// Every year can be won, whatever became of last year's towns. Someone who knew the route would
-// find each step drawn and in reach, and have enough rain and days.
-pub fn route_wins_year(edition: Edition, seed: u32, year: Year, land: Land) -> Bool {
+// The towns that will have wells next year. Like `towns`, this is empty until the year is over.
+pub fn Game.new_wells(self) -> List<Spot> {
+  claim @season.is_over() or result.is_empty()
+
+  if @edition == :original or not @season.is_over() { return [] }
+  all_spots.filter(spot => @season.land.is_full_town(spot))
+}
+
+// Every year can be won, whatever became of last year's towns, with wells or none. Someone who knew
+// the route would find each step drawn and in reach, and have enough rain and days.
+pub fn route_wins_year(
+  edition: Edition,
+  seed: u32,
+  year: Year,
+  land: Land,
+  wells: List<Spot>,
+) -> Bool {
+  proved require every spot in wells { land.last_year.get(spot) == :watered }
   claim succeeds and result
 
-  var season = begin_season(edition, seed, year, land)
+  var season = begin_season(edition, seed, year, land, wells)
   for row in 0..row_count {
     invariant not season.is_over() and season.days_left > row_count - row
     invariant season.hand.sum(sure_plays) > row_count - row

@@ -1,6 +1,7 @@
 // One year's map. The Dry only proposes rows, and this module decides what's laid, so the promises
 // here hold however the Dry plays. Whatever could give a mirage away is internal to this folder, so
 // that the page can't read it.
+import ./cards { pots_in_town }
 import ./grid {
   Column, Row, Side, Spot, all_spots, all_spots_are_in_order, column_count, row_count,
 }
@@ -187,6 +188,10 @@ internal fn Land.fate(self, spot: Spot) -> Fate? {
   tile = @tiles.get(spot) else return if @last_year.has(spot) { :skipped } else { none }
   if tile.sketch.kind != :town { return none }
   if tile.is_rained_on() { :watered } else { :skipped }
+}
+
+internal fn Land.is_full_town(self, spot: Spot) -> Bool {
+  @tiles.get(spot) is some(tile) and tile.sketch.kind == :town and tile.water >= pots_in_town
 }
 
 // A blank map that remembers this one's towns.

@@ -6,6 +6,7 @@ import ./ink { Kind, real_kind }
 import ./land { Land }
 import ./river { River, run_down }
 import ./tile { Sight }
+import ./wells { Well, well_card, well_gift }
 import ./winds { Wind, gift_at }
 
 pub const most_days = 16
@@ -22,7 +23,7 @@ pub type Refusal =
   | wasted_wind
 
 // What a year allows the monsoon. The Dry is never shown it.
-pub data Terms { days: Days = most_days, has_river: Bool = false }
+pub data Terms { days: Days = most_days, has_river: Bool = false, wells: List<Spot> = [] }
 
 pub type Season {
   pub readonly land: Land,
@@ -45,6 +46,8 @@ pub type Season {
     any spot: Spot { spot.row >= row_count - 2 and @land.holds_rain(spot) }
   }
   claim (@river is not none) == (@has_arrived and @terms.has_river)
+  // A well stands only under a green flag.
+  claim every spot in @terms.wells { @land.last_year.get(spot) == :watered }
 
 // Spray from the sea wets both southern edges of the coast, so the first step is never a guess.
 pub fn Season.new(
@@ -53,6 +56,7 @@ pub fn Season.new(
   take hand: List<Card>,
   terms: Terms = Terms {},
 ) -> Season {
+  proved require every spot in terms.wells { land.last_year.get(spot) == :watered }
   claim result.terms == terms and result.days_left == terms.days
   claim result.hand == old hand and not result.has_arrived
   claim every spot, tile in result.land.tiles { spot.row > 0 or tile.bleeds().size == 2 }
@@ -85,6 +89,12 @@ pub fn Season.ending(self) -> Ending? {
 
 pub fn Season.is_over(self) -> Bool { @ending() is not none }
 
+// A town's first rain uses its well.
+fn Season.well_at(self, spot: Spot) -> Well? {
+  if not @terms.wells.has(spot) { return none }
+  if @land.is_watered(spot) { :used } else { :full }
+}
+
 // This is the page's only way to look at a tile.
 pub fn Season.sight_at(self, spot: Spot) -> Sight? {
   claim (result is none) == not @land.tiles.has(spot)
@@ -94,6 +104,8 @@ pub fn Season.sight_at(self, spot: Spot) -> Sight? {
       and sight.water == tile.water
       and sight.bleeds == tile.bleeds()
       and sight.last_year == @land.last_year.get(spot)
+      and (sight.well is not none) == @terms.wells.has(spot)
+      and (sight.well == :full) == (@terms.wells.has(spot) and tile.water == 0)
       and (sight.revealed is not none) == (tile.water > 0 or @is_over())
   }
 
@@ -104,7 +116,8 @@ pub fn Season.sight_at(self, spot: Spot) -> Sight? {
     }
   }
 
-  @land.tiles.get(spot)?.sight(is_season_over: @is_over(), last_year: @land.last_year.get(spot))
+  @land.tiles.get(spot)
+    ?.sight(is_season_over: @is_over(), last_year: @land.last_year.get(spot), well: @well_at(spot))
 }
 
 pub fn Season.revealed_route(self) -> List<Spot>? {
@@ -156,18 +169,28 @@ pub fn Season.refusal_at(self, spot: Spot) -> Refusal? {
 
 // Plays the card that's at this place in the hand.
 pub fn Season.rain(edit self, place: Size, spot: Spot) {
+  spec uses_well = old @terms.wells.has(spot) and old @land.tiles.get(spot)?.water == 0
+  spec gets_card =
+    uses_well and (old @hand.size < 6 or (old @hand.size == 6 and old @hand.get(place) == 1))
+  spec drawn = List<Card>.filled(if gets_card { 1 } else { 0 }, 4)
   claim succeeds == (old @refusal_at(spot) is none and place < old @hand.size)
-  claim if fails { identical(self, old self) } else { @days_left == old @days_left - 1 }
+  claim if fails { identical(self, old self) }
+  claim if succeeds {
+    @days_left == old @days_left - (if uses_well { 0 } else { 1 })
+  }
+
+  claim @terms == old @terms
   claim @land.keeps_tiles_of(old @land)
   claim every row, step in old @land.route { @land.route.get(row) == step }
   claim @has_arrived == old @has_arrived
 
-  // Only the card that was played changes, and what's really on the tile decides how.
+  // Only the card that was played changes, and what's really on the tile decides how. A well may
+  // add one more.
   claim if succeeds and old @land.tiles.get(spot) is some(target) {
     (earlier, later) = ((old @hand)[..place], (old @hand)[place + 1..])
     match risen((old @hand)[place], target.sketch.kind) {
-      some(weaker) => @hand == earlier + [weaker] + later
-      none => @hand == earlier + later
+      some(weaker) => @hand == earlier + [weaker] + later + drawn
+      none => @hand == earlier + later + drawn
     }
   }
 
@@ -175,7 +198,7 @@ pub fn Season.rain(edit self, place: Size, spot: Spot) {
   claim if succeeds and old @land.tiles.get(spot) is some(target) and (old @hand)[place] > 1 {
     if target.sight().bleeds.size == 2
         and target.sight().could_be(real_kind(target.sight().drawing)) {
-      @hand.size == old @hand.size
+      @hand.size == old @hand.size + drawn.size
     }
   }
 
@@ -209,12 +232,16 @@ pub fn Season.rain(edit self, place: Size, spot: Spot) {
     }
   }
 
+  // A well never makes a seventh card, and has nothing more to give once it's been rained on.
+  claim @hand.size <= max(6, old @hand.size)
+  claim if succeeds { @well_at(spot) != :full }
+
   // Nobody can rain for free, and every drop that leaves the hand stays on the tile.
-  claim if succeeds { @hand.sum() < old @hand.sum() }
+  claim if succeeds { @hand.sum() < old @hand.sum() + drawn.sum() }
   claim if succeeds
       and old @land.tiles.get(spot) is some(target)
       and @land.tiles.get(spot) is some(now) {
-    now.water + @hand.sum() == target.water + old @hand.sum()
+    now.water + @hand.sum() == target.water + old @hand.sum() + drawn.sum()
   }
 
   // A gale lasts for one rain. Only a real town sends a wind, and only as its third pot fills.
@@ -231,6 +258,7 @@ pub fn Season.rain(edit self, place: Size, spot: Spot) {
   card = @hand.get(place) else fail Refusal.no_such_card
   tile = @land.tiles.get(spot) else fail Refusal.out_of_reach
   kind = tile.sketch.kind
+  gift = if @well_at(spot) == :full { some(well_gift(@hand.size, card)) } else { none }
   match risen(card, kind) {
     some(weaker) => @hand[place] = weaker
     none => _ = @hand.remove(place)
@@ -238,7 +266,8 @@ pub fn Season.rain(edit self, place: Size, spot: Spot) {
 
   kept = drops_kept(card, kind)
   if kind == :town and tile.water < pots_in_town <= tile.water + kept { @winds.push(gift_at(spot)) }
-  @days_left -= 1
+  if gift == :day_and_card { @hand.push(well_card) }
+  if gift is none { @days_left -= 1 }
   @is_gale_blowing = false
   @land.pour(spot, kept)
   @dry.draw_ahead(edit @land)
@@ -306,6 +335,7 @@ pub fn Season.blow(edit self, wind: Wind) {
   claim if fails { identical(self, old self) } else { @winds.size == old @winds.size - 1 }
   claim @land.keeps_tiles_of(old @land)
   claim @days_left == old @days_left and @hand.size == old @hand.size
+  claim every spot: Spot { @well_at(spot) == old @well_at(spot) }
   claim @has_arrived == old @has_arrived
   claim succeeds == old (not @is_over() and @winds.has(wind) and not @would_waste(wind))
   claim if succeeds { is_permutation(@winds + [wind], old @winds) }
@@ -346,6 +376,7 @@ pub fn Season.blow(edit self, wind: Wind) {
 pub proof fn sight_tells_nothing_new(season: Season, other: Season, spot: Spot) {
   require not season.is_over() and not other.is_over()
   require season.land.last_year.get(spot) == other.land.last_year.get(spot)
+  require season.terms.wells.has(spot) == other.terms.wells.has(spot)
   claim if season.land.tiles.get(spot) is some(tile) and other.land.tiles.get(spot) is some(twin) {
     if tile.water == 0
         and twin.water == 0
@@ -397,6 +428,18 @@ pub proof fn wind_does_not_show_hand(
   claim if after_wind(season, wind) is some(one)
       and after_wind(Season { ..season, hand, winds }, wind) is some(other) {
     identical(one.without_hand(), other.without_hand())
+  }
+}
+
+// Rain leads to the same map with wells as without them.
+pub proof fn dry_ignores_wells(season: Season, place: Size, spot: Spot) {
+  claim if after_rain(season, place, spot) returns one
+      and after_rain(
+        Season { ..season, terms: Terms { ..season.terms, wells: [] } },
+        place,
+        spot,
+      ) returns other {
+    identical(one?.land, other?.land)
   }
 }
 

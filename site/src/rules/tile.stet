@@ -1,6 +1,7 @@
 // One tile: what the Dry drew, what water has done to it since, and how much of that can be seen.
 import ./grid { Side, next_side }
 import ./ink { Drawing, Dye, Kind }
+import ./wells { Well }
 
 // All that the Dry decides about a tile. Its pen may be loaded so that either dye runs first.
 pub data Sketch { kind: Kind, drawing: Drawing, is_reversed: Bool = false }
@@ -83,9 +84,10 @@ pub data Sight {
   water: Size,
   revealed: Kind?,
   last_year: Fate?,
+  well: Well?,
 }
 
-pub fn Tile.sight(self, is_season_over: Bool = false, last_year: Fate? = none) -> Sight {
+pub fn Tile.sight(self, is_season_over: Bool = false, last_year: Fate? = none, well: Well? = none) -> Sight {
   is_revealed = is_season_over or @is_rained_on()
   Sight {
     drawing: @sketch.drawing,
@@ -93,6 +95,7 @@ pub fn Tile.sight(self, is_season_over: Bool = false, last_year: Fate? = none) -
     water: @water,
     revealed: if is_revealed { @sketch.kind } else { none },
     last_year,
+    well,
   }
 }
 
