@@ -7,6 +7,7 @@ import ./rules/grid { Spot }
 import ./rules/ink { Kind }
 import ./rules/tile { Sight }
 import ./rules/cards { Card, risen }
+import ./rules/wells { well_gift }
 import ./rules/winds { Wind }
 import ./sound
 import ./words
@@ -96,7 +97,7 @@ pub fn rain_on(spot: Spot) {
   // A double click mustn't spend a second day on the same tile.
   if @downpour?.spot == spot { return }
   before = sight_at(spot) else return
-  (chosen, winds_held) = (@card, @season.winds.size)
+  (chosen, cards_held, winds_held) = (@card, @season.hand.size, @season.winds.size)
   if not make(:rain(@place, spot)) { return }
 
   played = chosen else panic("rain was played without a card")
@@ -104,7 +105,9 @@ pub fn rain_on(spot: Spot) {
   @news = if @season.land.last_year.get(spot) == :skipped {
     words.lost_town(@game.seed, spot, played)
   } else {
-    words.downpour(played, kind, before.drawing) + words.gift(@season.winds.get(winds_held))
+    words.downpour(played, kind, before.drawing)
+      + words.gift(@season.winds.get(winds_held))
+      + (if before.well == :full { words.well_gave(well_gift(cards_held, played)) } else { "" })
   }
 
   if risen(played, kind) is none { choose_weakest() }

@@ -2,6 +2,7 @@
 import ./names
 import ./rules/game { Game, last_year }
 import ./rules/grid { Spot }
+import ./rules/river { River }
 import ./rules/season { Ending }
 
 pub table headline(ending: Ending) -> Str {
@@ -26,8 +27,21 @@ pub fn final_score(game: Game) -> Text {
 }
 
 // Names the towns as in "Amapur, Ilukot and Tavadal".
-pub fn towns(seed: u32, sites: [Spot]) -> Text {
-  var named = sites.map(site => names.town(seed, site))
-  last = named.pop() else return "none"
-  if named.is_empty() { last } else { "{named.join(", ")} and {last}" }
+pub fn towns(seed: u32, sites: [Spot]) -> Text { listed(sites.map(site => names.town(seed, site))) }
+
+// What the river filled, as in "1 pot in Amapur and 2 in Ilukot".
+pub fn fillings(seed: u32, river: River) -> Text {
+  if river.fillings.is_empty() { return "no pots" }
+  var parts = List<Text>()
+  for filling in river.fillings {
+    pots = if parts.is_empty() { filling.pots.with_noun("pot", "pots") } else { "{filling.pots}" }
+    parts.push("{pots} in {names.town(seed, filling.town)}")
+  }
+
+  listed(parts)
+}
+
+fn listed(take items: List<Text>) -> Text {
+  last = items.pop() else return "none"
+  if items.is_empty() { last } else { "{items.join(", ")} and {last}" }
 }

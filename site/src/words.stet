@@ -5,7 +5,7 @@ import ./rules/grid { Spot }
 import ./rules/ink { Drawing, Kind, real_kind }
 import ./rules/season { Refusal, Season }
 import ./rules/tile { Sight }
-import ./rules/wells { well_card, well_gift }
+import ./rules/wells { WellGift, well_card, well_gift }
 import ./rules/winds { Wind, gift_at }
 
 // A map reference, such as C1 for the third tile of the coast.
@@ -56,6 +56,13 @@ pub fn downpour(card: Card, kind: Kind, drawing: Drawing) -> Text {
 
 pub fn gift(earned: Wind?) -> Text {
   if earned is some(sent) { " Its people send you a {sent.label.lower_ascii()}." } else { "" }
+}
+
+pub fn well_gave(given: WellGift) -> Text {
+  match given {
+    :day => " Its well gives you the day, but your hand is full."
+    :day_and_card => " Its well gives you the day and a {well_card}."
+  }
 }
 
 pub fn lost_town(seed: u32, site: Spot, card: Card) -> Text {

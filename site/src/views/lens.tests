@@ -1,7 +1,9 @@
 import json
 import test_tabs { BrowserTab, css, open_blank_tab }
 
-import ../helpers { hand, label, open_game, open_year_2, played_to, rain, text, tile, tile_at }
+import ../helpers {
+  hand, label, open_game, open_year_2, played, played_to, rain, text, tile, tile_at, year_2,
+}
 import ../rules/diary { Diary }
 import ../rules/ink { Kind, real_kind }
 import ../rules/peek
@@ -156,4 +158,43 @@ test "in later years, the lens is sure of a tile just when the player could be, 
 
   // Towns of both fates were met in reach, before their ink had settled them.
   expect fates_in_doubt.size == 2
+}
+
+fn forecast_on(tab: BrowserTab, reference: Str) -> Text {
+  tab.hover(css(tile(reference)))
+  text(tab, ".forecast")
+}
+
+test "the forecast says what a well would give, and the news what it gave" {
+  tab = open_year_2()
+  expect hand(tab) == "2 4 5 6 7" and text(tab, "#days") == "14 days left"
+  rain(tab, "7B1")
+  expect text(tab, "#days") == "13 days left" and not text(tab, ".news").contains("well")
+  tab.click("Drizzle 2")
+  expect forecast_on(tab, "B2")
+    == "Your 2 would fill 1 pot and rise as a 1. Its well would give you the day and a 4."
+  rain(tab, "2B2")
+  expect hand(tab) == "1 4 5 6 3 4" and text(tab, "#days") == "13 days left"
+  expect text(tab, ".news").ends_with("rises again as a 1. Its well gives you the day and a 4.")
+  tab.click("Shower 5")
+  expect forecast_on(tab, "B3").ends_with("rise as a 2. Its well would give you the day.")
+  rain(tab, "5B3")
+  expect hand(tab) == "1 4 2 6 3 4" and text(tab, "#days") == "13 days left"
+  expect text(tab, ".news")
+    .ends_with("send you a sea breeze. Its well gives you the day, but your hand is full.")
+  expect tab.count(css("#wind-breeze")) == 1
+  rain(tab, "1B2")
+  expect hand(tab) == "4 2 6 3 4" and text(tab, "#days") == "12 days left"
+  expect not text(tab, ".news").contains("well")
+}
+
+test "a last 1 gets no warning at a well, and the year goes on" {
+  tab = open_game(diary: played("4F1 5E1 6D2 7G1 6F2 3B1 1B1 2A1", from: year_2()))
+  expect hand(tab) == "1" and text(tab, "#days") == "6 days left"
+  expect forecast_on(tab, "A1").ends_with("That's your last rain, so the year would go to the Dry.")
+  expect forecast_on(tab, "B2")
+    == "Your 1 would fill 1 pot and be used up. Its well would give you the day and a 4."
+  rain(tab, "1B2")
+  expect hand(tab) == "4" and text(tab, "#days") == "6 days left"
+  expect tab.attribute("Shower 4", "aria-pressed") == "true"
 }

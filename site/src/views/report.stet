@@ -6,18 +6,30 @@ import ../story
 
 pub view Report(ending: Ending) {
   game = play.game
+  has_drought_ahead = game.edition == :drought and not game.is_over()
 
   <section class="report note" aria-label="The year's end" tabindex="-1" autofocus>
     <h2><Lettering text={story.headline(ending)}/></h2>
     <p>{story.outcome(ending)}</p>
     <dl>
+      if game.season.river is some(river) {
+        <dt>"The river filled"</dt>
+        <dd id="river">{story.fillings(game.seed, river)}</dd>
+      }
       <dt>"Towns watered"</dt>
       <dd id="watered">{story.towns(game.seed, game.towns(:watered))}</dd>
       <dt>
         if game.is_over() { "Towns skipped" } else { "Skipped, to return as mirages" }
       </dt>
       <dd id="skipped">{story.towns(game.seed, game.towns(:skipped))}</dd>
+      if has_drought_ahead {
+        <dt>"Wells next year"</dt>
+        <dd id="wells">{story.towns(game.seed, game.new_wells())}</dd>
+      }
     </dl>
+    if has_drought_ahead {
+      <p id="next-days">"Next year has {game.edition.days_in(game.year + 1)} days."</p>
+    }
     <p class="aside">
       "The mirages have lifted. The dotted line is a real route that the Dry left you."
     </p>

@@ -1,6 +1,9 @@
 import test_tabs { css }
 
-import ../helpers { finished_game, label, open_game, rain, text, tile, way_north }
+import ../helpers {
+  finished_game, hand, label, open_game, played, played_to, rain, text, tile, way_north,
+}
+import ../rules/diary { Diary }
 
 with test_tabs
 
@@ -65,4 +68,50 @@ test "three years of the five win the game" {
 
   tab.click("Play again")
   expect text(tab, ".calendar h2") == "Year 1 of 5 16 days left"
+}
+
+test "a won year says what the river filled, and gives next year's wells and days" {
+  tab = open_game(diary: played(way_north))
+  expect hand(tab) == "4" and text(tab, "#pots") == "8 pots filled"
+  tab.click("The mountains")
+  if each(false, true) { tab.reload() }
+  expect text(tab, "#river") == "1 pot in Chandivari, 1 in Orupur and 2 in Kesavari"
+  expect text(tab, "#pots") == "12 pots filled"
+  expect text(tab, "#wells") == "Kesavari, Orupur, Tavadal and Chandivari"
+  expect text(tab, "#next-days") == "Next year has 14 days."
+  expect text(tab, "#skipped") == "Maranad, Nilisund and Amakot"
+  for town in ["B2", "B3", "D3", "D4"] { expect tab.count(css("{tile(town)} .pot.full")) == 3 }
+}
+
+test "a town that the river leaves short gets no well" {
+  tab = open_game(diary: played("7B1 3B2 4B3 2C3 1D3 1D4 6D5 5C6 3D7 5C8 8C9 3D9"))
+  expect hand(tab) == "2 2"
+  tab.click("The mountains")
+  expect text(tab, "#river") == "2 pots in Chandivari, 1 in Orupur and 1 in Tavadal"
+  expect text(tab, "#pots") == "10 pots filled" and text(tab, "#wells") == "Orupur and Chandivari"
+}
+
+test "a lost year has no river, but has wells" {
+  tab = open_game(diary: played(way_north.replace("7D9", "7D5 6D5")))
+  expect text(tab, ".report h2") == "The season turns" and not tab.has_text(css(".report"), "river")
+  expect text(tab, "#pots") == "8 pots filled" and text(tab, "#wells") == "Tavadal"
+  expect text(tab, "#next-days") == "Next year has 14 days."
+}
+
+test "a river that finds no empty pot says so" {
+  tab = open_game(diary: played("8D1 7D2 7E3 6D4 6D5 5C6 3D7 3D8 3D9"))
+  tab.click("The mountains")
+  expect text(tab, "#river") == "no pots" and text(tab, "#pots") == "6 pots filled"
+}
+
+test "each year but the last gives the next one's days" {
+  (year, days) = each((2, 13), (3, 12), (4, 12))
+  diary = played_to(1, year + 1, 0)
+  tab = open_game(diary: Diary { ..diary, moves: diary.moves[..diary.moves.size - 1] })
+  expect text(tab, "#next-days") == "Next year has {days} days."
+}
+
+test "the last year has a river, but no next year" {
+  tab = open_game(diary: finished_game(5))
+  expect tab.count(css("#river")) == 1 and tab.count(css("#wells, #next-days")) == 0
 }
