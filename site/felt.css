@@ -18,6 +18,16 @@
 .pennant { fill: #1fb84e; stroke-width: 2; }
 .torn-flag { fill: #ff9a2e; stroke-width: 1.5; }
 
+/* A well needs room too, so its town moves west, its flag is shallower, and only one person shows. */
+.beside-well { translate: -14px 8px; }
+.beside-well ~ .flag { translate: 0 -6.5px; scale: 1 0.72; }
+.beside-well .person { display: none; }
+.well { stroke-width: 2.2; }
+.well .stonework { stroke-width: 1; stroke-opacity: 0.6; }
+.well :is(.shaft, .mouth) { fill: #fffcf4; }
+.well.full .shaft { fill: #1e8cf5; }
+.well.full .mouth { fill: #6cc4ff; }
+
 /* Wet ink. */
 .dye-violet { --dye: #8a3fd1; --deep: #53208c; }
 .dye-blue { --dye: #12a5e8; --deep: #0a6aa6; }

@@ -31,6 +31,7 @@ test "an old game plays on by the old rules, even once it's been saved again" {
   expect text(tab, "#pots") == "8 pots filled" and tab.count(css("#river, #wells, #next-days")) == 0
   tab.click("Begin year 2")
   expect hand(tab) == "3 5 6 7 8" and text(tab, "#days") == "16 days left"
+  expect tab.count(css(".tile .pennant")) == 3 and tab.count(css(".well")) == 0
   rain(tab, "8B1 3B2")
   tab.reload()
   expect hand(tab) == "1 5 6 7 4" and text(tab, "#days") == "14 days left"

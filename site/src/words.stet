@@ -14,8 +14,14 @@ pub fn reference(spot: Spot) -> Text { "{Char("ABCDEFG"[spot.column])}{spot.row 
 // All that the drawing of a tile shows, for a screen reader.
 pub fn tile_label(spot: Spot, sight: Sight) -> Text {
   label = "{reference(spot)} {sight.drawing.name}, {condition(sight)}"
+  well = match sight.well {
+    some(:full) => ", with a full well"
+    some(:used) => ", with an empty well"
+    none => ""
+  }
+
   match sight.last_year {
-    some(:watered) => "{label}, under a green flag"
+    some(:watered) => "{label}, under a green flag{well}"
     some(:skipped) => "{label}, under a torn flag"
     none => label
   }

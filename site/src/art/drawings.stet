@@ -1,6 +1,7 @@
 // What the Dry draws inside a tile, centered on the origin.
 import ../rules/cards { pots_in_town }
 import ../rules/ink { Drawing, Kind }
+import ../rules/wells { Well }
 
 pub view Scene(drawing: Drawing, water: Int = 0) {
   <g class="scene">
@@ -60,6 +61,19 @@ view Town(full_pots: Int) {
   </g>
   <Person x={-26} y={15}/>
   <Person x={26} y={13}/>
+}
+
+// A well stands below the flag and east of the pots, inside the ring of the dyes' marks.
+pub view TownWell(well: Well) {
+  <g class="well scenery" class.full={well == :full} transform="translate(16.5 11)">
+    <path class="shaft" d="M-12.5 0v9c0 5.5 25 5.5 25 0V0Z"/>
+    <path class="mouth" d="M-12.5 0c0-6 25-6 25 0S-12.5 6-12.5 0Z"/>
+    <path class="stonework" d="M-12.5 5c2 5 23 5 25 0M-5 4.5v4M5 4.5v4M0 9v4"/>
+    <path d="M-10-2v-8M10-2v-8"/>
+    <path class="stonework" d="M0-10v9"/>
+    <path class="wood" d="M-12.5-10-7-14H7l5.5 4Z"/>
+  </g>
+  <g transform="scale(0.7)"><Person x={0} y={55}/></g>
 }
 
 // People stand with their backs to the player. Each has a face under the hair, for when they turn.

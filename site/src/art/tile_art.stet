@@ -1,7 +1,7 @@
 // One tile, drawn from just what the player can see of it.
 import ../rules/grid { Side, Spot }
 import ../rules/tile { Sight }
-import ./drawings { Scene, Wasteland }
+import ./drawings { Scene, TownWell, Wasteland }
 import ./dyes { EdgeMark, Stain }
 import ./flags { Flag }
 import ./shapes
@@ -27,6 +27,7 @@ pub view TileArt(spot: Spot, sight: Sight) {
     }
     <g
       class.under-flag={sight.last_year is not none}
+      class.beside-well={sight.well is not none}
       transform="scale({if (spot.row + spot.column) % 3 == 0 { -1 } else { 1 }} 1)"
     >
       if sight.revealed is some(kind) and not kind.is_real {
@@ -36,6 +37,7 @@ pub view TileArt(spot: Spot, sight: Sight) {
       }
     </g>
     if sight.last_year is some(fate) { <Flag fate={fate}/> }
+    if sight.well is some(well) { <TownWell well={well}/> }
     for bleed in sight.bleeds { <EdgeMark bleed={bleed}/> }
   </g>
 }

@@ -1,6 +1,8 @@
 import test_tabs { BrowserTab, css }
 
-import ../helpers { label, open_game, open_year_2, played_to, rain, text, tile_at }
+import ../helpers {
+  label, open_game, open_year_2, played, played_to, rain, text, tile, tile_at, year_2,
+}
 import ../rules/diary { Diary }
 import ../rules/grid { Spot }
 import ../rules/ink { Drawing }
@@ -94,7 +96,7 @@ test "each tile shows its drawing, what rain has made of it, and whether it's in
 test "last year's towns fly a green flag or a torn one, and a screen reader is told which" {
   tab = open_year_2()
   expect ["B2", "D2", "F2", "B1"].map(reference => label(tab, reference)) == [
-    "B2 town, dry ink, under a green flag",
+    "B2 town, dry ink, under a green flag, with a full well",
     "D2 town, dry ink, under a torn flag",
     "F2 town, dry ink, under a torn flag",
     "B1 town, bleeding red and yellow",
@@ -116,4 +118,49 @@ test "a flag is over half as wide as its tile, and clear of every dye's mark" {
   for flag in tab.bounding_boxes(css(".tile .flag")) {
     expect flag.width > width / 2.0 and not marks.any(mark => mark.overlaps(flag))
   }
+}
+
+test "a well is full until it's used, on the map, in the lens and to a screen reader" {
+  tab = open_year_2()
+  expect tab.count(css(".tile .well")) == 3 and tab.count(css(".tile .well.full")) == 3
+  rain(tab, "7B1 2B2")
+  expect label(tab, "B2") == "B2 town, watered, under a green flag, with an empty well"
+  expect label(tab, "B3").ends_with("under a green flag, with a full well")
+  for (reference, wells, full_wells) in [("B1", 0, 0), ("B2", 1, 0), ("B3", 1, 1)] {
+    tab.hover(css(tile(reference)))
+    for drawing in [tile(reference), ".close-up"] {
+      expect tab.count(css("{drawing} .well")) == wells
+      expect tab.count(css("{drawing} .well.full")) == full_wells
+    }
+  }
+}
+
+test "a town that wasn't filled again keeps its green flag, and loses its well" {
+  tab = open_game(diary: played("4F1 5E1 6D2 7G1 6F2 3B1 1B1 2A1 1B2 4A1 2A1 1A1", from: year_2()))
+  expect text(tab, ".report h2, #wells") == "The sky is empty | Beludal"
+  tab.click("Begin year 3")
+  expect helpers.hand(tab) == "2 3 3 4 7" and text(tab, "#days") == "13 days left"
+  expect tab.count(css(".tile .well")) == 1 and label(tab, "B1").ends_with("with a full well")
+  expect label(tab, "B2").ends_with("under a green flag")
+  for skipped in ["B3", "D3"] { expect label(tab, skipped).ends_with("under a torn flag") }
+}
+
+test "a well is nearly a third as wide as its tile, and clear of every flag, pot and dye's mark" {
+  set_time_limit(120s)
+
+  // This wets B3 from the east and south-east, and D3 from the west and south-west.
+  tab = open_game(diary: played("7B1 2B2 5C3 4C2", from: year_2()))
+  width = tab.bounding_box(css("{tile("D3")} .ground")).width
+  others = tab.bounding_boxes(css(".tile :is(.flag, .pot, .mark)"))
+  wells = tab.bounding_boxes(css(".tile .well"))
+  for well in wells {
+    expect well.width > 0.3 * width and not others.any(other => other.overlaps(well))
+  }
+
+  marks = tab.bounding_boxes(css(".tile .mark"))
+  for pot in tab.bounding_boxes(css(".beside-well .pot")) {
+    expect not marks.any(mark => mark.overlaps(pot))
+  }
+
+  expect wells.size == 4
 }
