@@ -28,7 +28,8 @@ test "an old save opens on the score that it was left with" {
 
 test "an old game plays on by the old rules, even once it's been saved again" {
   tab = open_save(first_year_won)
-  expect text(tab, "#pots") == "8 pots filled" and tab.count(css("#river, #wells, #next-days")) == 0
+  expect text(tab, "#pots") == "8 pots filled"
+    and tab.count(css(".river, #river, #wells, #next-days")) == 0
   tab.click("Begin year 2")
   expect hand(tab) == "3 5 6 7 8" and text(tab, "#days") == "16 days left"
   expect tab.count(css(".tile .pennant")) == 3 and tab.count(css(".well")) == 0

@@ -18,6 +18,17 @@ fn open_on_phone(diary: Diary, width: Int, height: Int) -> BrowserTab {
   tab
 }
 
+// Each of these selectors must match one part, which is in the window and clear of the others.
+fn expect_in_view(tab: BrowserTab, selectors: Str, width: Int, height: Int) {
+  parts = tab.bounding_boxes(css(selectors))
+  expect parts.size == selectors.split(',').list().size
+  for at, part in parts {
+    expect part.x >= 0.0 and part.x + part.width <= F64(width)
+    expect part.y >= 0.0 and part.y + part.height <= F64(height)
+    expect not parts[..at].any(other => other.overlaps(part))
+  }
+}
+
 // Taps a tile, which must stay where it is. The whole map, the lens's parts and the hand must then
 // all be in the window, and clear of one another.
 fn look_at(tab: BrowserTab, spot: Spot, width: Int, height: Int) {
@@ -26,15 +37,9 @@ fn look_at(tab: BrowserTab, spot: Spot, width: Int, height: Int) {
   tab.tap(css(tile_at(spot)))
   expect tab.bounding_box(ground) == before
 
-  parts = tab.bounding_boxes(css(".continent, .verdict, .chart, .forecast, .hand"))
-  for at, part in parts {
-    expect part.x >= 0.0 and part.x + part.width <= F64(width)
-    expect part.y >= 0.0 and part.y + part.height <= F64(height)
-    expect not parts[..at].any(other => other.overlaps(part))
-  }
-
+  expect_in_view(tab, ".continent, .verdict, .chart, .forecast, .hand", width, height)
   [lens, forecast] = tab.bounding_boxes(css(".lens, .forecast")) else panic("no forecast shows")
-  expect parts.size == 5 and forecast.y + forecast.height <= lens.y + lens.height
+  expect forecast.y + forecast.height <= lens.y + lens.height
 }
 
 test "a first tap on the coast leaves the tile, the lens and the hand in view, and a second rains" {
@@ -71,4 +76,13 @@ test "on any upright phone, a first tap shows all that the lens has to say, and 
       for line in reading { seen.add(line) }
     }
   }
+}
+
+test "a win leaves the whole river in view, and the head of the report" {
+  set_time_limit(120s)
+  (width, height) = each((360, 640), (390, 800))
+  tab = open_on_phone(played(way_north), width, height)
+  tab.tap("The mountains")
+  expect tab.is_focused(css(".report h2"))
+  expect_in_view(tab, ".continent, .lens, .report h2", width, height)
 }

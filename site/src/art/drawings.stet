@@ -50,17 +50,21 @@ view Town(full_pots: Int) {
     <path class="wall" d="M-18 4v-15h16V4ZM-2 4v-19h19V4Z"/>
     <path class="roof" d="M-21-11l11-10 8 8v2ZM-2-15c0-14 19-14 19 0Z"/>
     <path class="fine" d="M7.5-26v-5M4.5 4v-7a3 3 0 0 1 6 0v7M-10-5v3"/>
-    for pot in 0..pots_in_town {
-      <path
-        class="pot"
-        class.full={pot < full_pots}
-        transform="translate({12 * pot - 12} 12)"
-        d="M-3.5 0h7l-1.5 2.5c5 3 3 8.5-2 8.5s-7-5.5-2-8.5Z"
-      />
-    }
+    <Pots full_pots={full_pots}/>
   </g>
   <Person x={-26} y={15}/>
   <Person x={26} y={13}/>
+}
+
+pub view Pots(full_pots: Int) {
+  for pot in 0..pots_in_town {
+    <path
+      class="pot"
+      class.full={pot < full_pots}
+      transform="translate({12 * pot - 12} 12)"
+      d="M-3.5 0h7l-1.5 2.5c5 3 3 8.5-2 8.5s-7-5.5-2-8.5Z"
+    />
+  }
 }
 
 // A well stands below the flag and east of the pots, inside the ring of the dyes' marks.

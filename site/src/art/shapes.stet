@@ -13,8 +13,10 @@ const tile_radius = 45.5
 const half_tile_width = 43.3
 const row_height = 75.0
 
-pub fn center(spot: Spot) -> Point {
-  Point { x: 63.5 + half_tile_width * F64(spot.easting()), y: 775.0 - row_height * F64(spot.row) }
+pub fn center(spot: Spot) -> Point { grid_point(spot.row, spot.easting()) }
+
+pub fn grid_point(row: Int, easting: Int) -> Point {
+  Point { x: 63.5 + half_tile_width * F64(easting), y: 775.0 - row_height * F64(row) }
 }
 
 fn tremor(spot: Spot, stroke: Int) -> Rng {
@@ -59,3 +61,15 @@ pub fn stain(spot: Spot, side: Side, depth: F64) -> Text {
 }
 
 pub fn trail(spots: [Spot]) -> Text { "M" + spots.map(spot => center(spot).svg()).join("L") }
+
+// A line by way of these points, with its corners rounded off.
+pub fn meander(points: [Point]) -> Text {
+  var path = "M{points[0].svg()}"
+  for at in 1..points.size {
+    (point, next) = (points[at], points[min(at + 1, points.size - 1)])
+    halfway = Point { x: (point.x + next.x) / 2.0, y: (point.y + next.y) / 2.0 }
+    path.add("Q{point.svg()} {halfway.svg()}")
+  }
+
+  path
+}

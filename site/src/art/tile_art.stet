@@ -1,7 +1,7 @@
 // One tile, drawn from just what the player can see of it.
 import ../rules/grid { Side, Spot }
 import ../rules/tile { Sight }
-import ./drawings { Scene, TownWell, Wasteland }
+import ./drawings { Pots, Scene, TownWell, Wasteland }
 import ./dyes { EdgeMark, Stain }
 import ./flags { Flag }
 import ./shapes
@@ -25,19 +25,30 @@ pub view TileArt(spot: Spot, sight: Sight) {
         d={shapes.edge(spot, side)}
       />
     }
-    <g
-      class.under-flag={sight.last_year is not none}
-      class.beside-well={sight.well is not none}
-      transform="scale({if (spot.row + spot.column) % 3 == 0 { -1 } else { 1 }} 1)"
-    >
+    <Placed spot={spot} sight={sight}>
       if sight.revealed is some(kind) and not kind.is_real {
         <Wasteland kind={kind}/>
       } else {
         <Scene drawing={sight.drawing} water={sight.water}/>
       }
-    </g>
+    </Placed>
     if sight.last_year is some(fate) { <Flag fate={fate}/> }
     if sight.well is some(well) { <TownWell well={well}/> }
     for bleed in sight.bleeds { <EdgeMark bleed={bleed}/> }
+  </g>
+}
+
+// A town's pots alone, just where its tile has them.
+pub view PotsArt(spot: Spot, sight: Sight) {
+  <g class="felt"><Placed spot={spot} sight={sight}><Pots full_pots={sight.water}/></Placed></g>
+}
+
+view Placed(spot: Spot, sight: Sight, children: view()) {
+  <g
+    class.under-flag={sight.last_year is not none}
+    class.beside-well={sight.well is not none}
+    transform="scale({if (spot.row + spot.column) % 3 == 0 { -1 } else { 1 }} 1)"
+  >
+    children()
   </g>
 }

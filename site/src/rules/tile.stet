@@ -87,7 +87,12 @@ pub data Sight {
   well: Well?,
 }
 
-pub fn Tile.sight(self, is_season_over: Bool = false, last_year: Fate? = none, well: Well? = none) -> Sight {
+pub fn Tile.sight(
+  self,
+  is_season_over: Bool = false,
+  last_year: Fate? = none,
+  well: Well? = none,
+) -> Sight {
   is_revealed = is_season_over or @is_rained_on()
   Sight {
     drawing: @sketch.drawing,

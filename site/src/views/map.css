@@ -25,6 +25,11 @@
 .route .rim { stroke: white; stroke-width: 11; }
 .route .dots { stroke: #1f6aa5; stroke-width: 7; }
 
+/* Blue dots would be lost beside the river. */
+:global(.river) ~ .route .dots { stroke: #d9261e; stroke-width: 8; }
+
+.river-pots { pointer-events: none; animation: appear 0.8s 1.2s backwards; }
+
 .banner { fill: none; stroke: white; stroke-width: 1.7; stroke-linecap: round; stroke-linejoin: round; animation: appear 0.6s; }
 .banner rect { fill: #1f6aa5; stroke: var(--black); stroke-width: 3; }
 .goal:focus:not(.faced:focus-visible) { outline: none; }

@@ -1,12 +1,14 @@
 import ../art/backdrop { Mountains, Sea, Sun }
 import ../art/dyes { WetPaper }
 import ../art/lettering { Letters }
+import ../art/river { RiverArt }
 import ../art/shapes
-import ../art/tile_art { TileArt }
+import ../art/tile_art { PotsArt, TileArt }
 import ../keys
 import ../play
 import ../pointer
 import ../rules/grid { Spot, all_spots }
+import ../rules/river as rivers { River }
 import ../rules/tile { Sight }
 import ../words
 import ./weather { Monsoon, Pen, Rainfall }
@@ -34,8 +36,10 @@ pub view Continent() {
         }
       </g>
     }
+    if play.season.river is some(river) { <RiverArt river={river}/> }
     <LensRing/>
     if play.season.revealed_route() is some(route) { <RealRoute route={route}/> }
+    if play.season.river is some(river) { <RiverPots river={river}/> }
     if play.season.ending() == :arrived { <Monsoon/> }
     if play.season.land.last_row() is some(row) { <Pen key={row} row={row}/> }
     if play.downpour is some(downpour) {
@@ -48,6 +52,17 @@ view RealRoute(route: [Spot]) {
   trail = shapes.trail(route)
 
   <g class="route"><path class="rim" d={trail}/><path class="dots" d={trail}/></g>
+}
+
+// The route's dots would hide the pots that the river filled, so those are drawn again over it.
+view RiverPots(river: River) {
+  for filling in river.fillings {
+    sight = play.sight_at(filling.town) else continue
+    center = shapes.center(filling.town)
+    <g class="river-pots" transform="translate({center.x} {center.y})">
+      <PotsArt spot={filling.town} sight={sight}/>
+    </g>
+  }
 }
 
 view LensRing() {

@@ -8,8 +8,12 @@ pub view Report(ending: Ending) {
   game = play.game
   has_drought_ahead = game.edition == :drought and not game.is_over()
 
-  <section class="report note" aria-label="The year's end" tabindex="-1" autofocus>
-    <h2><Lettering text={story.headline(ending)}/></h2>
+  // The focus brings all that has it into view, and on a phone the whole report would push the
+  // river off the screen.
+  has_river = game.season.river is not none
+
+  <section class="report note" aria-label="The year's end" tabindex="-1" autofocus={not has_river}>
+    <h2 tabindex="-1" autofocus={has_river}><Lettering text={story.headline(ending)}/></h2>
     <p>{story.outcome(ending)}</p>
     <dl>
       if game.season.river is some(river) {

@@ -95,6 +95,7 @@ test "a lost year has no river, but has wells" {
   tab = open_game(diary: played(way_north.replace("7D9", "7D5 6D5")))
   expect text(tab, ".report h2") == "The season turns" and not tab.has_text(css(".report"), "river")
   expect text(tab, "#pots") == "8 pots filled" and text(tab, "#wells") == "Tavadal"
+  expect tab.count(css(".river")) == 0 and tab.count(css(".route")) == 1
   expect text(tab, "#next-days") == "Next year has 14 days."
 }
 
