@@ -1,7 +1,9 @@
 import json
 import test_tabs { css, open_tab }
 
-import ./helpers { finished_game, hand, label, open_game, played_to, rain, saved_game, text, tile }
+import ./helpers {
+  finished_game, hand, label, open_game, played, played_to, rain, saved_game, text, tile, year_2,
+}
 
 with test_tabs
 
@@ -137,6 +139,28 @@ test "the page fits a phone, a tablet and a laptop" {
     expect not tab.overflows_horizontally(css("html"))
     map = tab.bounding_box(css(".continent"))
     expect map.y + map.height <= F64(height) and not map.overlaps(tab.bounding_box(css(".hand")))
+  }
+}
+
+test "six cards fit wherever five do, and each holds all that's on it" {
+  set_time_limit(120s)
+  tab = open_game(diary: played("7B1 2B2", from: year_2()))
+  for (width, height) in [
+    (340, 700), (700, 360), (820, 1100), (1030, 700), (1030, 800), (1366, 650),
+  ] {
+    tab.resize(width, height)
+    expect not tab.overflows_horizontally(css("html"))
+    (cards, map) = (tab.bounding_boxes(css(".rain-card")), tab.bounding_box(css(".continent")))
+    for at, card in cards {
+      expect card.x >= 0.0 and card.x + card.width <= F64(width) and card.width > 38.0
+      expect not cards[..at].any(other => other.overlaps(card))
+      expect not tab.overflows_horizontally(css(".rain-card:nth-child({at + 1})"))
+
+      // On a phone that's on its side, the map scrolls behind the hand.
+      expect card.y + card.height <= F64(height) and (height == 360 or not card.overlaps(map))
+    }
+
+    expect cards.size == 6
   }
 }
 

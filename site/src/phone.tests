@@ -1,7 +1,9 @@
 import json
-import test_tabs { BrowserTab, css, open_blank_tab }
+import test_tabs { BrowserTab, css, open_blank_tab, wait }
 
-import ./helpers { hand, label, played, played_to, text, tile_at, way_north }
+import ./helpers {
+  finished_game, hand, label, played, played_to, text, tile, tile_at, way_north, year_2,
+}
 import ./rules/diary { Diary }
 import ./rules/grid { Spot, all_spots }
 import ./words
@@ -85,4 +87,41 @@ test "a win leaves the whole river in view, and the head of the report" {
   tab.tap("The mountains")
   expect tab.is_focused(css(".report h2"))
   expect_in_view(tab, ".continent, .lens, .report h2", width, height)
+}
+
+test "a new year opens at the top, with its days and news in view" {
+  set_time_limit(120s)
+  (diary, buttons, opening) = each(
+    (played(way_north), ["The mountains", "Begin year 2"][..], "Year 2 of 5 14 days left"),
+    (played(way_north.replace("7D9", "7D5 6D5")), ["Begin year 2"][..], "Year 2 of 5 14 days left"),
+    (finished_game(3), ["Play again"][..], "Year 1 of 5 16 days left"),
+    (year_2(), ["New game", "Leave"][..], "Year 1 of 5 16 days left"),
+  )
+
+  tab = open_on_phone(diary, 360, 640)
+  for button in buttons {
+    wait(1s)
+    tab.tap(button)
+  }
+
+  wait(1s)
+  expect text(tab, ".calendar h2") == opening and tab.bounding_box(css("main")).y == 0.0
+  expect_in_view(tab, ".calendar, .news, .continent, .lens, .hand", 360, 640)
+}
+
+test "six cards leave the map and the lens in view, with a well's forecast and its news" {
+  set_time_limit(120s)
+  (width, height) = each((360, 640), (390, 700))
+  tab = open_on_phone(played("7B1 2B2", from: year_2()), width, height)
+  tab.tap("Shower 5")
+  look_at(tab, Spot { row: 2, column: 1 }, width, height)
+  expect text(tab, ".forecast").ends_with("Its well would give you the day.")
+  expect tab.count(css("{tile("B2")} .well:not(.full), {tile("B3")} .well.full")) == 2
+  cards = List.filled_by(6, at => ".rain-card:nth-child({at + 1})").join(", ")
+  expect_in_view(tab, "{tile("B3")}, .verdict, .forecast, {cards}", width, height)
+
+  // This is the longest news.
+  tab.tap(css(tile("B3")))
+  expect hand(tab) == "1 4 2 6 3 4"
+  expect_in_view(tab, ".news, .continent, .lens, {cards}", width, height)
 }

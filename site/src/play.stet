@@ -137,9 +137,15 @@ pub fn blow(wind: Wind) {
 }
 
 pub fn next_year() {
-  if make(:next_year) { start_afresh() }
+  if make(:next_year) { open_year() }
 }
 
 pub fn new_continent() {
-  if save(Diary(new_seed())) { start_afresh() }
+  if save(Diary(new_seed())) { open_year() }
+}
+
+// On a phone, the button that began the year is far below its days and news.
+fn open_year() {
+  start_afresh()
+  Window.scroll("html", 0, 0)
 }

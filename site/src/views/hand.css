@@ -29,6 +29,9 @@
   .cards { flex-wrap: nowrap; gap: 7px; max-width: none; }
   .rain-card { flex: 0 1 64px; min-width: 0; padding: 4px 3px 2px; }
   .strength { font-size: 20px; }
+
+  /* Six cards in one row are too narrow for their names. */
+  .cards:has(> :nth-child(6)) .name { display: none; }
 }
 
 @media (max-width: 1020px) {
