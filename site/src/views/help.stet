@@ -52,6 +52,7 @@ pub view Help(on.close) {
       "Skip it, and it returns as a mirage under a torn flag. "
       "Fill all three pots, and it sends a wind that you can play this year for free."
     </p>
+    if play.game.edition == :drought { <DroughtRules/> }
     <p>
       <strong>"The Dry plays fair. "</strong>
       "Its ink never lies, it can't see your hand or change a laid tile, and it always leaves a real route north."
@@ -66,6 +67,26 @@ pub view Help(on.close) {
     </details>
     <button class="primary" on.click={on.close()}>"Back to the map"</button>
   </dialog.Dialog>
+}
+
+view DroughtRules() {
+  <p>
+    <strong>"The drought deepens. "</strong>
+    "The five years have 16, 14, 13, 12 and 12 days. "
+    "Each year, your cards are dealt a drop weaker, but never below 2."
+  </p>
+  <p>
+    <strong>"A win sends a river. "</strong>
+    "When you rain on the mountains, every drop in your hand runs down to the real towns that had rain this year. "
+    "It fills their empty pots, a drop to a pot, from north to south and from west to east. "
+    "Those pots score, but send no wind."
+  </p>
+  <p>
+    <strong>"Full towns dig wells. "</strong>
+    "A town that ends a year with three full pots, won or lost, has a well for the next. "
+    "Your first rain there takes no day, and adds a 4 to your hand, unless that would be a seventh card. "
+    "Fill its pots again to keep the well another year."
+  </p>
 }
 
 view Example(kind: Kind, dampness: Dampness, caption: Str) {

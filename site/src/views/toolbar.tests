@@ -1,6 +1,7 @@
 import test_tabs { css }
 
-import ../helpers { open_game, rain, text }
+import ../helpers { open_game, rain, text, year_2 }
+import ../rules/diary { Diary }
 import ../rules/ink { Dye }
 
 with test_tabs
@@ -64,4 +65,14 @@ test "sound stays off once it's turned off" {
   tab.click("Sound")
   tab.reload()
   expect tab.attribute("Sound", "aria-pressed") == "false"
+}
+
+test "the help tells of the drought, the river and the wells, if the game has them" {
+  (diary, is_new) = each((year_2(), true), (Diary { ..year_2(), edition: :original }, false))
+  tab = open_game(diary: diary)
+  tab.click("How to play")
+  expect tab.has_text(css("dialog"), if is_new { "have 14 days to" } else { "have 16 days to" })
+  for words in ["drought", "16, 14, 13, 12 and 12 days", "river", "well", "seventh card"] {
+    expect tab.has_text(css("dialog"), words) == is_new
+  }
 }
