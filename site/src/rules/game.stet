@@ -5,7 +5,7 @@ import random
 import ./cards { Card, deal, pots_in_town, sure_plays }
 import ./drought { Edition }
 import ./dry { Cunning, Dry }
-import ./grid { Spot, all_spots, row_count }
+import ./grid { Spot, all_spots, all_spots_are_in_order, row_count }
 import ./land { Land }
 import ./season { Refusal, Season, Terms, after_mountains, after_rain, after_wind }
 import ./tile { Fate }
@@ -80,6 +80,10 @@ pub fn Game.new(edition: Edition, seed: u32) -> Game {
   Game { edition, seed, year: 1, season: begin_season(edition, seed, 1, Land(), []) }
 }
 
+spec fn has_full_pots(land: Land, spot: Spot) -> Bool {
+  land.tiles.get(spot) is some(tile) and tile.sketch.kind == :town and tile.water >= 3
+}
+
 pub fn Game.play(edit self, move: Move) {
   claim if fails { identical(self, old self) }
   claim @seed == old @seed and @edition == old @edition
@@ -127,10 +131,7 @@ pub fn Game.play(edit self, move: Move) {
   claim if succeeds and move == :next_year {
     every spot: Spot {
       @season.terms.wells.has(spot)
-        == (@edition == :drought
-          and old @season.land.tiles.get(spot) is some(tile)
-          and tile.sketch.kind == :town
-          and tile.water >= 3)
+        == (@edition == :drought and has_full_pots(old @season.land, spot))
     }
   } else {
     @season.terms == old @season.terms
@@ -184,6 +185,8 @@ fn Game.turn_year(edit self) {
     }
   }
 
+  claim if succeeds { @season.terms.wells == old @new_wells() }
+
   if not @season.is_over() { fail Refusal.season_not_over }
   year = Year.of(@year + 1) else fail Refusal.season_over
   wells = @new_wells()
@@ -234,9 +237,13 @@ pub fn Game.towns(self, fate: Fate) -> List<Spot> {
 
 // The towns that will have wells next year. Like `towns`, this is empty until the year is over.
 pub fn Game.new_wells(self) -> List<Spot> {
-  claim @season.is_over() or result.is_empty()
+  claim every spot: Spot {
+    result.has(spot)
+      == (@edition == :drought and @season.is_over() and has_full_pots(@season.land, spot))
+  }
 
   if @edition == :original or not @season.is_over() { return [] }
+  proof all_spots_are_in_order()
   all_spots.filter(spot => @season.land.is_full_town(spot))
 }
 

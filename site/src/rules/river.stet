@@ -32,36 +32,68 @@ spec fn is_upstream(spot: Spot, other: Spot) -> Bool {
   spot.row > other.row or (spot.row == other.row and spot.column < other.column)
 }
 
-internal fn run_down(edit land: Land, drops: Size) -> River {
-  claim land.route == old land.route and identical(land.last_year, old land.last_year)
+spec fn place_downstream(spot: Spot) -> Int {
+  (row_count - 1 - spot.row) * column_count + spot.column
+}
 
-  // It only fills empty pots, in real towns that have had rain.
-  claim every spot, tile in old land.tiles {
-    land.tiles.get(spot) is some(now)
-      and now == Tile { ..tile, water: now.water }
-      and (now == tile or (is_thirsty(old land, spot) and tile.water < now.water <= 3))
-  }
+proof fn downstream_is_in_order() {
+  claim downstream.size == row_count * column_count
+  claim every at, spot in downstream { place_downstream(spot) == at }
+  claim every spot: Spot { downstream[place_downstream(spot)] == spot }
+}
 
-  // It fills each town before the next, and all of them before any goes to the sea.
-  claim every spot: Spot {
-    every later: Spot {
-      if is_upstream(spot, later) and is_thirsty(land, spot) {
-        water_at(land, later) == water_at(old land, later)
+// Nothing has changed but empty pots, in real towns that had had rain.
+internal spec fn only_fills_pots(before: Land, after: Land) -> Bool {
+  after.route == before.route
+    and identical(after.last_year, before.last_year)
+    and every spot, tile in before.tiles {
+      after.tiles.get(spot) is some(now)
+        and now == Tile { ..tile, water: now.water }
+        and (now == tile or (is_thirsty(before, spot) and tile.water < now.water <= 3))
+    }
+}
+
+// No drop has gone past an empty pot, either to a later town or to the sea.
+internal spec fn River.fills_in_order(self, before: Land, after: Land) -> Bool {
+  every spot: Spot {
+    if is_thirsty(after, spot) {
+      @drops_to_sea == 0 and every later: Spot {
+        not is_upstream(spot, later) or water_at(after, later) == water_at(before, later)
       }
     }
   }
+}
 
-  claim result.drops_to_sea == 0 or every spot: Spot { not is_thirsty(land, spot) }
-
-  // Each drop fills one pot or goes to the sea, and the list says where.
-  claim land.full_pots() + result.drops_to_sea == old land.full_pots() + drops
-  claim every spot: Spot {
-    result.fillings.filter(filling => filling.town == spot).sum(filling => filling.pots)
-      == water_at(land, spot) - water_at(old land, spot)
+internal spec fn River.lists_its_pots(self, before: Land, after: Land) -> Bool {
+  every spot: Spot {
+    @fillings.filter(filling => filling.town == spot).sum(filling => filling.pots)
+      == water_at(after, spot) - water_at(before, spot)
   }
+}
 
+internal fn run_down(edit land: Land, drops: Size) -> River {
+  claim only_fills_pots(old land, land)
+  claim result.fills_in_order(old land, land)
+  claim result.lists_its_pots(old land, land)
+
+  // Each drop fills one pot or goes to the sea.
+  claim land.full_pots() + result.drops_to_sea == old land.full_pots() + drops
+
+  proof downstream_is_in_order()
   var fillings = List<Filling>(), left = drops
-  for town in downstream {
+  for at, town in downstream {
+    invariant every spot: Spot {
+      place_downstream(spot) < at or water_at(land, spot) == water_at(old land, spot)
+    }
+
+    invariant every spot: Spot {
+      if place_downstream(spot) < at and is_thirsty(land, spot) {
+        left == 0 and every later: Spot {
+          not is_upstream(spot, later) or water_at(land, later) == water_at(old land, later)
+        }
+      }
+    }
+
     pots = min(left, pots_set_out(land, town))
     if pots == 0 { continue }
     land.soak(town, pots)

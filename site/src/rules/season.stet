@@ -4,7 +4,7 @@ import ./dry { Dry }
 import ./grid { Spot, all_spots, all_spots_are_in_order, column_count, row_count }
 import ./ink { Kind, real_kind }
 import ./land { Land }
-import ./river { River, run_down }
+import ./river { River, only_fills_pots, run_down }
 import ./tile { Sight }
 import ./wells { Well, well_card, well_gift }
 import ./winds { Wind, gift_at }
@@ -288,7 +288,10 @@ pub fn Season.rain_on_mountains(edit self) {
   }
 
   claim if @river is some(river) and succeeds {
-    @land.full_pots() + river.drops_to_sea == old @land.full_pots() + old @hand.sum()
+    only_fills_pots(old @land, @land)
+      and river.fills_in_order(old @land, @land)
+      and river.lists_its_pots(old @land, @land)
+      and @land.full_pots() + river.drops_to_sea == old @land.full_pots() + old @hand.sum()
   }
 
   // It fills no more pots than there were drops, and saves no skipped town.
