@@ -45,11 +45,12 @@ fn describe_tile(season: Season, spot: Spot) -> Text {
     + "{wet_sides} {tile.water} {season.land.route.has(spot)}\n"
 }
 
-test "a hundred old games still have the same maps, hands and scores, in each of their years" {
+// Plays a hundred games, and returns a digest of each of their years.
+fn recording(edition: Edition) -> List<Text> {
   var years = List.filled(last_year, Sha256()), endings = Set<(Int, Ending)>(), winds = Set<Wind>()
   for number in 0..100 {
     var rng = random.new(number)
-    var game = Game(:original, u32(rng.below(1_000_000_000)))
+    var game = Game(edition, u32(rng.below(1_000_000_000)))
     while not game.is_over() {
       move = wander(game.season, 0.5 + F64(number) / 200.0, edit rng)
       years[game.year - 1].add(describe_play(game))
@@ -62,11 +63,25 @@ test "a hundred old games still have the same maps, hands and scores, in each of
     }
   }
 
-  expect years.map(year => codec.hex(year.digest()[..6]))
-    == ["4c0c4efde6d2", "77f745562556", "382c8d3d851d", "69e07a181eb6", "056a15dda908"]
-
   // Every wind was played, and each year ended in all three ways.
   expect winds.size == 3 and endings.size == 15
+  years.map(year => codec.hex(year.digest()[..6]))
+}
+
+test "a hundred old games still have the same maps, hands and scores, in each of their years" {
+  expect recording(:original)
+    == ["4c0c4efde6d2", "77f745562556", "382c8d3d851d", "69e07a181eb6", "056a15dda908"]
+}
+
+test "so do a hundred games of the drought" {
+  expect recording(:drought)
+    == ["350cca032113", "53c70da23dd5", "dce756dbc547", "a0a72171d5c8", "c2dba41b3ea2"]
+}
+
+test "a save names its edition, unless it's from before there were any" {
+  expect json.decode<Diary>(`{"seed":6,"moves":[]}`).edition == :original
+  expect json.decode<Diary>(`{"seed":6,"moves":[],"edition":"original"}`).edition == :original
+  expect json.decode<Diary>(`{"seed":6,"moves":[],"edition":"drought"}`) == Diary(6)
 }
 
 test "every kind of move is still read as it was saved" {

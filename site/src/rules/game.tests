@@ -59,10 +59,11 @@ fn years_won_of_100(edition: Edition, reads_ink: Bool) -> Int {
   List.filled_by(20, seed => play_through(edition, u32(seed), reads_ink).years_won()).sum()
 }
 
-test "in an old game, reading the ink wins most years, and ignoring it loses most" {
+test "reading the ink wins most years, and ignoring it loses most" {
   set_time_limit(120s)
-  expect years_won_of_100(:original, true) > 65
-  expect years_won_of_100(:original, false) < 40
+  edition = each(Edition.original, :drought)
+  expect years_won_of_100(edition, true) > 65
+  expect years_won_of_100(edition, false) < 40
 }
 
 test "a saved move that breaks the rules is left out" {
