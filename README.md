@@ -32,18 +32,23 @@ A game that was saved before the drought came plays on to its end as it began: 1
 These are proved, for the rules in site/src/rules and for calls that return:
 
 - **Ink never lies.** A wet edge shows a dye that's in the tile's true mixture, and what you can see never rules out the truth. One wet edge rules something out, and two leave only the truth.
-- **Nothing else on a tile gives it away.** The page is given each tile's own drawing, water and wet edges, and whether it's a town that you watered or skipped last year, just as that year's end listed it. Until they're revealed, a mirage and real land that share those look the same, and whether rain is refused depends only on what you can see. A tile is revealed only by rain or the year's end. The route and the list of real towns are held back until the year ends.
+- **Nothing else on a tile gives it away.** The page is given each tile's own drawing, water and wet edges, and whether it's a town that you watered or skipped last year, or that has a well, just as that year's end listed it. Until they're revealed, a mirage and real land that share those look the same, and whether rain is refused depends only on what you can see. A tile is revealed only by rain or the year's end. The route and the list of real towns are held back until the year ends.
 - **Water wets the ink, and it stays wet.** A year opens with two wet edges on each coast tile, and every other tile is laid dry. A downpour wets one more edge of each neighbor, up to two, and of no other tile. No edge dries within a year.
 - **The Dry always leaves a real route north.** A chain of real, touching tiles runs from the coast to the last row laid, whatever the Dry proposes and however many towns you skipped. The map is always drawn three rows ahead of you, or up to the mountains.
-- **Every year can be won.** Someone who knew the route would have enough rain and days to follow it, with any hand that's dealt, and whatever became of last year's towns. Someone who doesn't may have to guess.
+- **Every year can be won.** Someone who knew the route would have enough rain and days to follow it, with any hand that the drought leaves, whatever became of last year's towns, and even with no wells. Someone who doesn't may have to guess.
 - **The Dry can't change a laid tile.** No move within a year changes a tile's drawing, truth or mixture of dyes.
 - **The Dry can't see your hand.** It lays a year's first rows the same against any hand. Playing the same card on the same tile, or the same wind, leads to the same map whatever other cards and winds you hold, in whatever order, and the Dry carries nothing from one move to the next. Your deal and the Dry's luck come from two streams of one seed, and it isn't proved that those are unrelated.
+- **The Dry takes no notice of wells.** It lays a year's first rows the same with them or without, and rain leads to the same map either way.
 - **The Dry moves on to its next trick each year.** What each trick does is only tested.
-- **Rain on real land rises as a weaker card,** unless it was a 1, and rain on a mirage never does. What doesn't rise stays on the tile, and your other cards stay as they were. A card above 1 is never lost to a tile that two wet edges show to be real.
-- **Only real land leads north.** Rain can fall just on the coast, and on or beside real land that you've watered, except on a mirage that has dissolved. The mountains are in reach just when you've watered real land in the last row. A gale adds one step to both. A year ends just when you rain on the mountains, or run out of cards or of its 16 days. No other rain or wind wins it.
+- **Rain on real land rises as a weaker card,** unless it was a 1, and rain on a mirage never does. What doesn't rise stays on the tile, and your other cards stay as they were, though a well may add one. A card above 1 is never lost to a tile that two wet edges show to be real.
+- **Only real land leads north.** Rain can fall just on the coast, and on or beside real land that you've watered, except on a mirage that has dissolved. The mountains are in reach just when you've watered real land in the last row. A gale adds one step to both. A year ends just when you rain on the mountains, or run out of cards or of its days. No other rain or wind wins it.
 - **A real town that you skip is a mirage next year,** drawn as a town in the same place, once the map gets that far. One that you water is still real. A town of last year's that the map never reaches counts as skipped, and a false town that was laid isn't remembered.
 - **Last year's towns are never in doubt.** What you can see rules out every mirage for one that you watered, and real land for one that you skipped.
 - **Only real towns score,** with up to three pots each, and only they send a wind, as the third pot fills. A finished year's score never changes. Adding up the years is only tested.
+- **The drought takes just what the rules above say,** in days and in drops, however the earlier years went.
+- **The river fills no more pots than you had drops.** It runs just when you win a year, and each drop fills one pot or goes to the sea. It fills only the empty pots of real towns that had rain, in order, and no drop passes an empty one. Its list of towns is true. It sends no wind, wets no ink and saves no skipped town.
+- **A well stands just where a real town ended last year full, and gives once a year at most.** The first rain there takes no day, and adds a 4 unless that would be a seventh card. All other rain takes a day and adds no card. No wind uses a well.
+- **A game keeps the rules that it began with.** An old one has 16 days and a full hand each year, and never a river or a well. Telling an old save from a new one is only tested.
 - **Each wind does what its card says,** uses up that one wind, and takes no day. Fog leaves alone the tiles that have had rain.
 - A move that these rules allow is never refused, and one that's refused changes nothing.
 
@@ -53,15 +58,17 @@ Nothing that the page draws or says is proved. These are only tested:
 
 - That the page draws a mirage just as it draws real land with the same ink, on the map and in the lens. The test compares a fixed list of attributes, on six pairs of first-year tiles.
 - That each wet edge has its true dye's stain, line and mark, that the chart is right, and that each dye has the color that it's named for. A script checks in Chromium that the opening map is painted in the chart's colors.
-- That the lens calls a tile real, or a mirage, just when its ink, rain or last year has shown that, and that its chart agrees. That its forecasts come true, including the warning about a last 1, and that it heads a revealed lake or forest by what it is.
+- That the lens calls a tile real, or a mirage, just when its ink, rain or last year has shown that, and that its chart agrees. That its forecasts come true, including the warning about a last 1 and what a well would give, and that it heads a revealed lake or forest by what it is.
 - That last year's towns fly the right flags, clear of the dyes' marks, and that a screen reader is told of them.
+- That a well is drawn full or empty as it is, clear of the flag, pots and marks, and that a screen reader is told which.
+- That the river is drawn between the tiles and round the towns that it filled, and what the year's end says of it, of the wells and of next year's days.
 - What each of the Dry's tricks does, and that it keeps the earlier ones.
 - Which edge faces the rain, how far two steps is, how much each kind of land keeps, which wind a town sends, and who wins the game.
-- That a simple player that reads the ink wins over 65 of 100 sample years, and one that ignores it wins under 40.
+- That a simple player that reads the ink wins over 65 of 100 sample years, and one that ignores it wins under 40, with the drought or without.
 - That a press on a looming mirage only dismisses it, even if the mirage grows over it or goes while it's held, and that tiles it doesn't cover still take rain. A script checks in Chromium that a double press counts once, by mouse, finger and stylus.
-- That on upright phones from 360 by 640 up, a first tap leaves the tile where it was, and in view with the lens and the hand. Six sizes are tried.
+- That on upright phones from 360 by 640 up, a first tap leaves the tile where it was, and in view with the lens and the hand. Six sizes are tried. That six cards fit, that a win leaves the river in view, and that a new year opens at the top.
 - That Enter rains where the arrows and the mouse have led, and only once if it's held.
-- That a saved game opens as it was left. A hundred recorded games must keep their maps, hands and scores in all five years, and the page must open one whole old save on its score.
+- That a saved game opens as it was left. A hundred recorded games from before the drought, and a hundred with it, must keep their maps, hands and scores in all five years. The page must open two old saves on their scores, and play on from one by the old rules.
 - That no control saves over a game that its tab hasn't shown.
 - Saving, and the page's figures, lists and controls, by mouse, keys, touch and stylus.
 
@@ -79,6 +86,6 @@ The animations were checked by eye. The sounds are run by a test, but nobody has
 | art/ | The felt-tip drawings, stains and lettering |
 | views/ | The map and the panels beside it |
 
-A saved game is a seed and a list of moves, so changing the rules, the deal or the Dry's odds would change games that are under way. rules/diary.tests then fails. Don't record new answers there: keep the old rules for old saves.
+A saved game is an edition of the rules, a seed and a list of moves, so changing the rules, the deal or the Dry's odds would change games that are under way. rules/diary.tests then fails. Don't record new answers there: add an edition in rules/drought.stet, and keep the old rules for old saves. A build from before the drought drops the edition when it saves, so a new game that's played in one goes back to the old rules.
 
 The page uses Stet's look, icons, dialog and shortcuts. It leaves out data_table, since the ink chart is a fixed legend of six entries and not rows of data. It leaves out tooltips and zoomable, since the whole map is in view and the lens shows a tile large without covering its neighbors. It leaves out toasts, since the last move's news should stay until the next.
