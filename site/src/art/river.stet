@@ -11,7 +11,9 @@ data Corner { row: Int, easting: Int }
 type Layer = banks | water
 
 const spring = Point { x: 342.0, y: 84.0 }
-const open_sea = 872.0
+
+// This is past the coast, but short of the hint that a touch screen shows.
+const open_sea = 832.0
 
 // A gap leads south from the southern tip of each tile.
 fn Corner.is_tip(self) -> Bool { (@row + @easting) % 2 == 0 }

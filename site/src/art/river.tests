@@ -32,7 +32,7 @@ test "the river passes its towns in turn, crosses no tile, and reaches the sea i
     expect 0.0 < to.x < 690.0
   }
 
-  expect points[0].y < 126.0 and (points[points.size - 1].y > 850.0) == reaches_sea
+  expect points[0].y < 126.0 and (points[points.size - 1].y > 830.0) == reaches_sea
 }
 
 test "a win rings the towns that the river filled, and shows their pots over the route"
