@@ -16,6 +16,7 @@ Pick a card, and click a tile on the coast, or on or beside land that you've wat
 - **Rain on the mountains before the days run out.** Each card takes a day. The mountains need a card too, so you lose the year if your hand runs out, even with them in reach. A game is five years, and three of them win it. The Dry learns a trick each year.
 - **Real land gives rain back.** A lake keeps one drop, a forest a third and a town half, rounded up. The rest rises as a weaker card, so a 1 is used up anywhere. A mirage takes everything. When your only card is a 1, the lens warns that it would lose the year.
 - **Read the ink.** Each of the six kinds of tile has its own pair of dyes. A downpour wets one more edge of each neighbor, up to two, and each wet edge shows one dye. The lens checks them against the chart. To wet a second edge, you can rain on the same land again.
+- **A sign on the mountains counts the rains to go,** as in "At least 7 rains away". It counts one for each tile that you'd still have to water on the shortest way north, one for each row that isn't drawn, and one for the mountains. The way starts wherever you can rain now, so a gale that's blowing counts, though your cards, unplayed winds and wells don't. It goes round the mirages that the lens would call mirages, and through any tile that may still be real, so the sign gives nothing away. The figure may therefore be too low, and may go up. Unless you play another gale, you never arrive in fewer rains. When it's more than your days, the sign is red and says so, and the year goes on. It gives way to "Rain here to win", and is gone once the year is over. Old games have it too.
 - **A year may come down to a guess.** There's always a real route, but not always the days or the water to find it by ink alone.
 - **Towns remember.** A real town that gets any rain is there next year, under a green flag. One that gets none returns for a year as a mirage, with the same name, under a torn flag. A town that the map never reaches counts as skipped, even if it was under a green flag or already a mirage. The page lists those names, and the lens calls each a mirage, though you may still rain on it.
 - **The drought deepens.** The five years have 16, 14, 13, 12 and 12 days. Every card that's dealt is weaker by 0, 1, 2, 3 and 4 drops in turn, but never below 2.
