@@ -2,6 +2,7 @@ import json
 import test_tabs { BrowserTab, css }
 
 import ./helpers { hand, open_game, played_on, rain, saved_game, text }
+import ./views/sign { expect_sign }
 
 with test_tabs
 
@@ -37,6 +38,17 @@ test "an old game plays on by the old rules, even once it's been saved again" {
   tab.reload()
   expect hand(tab) == "1 5 6 7 4" and text(tab, "#days") == "14 days left"
   expect tab.count(css(".wet-day, .dry-day")) == 16
+}
+
+test "an old game has the sign too" {
+  tab = open_save(first_year_won)
+  expect text(tab, "#pots") == "8 pots filled"
+  expect_sign(tab, [])
+  tab.click("Begin year 2")
+  expect text(tab, "#days") == "16 days left"
+  expect_sign(tab, ["At least 10 rains away"])
+  rain(tab, "7B1")
+  expect_sign(tab, ["At least 9 rains away"])
 }
 
 test "a game that's begun from an old one has the drought" {

@@ -125,3 +125,21 @@ test "six cards leave the map and the lens in view, with a well's forecast and i
   expect hand(tab) == "1 4 2 6 3 4"
   expect_in_view(tab, ".news, .continent, .lens, {cards}", width, height)
 }
+
+const too_far = "3A1 2B1 1B2 5C3 3B3 1C2 6D3 3D3 1D3 7D3"
+
+test "both of the sign's lines can be read, and it covers no tile" {
+  set_time_limit(120s)
+  tab = open_on_phone(played(too_far), 360, 640)
+  look_at(tab, Spot { row: 3, column: 3 }, 360, 640)
+  expect_in_view(tab, ".sign .line:first-of-type, .sign .line:last-of-type", 360, 640)
+  board = tab.bounding_box(css(".sign rect"))
+  for line in tab.bounding_boxes(css(".sign .line")) {
+    expect board.x < line.x and line.x + line.width < board.x + board.width
+    expect board.y < line.y and line.y + line.height < board.y + board.height
+  }
+
+  // Capitals this tall are those of 12 px type.
+  expect tab.bounding_boxes(css(".sign .line path:first-child")).all(letter => letter.height > 8.0)
+  expect not tab.bounding_boxes(css(".tile, .undrawn")).any(place => place.overlaps(board))
+}

@@ -36,6 +36,24 @@ fn condition(sight: Sight) -> Text {
   if sight.bleeds.is_empty() { "dry ink" } else { "bleeding {dyes(sight)}" }
 }
 
+// What the sign on the mountains says.
+pub data Sign { distance: Text, warning: Text? }
+
+pub fn sign(rains: Int, days_left: Int) -> Sign {
+  Sign {
+    distance: "At least {rains} rains away",
+    warning: if rains > days_left { "More than your days" } else { none },
+  }
+}
+
+pub fn Sign.lines(self) -> List<Text> {
+  if @warning is some(warning) { [@distance, warning] } else { [@distance] }
+}
+
+pub fn mountains_label(shown: Sign?) -> Text {
+  (["The mountains"] + (shown?.lines() else [])).join(". ")
+}
+
 // What to do next, for when there's no news.
 pub fn advice(season: Season) -> Text {
   if season.reaches_mountains() {

@@ -32,6 +32,8 @@
 
 .banner { fill: none; stroke: white; stroke-width: 1.7; stroke-linecap: round; stroke-linejoin: round; animation: appear 0.6s; }
 .banner rect { fill: #1f6aa5; stroke: var(--black); stroke-width: 3; }
+.sign { fill: none; stroke-width: 1.6; stroke-linecap: round; stroke-linejoin: round; }
+.sign rect { stroke: var(--black); stroke-width: 3; }
 .goal:focus:not(.faced:focus-visible) { outline: none; }
 
 .touch-hint { display: none; fill: var(--night); font-size: 26px; font-style: italic; text-anchor: middle; }

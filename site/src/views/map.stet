@@ -9,8 +9,9 @@ import ../play
 import ../pointer
 import ../rules/grid { Spot, all_spots }
 import ../rules/river as rivers { River }
+import ../rules/sign { rains_away }
 import ../rules/tile { Sight }
-import ../words
+import ../words { Sign }
 import ./weather { Monsoon, Pen, Rainfall }
 
 pub view Continent() {
@@ -101,6 +102,7 @@ view MapTile(spot: Spot, sight: Sight) {
 
 view Goal() {
   is_in_reach = play.season.reaches_mountains() and not play.season.is_over()
+  live sign = rains_away(play.season).map(rains => words.sign(rains, play.season.days_left))
 
   <g
     class="goal"
@@ -110,7 +112,7 @@ view Goal() {
     id="mountains"
     role="button"
     tabindex="0"
-    aria-label="The mountains"
+    aria-label={words.mountains_label(@sign)}
     on.focus={play.face_mountains()}
     on.pointerdown={pointer.press_mountains()}
     on.click={pointer.click_mountains(event)}
@@ -123,6 +125,27 @@ view Goal() {
       <g class="banner" transform="translate(345 88) rotate(-2)">
         <rect x="-150" y="-19" width="300" height="38" rx="8"/>
         <g transform="translate(-133 -10) scale(1.9)"><Letters text="Rain here to win"/></g>
+      </g>
+    }
+    if @sign is some(sign) { <Signboard sign={sign}/> }
+  </g>
+}
+
+// It stands north of the last row and west of the sun's face, and grows upward to take a warning.
+view Signboard(sign: Sign) {
+  lines = sign.lines()
+  (width, height) = (20 * sign.distance.size + 20, 34 * lines.size + 10)
+  is_red = sign.warning is not none
+
+  <g
+    class="sign"
+    stroke={if is_red { "white" } else { "#1d1a20" }}
+    transform="translate(290 {114 - height}) rotate(-1)"
+  >
+    <rect x={-width / 2} width={width} height={height} rx="8" fill={if is_red { "#c4201a" } else { "white" }}/>
+    for at, line in lines key at {
+      <g class="line" transform="translate({4 - 10 * line.size} {11 + 34 * at}) scale(2.2)">
+        <Letters text={line}/>
       </g>
     }
   </g>
