@@ -143,3 +143,15 @@ test "both of the sign's lines can be read, and it covers no tile" {
   expect tab.bounding_boxes(css(".sign .line path:first-child")).all(letter => letter.height > 8.0)
   expect not tab.bounding_boxes(css(".tile, .undrawn")).any(place => place.overlaps(board))
 }
+
+test "no wave crosses the words on the sea" {
+  set_time_limit(120s)
+  tab = open_on_phone(played(too_far), 360, 640)
+  tab.tap(css(tile("D4")))
+  hint = tab.bounding_box(css(".touch-hint"))
+  waves = tab.bounding_boxes(css(".sea path")).filter(wave => wave.height > 0.0)
+
+  // A wave's box begins at its crests, and its line dips under 10 of the map's 880 units.
+  dip = 10.0 * tab.bounding_box(css(".continent")).height / 880.0
+  expect hint.height > 0.0 and waves.size == 2 and waves.all(wave => wave.y + dip < hint.y)
+}

@@ -6,6 +6,9 @@
 
 .sea path { fill: #3a8fc9; fill-opacity: 0.4; stroke: #1f6aa5; stroke-width: 2.5; stroke-linejoin: round; }
 
+/* A touch screen has a hint where the last wave would be. */
+@media (hover: none) { .sea path:last-child { display: none; } }
+
 .sun { stroke: #d9821e; stroke-width: 4; stroke-linecap: round; transition: translate 1s; }
 .sun circle { fill: #f8c653; }
 .features { fill: none; stroke: var(--black); stroke-width: 2.8; }
