@@ -16,6 +16,7 @@ pub view Help(on.close) {
       "You are the monsoon, and have {play.season.terms.days} days to rain on the northern mountains. "
       "Each day, play a card on the coast, or on or beside land that you've watered. "
       "The mountains need a card too, so keep one for them. "
+      "Their sign counts the fewest rains that could get you there, round the mirages that you can tell so far, and turns red if that's more than your days. "
       "Get there in three years out of five to beat the Dry."
     </p>
     <p>

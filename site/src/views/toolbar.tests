@@ -26,13 +26,14 @@ test "the help opens and closes" {
   expect tab.count(css("dialog figure")) == 0
 }
 
-test "the help tells of the last card, the torn flag and Enter" {
+test "the help tells of the last card, the sign, the torn flag and Enter" {
   tab = open_game()
   tab.click("How to play")
   tab.click(css("summary"))
   for rule in [
     "a 1 is used up anywhere",
     "The mountains need a card",
+    "Their sign counts the fewest rains that could get you there",
     "Skip it, and it returns as a mirage under a torn flag.",
     "Enter rains once the arrows have picked a tile.",
   ] {
