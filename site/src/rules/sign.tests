@@ -32,6 +32,13 @@ test "a gale counts only while it blows" {
   expect [blowing, played("4C4", from: blowing)].map(figure) == [7, 8]
 }
 
+test "a win's rains are counted with the one on the mountains, unless a gale was played" {
+  (start, moves) = (Diary(1).replay().season, played(way_north).moves)
+  expect rains_to_win(start, [Move.mountains] + moves + [:mountains]) == 16
+  expect rains_to_win(start, moves) is none
+  expect rains_to_win(start, [Move.blow(:gale)] + moves + [:mountains]) is none
+}
+
 // The ticket's rule, word for word: each tile's cost is lowered until none can be.
 fn slow_count(season: Season, is_mirage: fn(Spot) -> Bool) -> Int {
   ground = all_spots.filter(spot => season.sight_at(spot) is not none and not is_mirage(spot))

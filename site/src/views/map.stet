@@ -142,7 +142,13 @@ view Signboard(sign: Sign) {
     stroke={if is_red { "white" } else { "#1d1a20" }}
     transform="translate(290 {114 - height}) rotate(-1)"
   >
-    <rect x={-width / 2} width={width} height={height} rx="8" fill={if is_red { "#c4201a" } else { "white" }}/>
+    <rect
+      x={-width / 2}
+      width={width}
+      height={height}
+      rx="8"
+      fill={if is_red { "#c4201a" } else { "white" }}
+    />
     for at, line in lines key at {
       <g class="line" transform="translate({4 - 10 * line.size} {11 + 34 * at}) scale(2.2)">
         <Letters text={line}/>
