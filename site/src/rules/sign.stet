@@ -48,16 +48,16 @@ pub fn rains_away(season: Season) -> Int? {
 
   // The first rain reaches past all the land that's watered, so each later step costs one more.
   var reached = open.filter(spot => season.refusal_at(spot) is none)
-  prove ends_ways(reached, season, 1) by { ways_begin(season) }
   proof route_is_a_way(season, row_count - 1)
   for rains in 1..=row_count {
     invariant ends_ways(reached, season, rains)
+
+    // No shorter way got there, so the first that does is the shortest.
     invariant every tiles in 0..rains { not has_way_north(season, tiles) }
 
     proof way_ends_north(reached, season, rains)
     if reached.any(spot => spot.row == row_count - 1) { return rains + 1 }
     reached = spread(reached, open)
-    proof ways_go_on(season, rains)
   }
 
   panic("the Dry always leaves a real route north")
@@ -70,6 +70,7 @@ fn open_ground(season: Season) -> List<Spot> {
   all_spots.filter(spot => may_be_real(season, spot))
 }
 
+// The open tiles that are on or beside those reached.
 fn spread(reached: [Spot], open: [Spot]) -> List<Spot> {
   claim every spot: Spot {
     result.has(spot)
@@ -79,6 +80,7 @@ fn spread(reached: [Spot], open: [Spot]) -> List<Spot> {
   open.filter(spot => reached.any(from => from.steps_to(spot) <= 1))
 }
 
+// These are just the spots where a way of at most this many tiles can end.
 spec fn ends_ways(spots: [Spot], season: Season, tiles: Int) -> Bool {
   every spot: Spot { spots.has(spot) == has_way_to(season, spot, tiles) }
 }
@@ -86,31 +88,6 @@ spec fn ends_ways(spots: [Spot], season: Season, tiles: Int) -> Bool {
 proof fn way_ends_north(spots: [Spot], season: Season, tiles: Int) {
   require ends_ways(spots, season, tiles)
   claim has_way_north(season, tiles) == spots.any(spot => spot.row == row_count - 1)
-
-  prove every spot in spots { has_way_to(season, spot, tiles) }
-}
-
-proof fn ways_begin(season: Season) {
-  claim every spot: Spot {
-    has_way_to(season, spot, 1)
-      == (not is_known_mirage(season, spot) and season.refusal_at(spot) is none)
-  }
-}
-
-proof fn ways_go_on(season: Season, tiles: Int) {
-  require tiles >= 1
-  claim every spot: Spot {
-    has_way_to(season, spot, tiles + 1)
-      == (not is_known_mirage(season, spot)
-        and any from: Spot { from.steps_to(spot) <= 1 and has_way_to(season, from, tiles) })
-  }
-
-  prove every spot: Spot { spot.steps_to(spot) == 0 }
-  prove every spot: Spot {
-    is_known_mirage(season, spot)
-      or season.refusal_at(spot) is not none
-      or has_way_to(season, spot, tiles)
-  }
 }
 
 // The real route, which goes straight on through the rows that aren't drawn.
@@ -124,12 +101,7 @@ proof fn route_is_a_way(season: Season, row: Row) {
   claim has_way_to(season, route_spot(season, row), row + 1)
   claim row < row_count - 1 or has_way_north(season, row_count)
 
-  prove not is_known_mirage(season, route_spot(season, row))
-
-  if row > 0 {
-    route_is_a_way(season, row - 1)
-    prove route_spot(season, row - 1).steps_to(route_spot(season, row)) <= 1
-  }
+  if row > 0 { route_is_a_way(season, row - 1) }
 }
 
 proof fn ways_tell_nothing(season: Season, other: Season, tiles: Int) {
@@ -163,8 +135,6 @@ pub proof fn sign_tells_nothing(season: Season, other: Season) {
 
 proof fn way_may_dawdle(season: Season, spot: Spot, tiles: Int) {
   claim if has_way_to(season, spot, tiles) { has_way_to(season, spot, tiles + 1) }
-
-  prove spot.steps_to(spot) == 0
 }
 
 // All the land that's been watered since the start is on a way of at most this many tiles.
@@ -183,8 +153,6 @@ proof fn rain_follows_a_way(start: Season, season: Season, spot: Spot, rains: In
   require not start.is_over() and has_kept_to_ways(start, season, rains)
   require season.refusal_at(spot) is none
   claim if season.land.tiles[spot].sketch.kind.is_real { has_way_to(start, spot, rains + 1) }
-
-  if season.land.tiles[spot].sketch.kind.is_real { prove not is_known_mirage(start, spot) }
 }
 
 // How many rains these moves take to win the year, if they do, and play no gale.
