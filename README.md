@@ -34,6 +34,8 @@ These are proved, for the rules in site/src/rules and for calls that return:
 
 - **Ink never lies.** A wet edge shows a dye that's in the tile's true mixture, and what you can see never rules out the truth. One wet edge rules something out, and two leave only the truth.
 - **Nothing else on a tile gives it away.** The page is given each tile's own drawing, water and wet edges, and whether it's a town that you watered or skipped last year, or that has a well, just as that year's end listed it. Until they're revealed, a mirage and real land that share those look the same, and whether rain is refused depends only on what you can see. A tile is revealed only by rain or the year's end. The route and the list of real towns are held back until the year ends.
+- **The sign's figure gives nothing away.** Two maps that look the same have the same figure, wherever their mirages really are.
+- **The sign's figure is never too high.** Unless you play another gale, no run of moves wins the year in fewer rains, counting the one on the mountains. Nor is it needlessly low: it's one more than the tiles on the shortest way north from where you can rain, round the mirages that you can tell. There's a figure just while the year is on and the mountains are out of reach, and working it out never panics.
 - **Water wets the ink, and it stays wet.** A year opens with two wet edges on each coast tile, and every other tile is laid dry. A downpour wets one more edge of each neighbor, up to two, and of no other tile. No edge dries within a year.
 - **The Dry always leaves a real route north.** A chain of real, touching tiles runs from the coast to the last row laid, whatever the Dry proposes and however many towns you skipped. The map is always drawn three rows ahead of you, or up to the mountains.
 - **Every year can be won.** Someone who knew the route would have enough rain and days to follow it, with any hand that the drought leaves, whatever became of last year's towns, and even with no wells. Someone who doesn't may have to guess.
@@ -63,6 +65,7 @@ Nothing that the page draws or says is proved. These are only tested:
 - That last year's towns fly the right flags, clear of the dyes' marks, and that a screen reader is told of them.
 - That a well is drawn full or empty as it is, clear of the flag, pots and marks, and that a screen reader is told which.
 - That the river is drawn between the tiles and round the towns that it filled, and what the year's end says of it, of the wells and of next year's days.
+- That the sign's felt-tip spells its figure, that a screen reader hears the same, and that it's red just when the figure is more than your days. That the figure matches a slow count in which watered tiles are free, after every move of 120 games. That a click on it is a click on the mountains. That at 360 by 640 it can be read and covers no tile, and no wave crosses the words on the sea.
 - What each of the Dry's tricks does, and that it keeps the earlier ones.
 - Which edge faces the rain, how far two steps is, how much each kind of land keeps, which wind a town sends, and who wins the game.
 - That a simple player that reads the ink wins over 65 of 100 sample years, and one that ignores it wins under 40, with the drought or without.
