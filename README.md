@@ -30,34 +30,58 @@ A game that was saved before the drought came plays on to its end as it began: 1
 
 ## The rules that it keeps
 
-These are proved, for the rules in site/src/rules and for calls that return:
+These are proved of the rules in site/src/rules, apart from the gaps that they name. The proofs don't cover a move that panics or never finishes, or anything that the page draws or says.
 
-- **Ink never lies.** A wet edge shows a dye that's in the tile's true mixture, and what you can see never rules out the truth. One wet edge rules something out, and two leave only the truth.
-- **Nothing else on a tile gives it away.** The page is given each tile's own drawing, water and wet edges, and whether it's a town that you watered or skipped last year, or that has a well, just as that year's end listed it. Until they're revealed, a mirage and real land that share those look the same, and whether rain is refused depends only on what you can see. A tile is revealed only by rain or the year's end. The route and the list of real towns are held back until the year ends.
-- **The sign's figure gives nothing away.** Two maps that look the same have the same figure, wherever their mirages really are.
-- **The sign's figure is never too high.** Unless you play another gale, no run of moves wins the year in fewer rains, counting the one on the mountains. Nor is it needlessly low: it's one more than the tiles on the shortest way north from where you can rain, round the mirages that you can tell. There's a figure just while the year is on and the mountains are out of reach, and working it out never panics.
+### The ink
+
+- **Ink never lies.** A wet edge shows one of the tile's true dyes, and what you can see never rules out the truth. One wet edge rules out some kind of tile, and two leave only the truth. Which kinds one edge rules out is only tested.
 - **Water wets the ink, and it stays wet.** A year opens with two wet edges on each coast tile, and every other tile is laid dry. A downpour wets one more edge of each neighbor, up to two, and of no other tile. No edge dries within a year.
-- **The Dry always leaves a real route north.** A chain of real, touching tiles runs from the coast to the last row laid, whatever the Dry proposes and however many towns you skipped. The map is always drawn three rows ahead of you, or up to the mountains.
-- **Every year can be won.** Someone who knew the route would have enough rain and days to follow it, with any hand that the drought leaves, whatever became of last year's towns, and even with no wells. Someone who doesn't may have to guess.
-- **The Dry can't change a laid tile.** No move within a year changes a tile's drawing, truth or mixture of dyes.
-- **The Dry can't see your hand.** It lays a year's first rows the same against any hand. Playing the same card on the same tile, or the same wind, leads to the same map whatever other cards and winds you hold, in whatever order, and the Dry carries nothing from one move to the next. Your deal and the Dry's luck come from two streams of one seed, and it isn't proved that those are unrelated.
-- **The Dry takes no notice of wells.** It lays a year's first rows the same with them or without, and rain leads to the same map either way.
-- **The Dry moves on to its next trick each year.** What each trick does is only tested.
+- **Nothing else on a tile gives it away.** Only rain or the year's end reveals a tile. Until then, a mirage and real land look the same if they have the same drawing, wet edges, flag and well. Whether rain is refused depends only on what you can see. The route and the list of real towns are held back until the year ends.
+
+### The Dry
+
+- **It always leaves a real route north.** A chain of real, touching tiles runs from the coast to the last row laid, however many towns you skipped. The map is always drawn three rows ahead of you, or up to the mountains.
+- **It can't change a laid tile.** No move within a year changes a tile's drawing, its dyes or what it really is.
+- **It can't see your hand.** It lays a year's first rows the same against any hand. The same card on the same tile, or the same wind, leads to the same map whatever else you hold. Your deal and the Dry's luck both come from the game's seed, and it isn't proved that they're unrelated.
+- **It takes no notice of wells.** It lays the same map with them or without.
+- **It moves on to its next trick each year.** What each trick does is only tested.
+
+### Rain and winds
+
 - **Rain on real land rises as a weaker card,** unless it was a 1, and rain on a mirage never does. What doesn't rise stays on the tile, and your other cards stay as they were, though a well may add one. A card above 1 is never lost to a tile that two wet edges show to be real.
-- **Only real land leads north.** Rain can fall just on the coast, and on or beside real land that you've watered, except on a mirage that has dissolved. The mountains are in reach just when you've watered real land in the last row. A gale adds one step to both. A year ends just when you rain on the mountains, or run out of cards or of its days. No other rain or wind wins it.
-- **A real town that you skip is a mirage next year,** drawn as a town in the same place, once the map gets that far. One that you water is still real. A town of last year's that the map never reaches counts as skipped, and a false town that was laid isn't remembered.
-- **Last year's towns are never in doubt.** What you can see rules out every mirage for one that you watered, and real land for one that you skipped.
-- **Only real towns score,** with up to three pots each, and only they send a wind, as the third pot fills. A finished year's score never changes. Adding up the years is only tested.
-- **The drought takes just what the rules above say,** in days and in drops, however the earlier years went.
-- **The river fills no more pots than you had drops.** It runs just when you win a year, and each drop fills one pot or goes to the sea. It fills only the empty pots of real towns that had rain, in order, and no drop passes an empty one. Its list of towns is true. It sends no wind, wets no ink and saves no skipped town.
-- **A well stands just where a real town ended last year full, and gives once a year at most.** The first rain there takes no day, and adds a 4 unless that would be a seventh card. All other rain takes a day and adds no card. No wind uses a well.
-- **A game keeps the rules that it began with.** An old one has 16 days and a full hand each year, and never a river or a well. Telling an old save from a new one is only tested.
+- **Only real land leads north.** Rain can fall only on the coast, or on or beside real land that you've watered, and never on a mirage that has dissolved. The mountains are in reach just when you've watered real land in the last row. A gale adds one step to your reach, for tiles and mountains alike.
+- **Only rain on the mountains wins a year.** Otherwise the year goes on until you run out of cards or days.
 - **Each wind does what its card says,** uses up that one wind, and takes no day. Fog leaves alone the tiles that have had rain.
-- A move that these rules allow is never refused, and one that's refused changes nothing.
+- **Rain that these rules allow is never refused,** and a move that's refused changes nothing. That you can play any wind that you hold, unless it would change nothing, is only tested.
+
+### The sign
+
+- **Its figure is never too high.** Unless you play another gale, you can't win the year in fewer rains, counting the one on the mountains.
+- **It counts the shortest way north:** a rain for each tile, and one for the mountains. The way starts where you can rain now, and goes round the mirages that you can tell.
+- **It gives nothing away.** Two maps that look the same have the same figure, wherever their mirages really are.
+- **There's a figure just while the year is on and the mountains are out of reach.** Working it out never panics.
+
+### Towns
+
+- **A real town that you skip is a mirage next year,** drawn as a town in the same place, once the map gets that far. One that you water is still real. A town of last year's that the map never reaches counts as skipped. A false town that was drawn this year is forgotten.
+- **Last year's towns are never in doubt.** You can always tell that one you watered is real, and that one you skipped is a mirage.
+- **Only real towns score,** with up to three pots each. Only they send a wind, as your rain fills the third pot. A finished year's score never changes. Adding up the years is only tested.
+- **The river fills no more pots than you had drops.** It runs just when you win a year, and each drop fills one pot or goes to the sea. It fills only real towns that had rain, from north to south and then west to east, and passes none of their empty pots. It sends no wind, wets no ink and saves no skipped town. The pots that it reports for each town are right, but that it names just the towns it filled, in order, is only tested.
+- **A well stands just where a real town ended last year full, and gives once a year at most.** The first rain there takes no day, and adds a 4 unless that would be a seventh card. All other rain takes a day and adds no card. No wind uses a well.
+
+### The years
+
+That a new game's very first hand is dealt by these rules is only tested.
+
+- **Every year can be won** by someone who knows the route. They'd have enough rain and days, even in the worst drought, with no wells, and whatever became of last year's towns. Someone who doesn't know it may have to guess.
+- **The drought takes just the days and drops that "How to play" above gives,** however the earlier years went.
+- **A game keeps the rules that it began with.** An old one has 16 days each year, and never a weakened deal, a river or a well. Telling an old save from a new one is only tested.
+
+### What isn't proved
 
 The compiler keeps the map's tiles and route private to site/src/rules, so a view can't read what a tile really is. Nor can it find out by making moves on a copy of the game, which package.stet allows only in the rules and play.stet.
 
-Nothing that the page draws or says is proved. These are only tested:
+These are only tested:
 
 - That the page draws a mirage just as it draws real land with the same ink, on the map and in the lens. The test compares a fixed list of attributes, on six pairs of first-year tiles.
 - That each wet edge has its true dye's stain, line and mark, that the chart is right, and that each dye has the color that it's named for. A script checks in Chromium that the opening map is painted in the chart's colors.
@@ -71,7 +95,7 @@ Nothing that the page draws or says is proved. These are only tested:
 - That a simple player that reads the ink wins over 65 of 100 sample years, and one that ignores it wins under 40, with the drought or without.
 - That a press on a looming mirage only dismisses it, even if the mirage grows over it or goes while it's held, and that tiles it doesn't cover still take rain. A script checks in Chromium that a double press counts once, by mouse, finger and stylus.
 - That on upright phones from 360 by 640 up, a first tap leaves the tile where it was, and in view with the lens and the hand. Six sizes are tried. That six cards fit, that a win leaves the river in view, and that a new year opens at the top.
-- That Enter rains where the arrows and the mouse have led, and only once if it's held.
+- That Enter rains where the arrows and the mouse have led, and only once if it's held. The mouse leads it only to tiles, so pointing at the mountains leaves it aimed at the ringed tile.
 - That a saved game opens as it was left. A hundred recorded games from before the drought, and a hundred with it, must keep their maps, hands and scores in all five years. The page must open two old saves on their scores, and play on from one by the old rules.
 - That no control saves over a game that its tab hasn't shown.
 - Saving, and the page's figures, lists and controls, by mouse, keys, touch and stylus.
