@@ -87,11 +87,16 @@ pub fn label(tab: BrowserTab, reference: Str) -> Text { tab.name_of(css(tile(ref
 pub fn hand(tab: BrowserTab) -> Text { tab.texts(css(".strength")).join(" ") }
 pub fn text(tab: BrowserTab, selector: Str) -> Text { tab.texts(css(selector)).join(" | ") }
 
+// Picks the leftmost card of this strength.
+pub fn pick(tab: BrowserTab, card: Str) {
+  place = tab.texts(css(".strength")).find(card) else panic("that card isn't in the hand")
+  tab.click(css(".rain-card:nth-child({place + 1})"))
+}
+
 // Plays moves such as "8D1 7D2", each of which is a card and a map reference.
 pub fn rain(tab: BrowserTab, moves: Str) {
   for move in moves.split(' ') {
-    place = tab.texts(css(".strength")).find(move[..1]) else panic("that card isn't in the hand")
-    tab.click(css(".rain-card:nth-child({place + 1})"))
+    pick(tab, move[..1])
     tab.click(css(tile(move[1..])))
     wait(4s)
   }

@@ -3,9 +3,9 @@ import math { tau }
 import test_tabs { BrowserTab, css, wait }
 
 import ./art/shapes { Point }
-import ./helpers { open_game, played, saved_game, text, tile }
+import ./helpers { hand, open_game, pick, played, saved_game, text, tile, tile_at, year_2 }
 import ./rules/diary { Diary }
-import ./rules/grid { Spot }
+import ./rules/grid { Spot, all_spots }
 
 with test_tabs
 
@@ -93,4 +93,46 @@ test "a double click that ends the year doesn't press the button that scrolls un
   tab.double_click(css(tile("D3")))
   expect text(tab, ".report h2") == "The sky is empty"
   expect tab.bounding_box("Begin year 2").overlaps(clicked)
+}
+
+test "a click or two taps low on a town with a well rain on that town" {
+  set_time_limit(120s)
+  tab = open_game(diary: played("5D1 7C2", from: year_2()))
+  tab.resize(1024, 700)
+  pick(tab, "6")
+  (paper, town) = (tab.bounding_box(map), tab.bounding_box(css("{tile("D3")} .ground")))
+  (x, y) = (town.x + town.width / 2.0 + 10.0, town.y + town.height / 2.0 + 17.0)
+  if each(false, true) {
+    tab.point_at(css("main"), x, y)
+    tab.pointer_down()
+    tab.pointer_up()
+  } else {
+    for _ in 0..2 {
+      tab.finger_down(css("main"), x, y)
+      tab.finger_up()
+    }
+  }
+
+  expect hand(tab) == "2 4 4 3 6 4" and text(tab, "#days") == "12 days left"
+  expect text(tab, ".wind strong") == "Fog ×2" and tab.bounding_box(map) == paper
+}
+
+test "the map stays where it is as each tile is pointed at, and each card picked" {
+  set_time_limit(120s)
+  diary = played("7B1", from: year_2())
+  (tab, season) = (open_game(diary: diary), diary.replay().season)
+  (width, height) = each((1024, 700), (1100, 650), (1120, 760), (1280, 720))
+  tab.resize(width, height)
+  pick(tab, "5")
+  paper = tab.bounding_box(map)
+  for spot in all_spots.filter(spot => season.sight_at(spot) is not none) {
+    tab.hover(css(tile_at(spot)))
+    expect tab.bounding_box(map) == paper
+  }
+
+  tab.hover(css(tile("B2")))
+  for card in season.hand {
+    pick(tab, "{card}")
+    expect text(tab, ".reading h2") == "Kesavari" and tab.bounding_box(map) == paper
+  }
 }
