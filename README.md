@@ -13,6 +13,8 @@ It's written in Stet, whose pages are experimental. It has only been tried in Ch
 
 Pick a card, and click a tile on the coast, or on or beside land that you've watered. On a touch screen, tap once to look and again to rain. An upright phone shows the map, the lens and the hand together. The keys are the arrows, C for the next card, and Enter, which rains once an arrow or Tab has taken you to the map. A tile ignores more rain until its downpour has stopped. A click or tap on a looming mirage only dismisses it, and a double click counts as one.
 
+The whole map fits in any window, and holds still through a year. Its size and place follow from the window alone, and notes beside it scroll past it.
+
 - **Rain on the mountains before the days run out.** Each card takes a day. The mountains need a card too, so you lose the year if your hand runs out, even with them in reach. A game is five years, and three of them win it. The Dry learns a trick each year.
 - **Real land gives rain back.** A lake keeps one drop, a forest a third and a town half, rounded up. The rest rises as a weaker card, so a 1 is used up anywhere. A mirage takes everything. When your only card is a 1, the lens warns that it would lose the year.
 - **Read the ink.** Each of the six kinds of tile has its own pair of dyes. A downpour wets one more edge of each neighbor, up to two, and each wet edge shows one dye. The lens checks them against the chart. To wet a second edge, you can rain on the same land again.
@@ -94,6 +96,7 @@ These are only tested:
 - Which edge faces the rain, how far two steps is, how much each kind of land keeps, which wind a town sends, and who wins the game.
 - That a simple player that reads the ink wins over 65 of 100 sample years, and one that ignores it wins under 40, with the drought or without.
 - That a press on a looming mirage only dismisses it, even if the mirage grows over it or goes while it's held, and that tiles it doesn't cover still take rain. A script checks in Chromium that a double press counts once, by mouse, finger and stylus.
+- That pointing, the arrows, picking a card and playing a move never move or resize the map within a year. A script tries 240 windows in Chromium, and moves in 24 of them. An arrow does bring back a map that you've scrolled away.
 - That on upright phones from 360 by 640 up, a first tap leaves the tile where it was, and in view with the lens and the hand. Six sizes are tried. That six cards fit, that a win leaves the river in view, and that a new year opens at the top.
 - That Enter rains where the arrows and the mouse have led, and only once if it's held. The mouse leads it only to tiles, so pointing at the mountains leaves it aimed at the ringed tile.
 - That a saved game opens as it was left. A hundred recorded games from before the drought, and a hundred with it, must keep their maps, hands and scores in all five years. The page must open two old saves on their scores, and play on from one by the old rules.

@@ -16,7 +16,9 @@
   --font-size: 16px;
 }
 
-body { background: radial-gradient(ellipse at 50% 100%, #2b4c70, var(--night) 75%) fixed var(--night); }
+/* A scroll bar that came and went with the lens's words would push the map aside. */
+html { scrollbar-gutter: stable; background: radial-gradient(ellipse at 50% 100%, #2b4c70, var(--night) 75%) fixed var(--night); }
+body { background: none; }
 
 /* A small heading, with a figure at its far end. */
 .caption { display: flex; justify-content: space-between; gap: 12px; margin: 0 0 4px; font-size: 16px; color: white; }

@@ -1,17 +1,20 @@
-/* The map is as large as it can be while the whole of it fits in the window. */
+/* The map is as large as it can be while the whole of it fits in the window. Its size and place
+   must follow from the window alone, or it would move under a pointer as the notes change. */
 .desk {
+  --top: max(12px, (100svh - max(760px, (100vw - 624px) * 880 / 690)) / 2);
+  --widest-map: calc((100svh - 2 * var(--top)) * 690 / 880);
   display: grid;
-  grid-template-columns: minmax(270px, 1fr) minmax(0, max(440px, (100dvh - 24px) * 690 / 880)) minmax(270px, 1fr);
+  grid-template-columns: minmax(270px, 1fr) minmax(0, var(--widest-map)) minmax(270px, 1fr);
   grid-template-areas: "left middle right";
   justify-content: center;
-  align-content: center;
+  align-content: start;
   gap: 22px;
-  min-height: 100dvh;
-  padding: 12px 20px;
+  padding: var(--top) 20px 10px;
   background: none;
 }
 
-.middle { grid-area: middle; align-self: start; }
+/* Notes that are too long for the window scroll past the map. */
+.middle { grid-area: middle; align-self: start; position: sticky; top: var(--top); }
 .left, .right { display: flex; flex-direction: column; gap: 14px; width: 100%; max-width: 360px; color: var(--mist); }
 .left { grid-area: left; justify-self: end; }
 .right { grid-area: right; }
@@ -24,7 +27,7 @@ h1 .dry { font-size: 33.5px; color: var(--gold); }
 
 /* A tablet has one column of notes beside the map. The parts set their own order in it. */
 @media (max-width: 1020px) {
-  .desk { grid-template-columns: minmax(0, 560px) 330px; grid-template-areas: none; gap: 8px 16px; align-content: start; padding: 10px; }
+  .desk { --top: 10px; grid-template-columns: minmax(0, min(560px, var(--widest-map))) 330px; grid-template-areas: none; gap: 8px 16px; padding: var(--top) 10px 8px; }
   .left, .right { display: contents; }
   .middle { grid-area: 1 / 1 / span 8; }
   h1 { display: flex; justify-content: center; gap: 12px; }
@@ -32,20 +35,16 @@ h1 .dry { font-size: 33.5px; color: var(--gold); }
   .news { min-height: 2.6em; font-size: 15px; line-height: 1.25; }
 }
 
-@media (max-width: 740px) {
-  .desk { display: flex; flex-direction: column; justify-content: start; max-width: 520px; margin-inline: auto; padding: 8px; }
-  .middle { align-self: stretch; }
-}
-
 /* An upright phone has everything down to the hand on its first screen. The empty ::before holds
-   those rows to the screen's height, and the map takes what the others leave. */
-@media (max-width: 740px) and (orientation: portrait) {
-  .desk { display: grid; grid-template: auto auto minmax(45svh, 1fr) auto auto / auto minmax(0, 1fr); gap: 4px 8px; padding-top: 4px; }
+   those rows to the screen's height, and the map takes what the others leave, so each of them keeps
+   one height. A window that's too narrow for notes beside the map is laid out in the same way. */
+@media (max-width: 740px) and (orientation: portrait), (max-width: 559px) {
+  .desk { grid-template: auto auto minmax(clamp(45svh, 255px, 100svh - 90px), 1fr) auto auto / auto minmax(0, 1fr); gap: 4px 8px; max-width: 520px; margin-inline: auto; padding: 4px 8px 8px; }
   .desk::before { content: ""; grid-area: 1 / 1 / 6; height: calc(100svh - 4px); max-height: calc(100vw * 880 / 690 + 280px); }
   .left > :global(*), .right > :global(*) { grid-column: 1 / -1; }
   .left > h1 { grid-area: 1 / 1; align-items: center; gap: 7px; }
   h1 .rain, h1 .dry { font-size: min(3.7vw, 22px); }
   .left > :global(.calendar) { grid-area: 1 / 2; }
-  .news { grid-row: 2; min-height: 2.4em; font-size: 14px; line-height: 1.2; }
-  .middle { grid-area: 3 / 1 / auto / -1; display: grid; place-items: center; container-type: size; }
+  .news { grid-row: 2; height: 3.6em; font-size: 14px; line-height: 1.2; overflow-y: auto; }
+  .middle { grid-area: 3 / 1 / auto / -1; align-self: stretch; position: static; display: grid; place-items: center; container-type: size; }
 }

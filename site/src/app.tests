@@ -155,9 +155,7 @@ test "six cards fit wherever five do, and each holds all that's on it" {
       expect card.x >= 0.0 and card.x + card.width <= F64(width) and card.width > 38.0
       expect not cards[..at].any(other => other.overlaps(card))
       expect not tab.overflows_horizontally(css(".rain-card:nth-child({at + 1})"))
-
-      // On a phone that's on its side, the map scrolls behind the hand.
-      expect card.y + card.height <= F64(height) and (height == 360 or not card.overlaps(map))
+      expect card.y + card.height <= F64(height) and not card.overlaps(map)
     }
 
     expect cards.size == 6

@@ -144,15 +144,18 @@ test "Enter rains wherever the arrows and the mouse have led" {
 test "a resting mouse doesn't take the ring when the arrows scroll the map" {
   set_time_limit(120s)
   tab = open_game()
-  tab.resize(1280, 450)
-  tab.hover(css(tile("C3")))
+  tab.resize(500, 400)
+
+  // The map is scrolled away, and comes back under the mouse.
+  tab.scroll_by(css("h1"), 0.0, 400.0)
   top = tab.bounding_box(css(".continent")).y
-  for key in ["right", "down", "down", "enter"] {
+  tab.point_at(css("main"), 190.0, 160.0 - tab.bounding_box(css("main")).y)
+  for key in ["right", "left", "enter"] {
     tab.press(key)
     wait(1s)
   }
 
-  expect tab.bounding_box(css(".continent")).y < top
+  expect tab.bounding_box(css(".continent")).y > top and tab.count(css(".tile:hover")) == 1
   expect label(tab, "D1") == "D1 lake, watered" and hand(tab) == "2 5 6 7 8"
 }
 

@@ -87,8 +87,7 @@ test "a tile that a looming mirage doesn't cover takes rain as usual" {
 test "a double click that ends the year doesn't press the button that scrolls under it" {
   set_time_limit(120s)
   tab = open_game(diary: played("3C1 5F1 6G1 8D1 7D2 7E2 3D2"))
-  tab.resize(700, 600)
-  tab.scroll_by(css("h1"), 0.0, 150.0)
+  tab.resize(500, 340)
   clicked = tab.bounding_box(css(tile("D3")))
   tab.double_click(css(tile("D3")))
   expect text(tab, ".report h2") == "The sky is empty"

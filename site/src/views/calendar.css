@@ -8,6 +8,6 @@ svg { display: block; width: 100%; }
   .caption { margin-bottom: -4px; }
 }
 
-@media (max-width: 740px) and (orientation: portrait) {
+@media (max-width: 740px) and (orientation: portrait), (max-width: 559px) {
   .caption { flex-wrap: wrap; justify-content: end; gap: 0 6px; margin: 0; font-size: 14px; }
 }

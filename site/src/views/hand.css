@@ -39,14 +39,12 @@
   .name { display: none; }
 }
 
-/* On a phone, the hand stays in view while the map scrolls. */
 @media (max-width: 740px) {
-  .hand { position: sticky; z-index: 1; bottom: 0; margin-inline: -8px; padding: 0 8px 6px; background: var(--night); }
   .caption { display: none; }
   .rain-card { flex-basis: 56px; }
 }
 
-@media (max-width: 740px) and (orientation: portrait) {
+@media (max-width: 740px) and (orientation: portrait), (max-width: 559px) {
   .hand { grid-row: 5; padding-bottom: 4px; }
   .cards { padding-top: 8px; }
   .rain-card { grid-template-columns: auto 1fr; align-items: center; flex-basis: 62px; height: 46px; padding: 2px 3px; }

@@ -34,7 +34,7 @@ li:not(.possible) :global(.swatch) { opacity: 0.5; }
 }
 
 /* The map takes the height that's left, so it would move if this one depended on the tile. */
-@media (max-width: 740px) and (orientation: portrait) {
+@media (max-width: 740px) and (orientation: portrait), (max-width: 559px) {
   .lens { grid-row: 4; align-content: start; gap: 2px 8px; height: 11.2em; padding: 4px 8px 2px; overflow-y: auto; }
   .close-up { height: 48px; }
   .reading { gap: 1px; }
