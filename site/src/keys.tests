@@ -3,7 +3,7 @@ import random
 import test_tabs { BrowserTab, css, wait }
 
 import ./helpers {
-  hand, label, open_game, played_to, rain, saved_game, text, tile, tile_at, way_north,
+  hand, label, open_game, played, played_to, rain, saved_game, text, tile, tile_at, way_north,
 }
 import ./rules/diary { Diary }
 import ./rules/game { Move }
@@ -70,6 +70,30 @@ test "Enter doesn't end the year once the mouse has gone from the mountains to a
   tab.hover(css(tile("D8")))
   tab.press("enter")
   expect label(tab, "D8") == "D8 forest, watered"
+}
+
+test "Enter wins with the mouse on the banner, unless the mouse has gone back to a tile" {
+  tab = open_game(diary: played(way_north.replace(" 7D9", "")))
+  rain(tab, "7D9")
+  tab.hover(css(".banner"))
+  goes_back = each(false, true)
+  if goes_back { tab.hover(css(tile("D9"))) }
+  tab.press("enter")
+  if goes_back {
+    expect text(tab, ".report h2") == "The season turns"
+    expect saved_game(tab).moves.last() == :rain(0, Spot { row: 8, column: 3 })
+  } else {
+    expect text(tab, ".report h2, #pots") == "The rivers run | 12 pots filled"
+  }
+}
+
+test "Enter costs nothing with the mouse on the sign" {
+  tab = open_game()
+  tab.press("left")
+  tab.hover(css(".sign"))
+  tab.press("enter")
+  expect text(tab, ".news").starts_with("That's too far.")
+  expect hand(tab) == "3 5 6 7 8" and text(tab, "#days") == "16 days left"
 }
 
 test "south of the mountains is the last row" {
