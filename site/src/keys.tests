@@ -117,34 +117,42 @@ test "the keys can win the year, by Tab or by going back to the mountains after 
   expect text(tab, ".report h2") == "The rivers run"
 }
 
-// The mouse keeps to a few tiles by the mountains, so that it often crosses the arrows' path.
-table Steer   | northward: Int | eastward: Int | hovered: Spot? {
-  up          | 1              | 0             | none
-  down        | -1             | 0             | none
-  left        | 0              | -1            | none
-  right       | 0              | 1             | none
-  mouse_to_c9 | 0              | 0             | Spot { row: 8, column: 2 }
-  mouse_to_d9 | 0              | 0             | Spot { row: 8, column: 3 }
-  mouse_to_d8 | 0              | 0             | Spot { row: 7, column: 3 }
+// The mouse keeps to the mountains and a few tiles by them, so that it often crosses the arrows'
+// path. Row 9 is the mountains.
+table Steer          | northward: Int | eastward: Int | hovered: (Int, Int)? {
+  up                 | 1              | 0             | none
+  down               | -1             | 0             | none
+  left               | 0              | -1            | none
+  right              | 0              | 1             | none
+  mouse_to_c9        | 0              | 0             | (8, 2)
+  mouse_to_d9        | 0              | 0             | (8, 3)
+  mouse_to_d8        | 0              | 0             | (7, 3)
+  mouse_to_mountains | 0              | 0             | (9, 0)
 }
 
-// Steers the page from D9, and returns the move that Enter should then make.
+// Steers the page from D9, and returns the move that Enter should then make. After each step, the
+// page's one ring must be where Enter would rain.
 fn follow(tab: BrowserTab, steers: [Steer]) -> Move {
   var ringed = Spot { row: 8, column: 3 }, is_on_mountains = false
   tab.focus(css(tile_at(ringed)))
   for steer in steers {
-    if steer.hovered is some(spot) {
-      for target in ["h1", tile_at(spot)] { tab.hover(css(target)) }
-      ringed = spot
-      is_on_mountains = false
+    if steer.hovered is some((row, column)) {
+      is_on_mountains = row == 9
+      if not is_on_mountains { ringed = Spot { row, column } }
+      tab.hover(css(if is_on_mountains { "#mountains" } else { tile_at(ringed) }))
+      tab.hover(css("h1"))
     } else {
       tab.press(steer.name)
-      row = (if is_on_mountains { 9 } else { Int(ringed.row) }) + steer.northward
+
+      // North of the mountains is nothing, and the other arrows lead back from them.
+      row = ringed.row + if is_on_mountains { 0 } else { steer.northward }
       ringed = Spot { row: row.clamp(0, 8), column: (ringed.column + steer.eastward).clamp(0, 6) }
-      is_on_mountains = steer == :up and row > 8
+      is_on_mountains = steer == :up and (is_on_mountains or row > 8)
     }
 
     expect tab.attribute(css(tile_at(ringed)), "tabindex") == "0"
+    rings = [".lens-ring", ".mountain-ring"].map(ring => tab.count(css(ring)))
+    expect rings == if is_on_mountains { [0, 1] } else { [1, 0] }
   }
 
   if is_on_mountains { :mountains } else { :rain(0, ringed) }
