@@ -37,7 +37,7 @@ pub fn hear_rain_key(event: KeyEvent) {
 // Moving the focus isn't enough. The mouse leaves it behind, so it may be there already.
 fn step(northward: Int, eastward: Int) {
   (row, column) = (play.looked_at.row + northward, play.looked_at.column + eastward)
-  if row == row_count {
+  if row == row_count or (northward > 0 and play.faces_mountains) {
     play.face_mountains()
     return Window.focus("mountains")
   }

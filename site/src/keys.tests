@@ -76,6 +76,7 @@ test "Enter wins with the mouse on the banner, unless the mouse has gone back to
   tab = open_game(diary: played(way_north.replace(" 7D9", "")))
   rain(tab, "7D9")
   tab.hover(css(".banner"))
+  expect text(tab, ".forecast") == "You're aiming at the mountains. Rain there would win the year."
   goes_back = each(false, true)
   if goes_back { tab.hover(css(tile("D9"))) }
   tab.press("enter")
@@ -84,6 +85,7 @@ test "Enter wins with the mouse on the banner, unless the mouse has gone back to
     expect saved_game(tab).moves.last() == :rain(0, Spot { row: 8, column: 3 })
   } else {
     expect text(tab, ".report h2, #pots") == "The rivers run | 12 pots filled"
+    expect text(tab, ".forecast") == "This season is over."
   }
 }
 
@@ -91,6 +93,7 @@ test "Enter costs nothing with the mouse on the sign" {
   tab = open_game()
   tab.press("left")
   tab.hover(css(".sign"))
+  expect text(tab, ".forecast") == "You're aiming at the mountains. They're still too far."
   tab.press("enter")
   expect text(tab, ".news").starts_with("That's too far.")
   expect hand(tab) == "3 5 6 7 8" and text(tab, "#days") == "16 days left"

@@ -14,7 +14,8 @@ var has_only_looked = false
 
 // A finger can't hover, and nor can every stylus, so a first tap only moves the lens.
 pub fn press_tile(spot: Spot, event: PointerEvent) {
-  @aim = if (event.touch or event.pen) and play.pointed_at != spot { :look } else { :rain }
+  is_ringed = play.pointed_at == spot and not play.faces_mountains
+  @aim = if (event.touch or event.pen) and not is_ringed { :look } else { :rain }
 }
 
 pub fn press_mountains() { @aim = :rain }

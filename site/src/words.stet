@@ -152,6 +152,18 @@ pub fn forecast(season: Season, spot: Spot, sight: Sight, chosen: Card?) -> Text
   "{effect} That's your last rain, so the year would go to the Dry."
 }
 
+// This takes the place of the tile's forecast while the mountains have the ring.
+pub fn mountains_forecast(season: Season) -> Text {
+  if season.is_over() { return refusal(:season_over) }
+  outlook = if season.reaches_mountains() {
+    "Rain there would win the year."
+  } else {
+    "They're still too far."
+  }
+
+  "You're aiming at the mountains. {outlook}"
+}
+
 fn card_effect(spot: Spot, sight: Sight, card: Card) -> Text {
   hoped_for = real_kind(sight.drawing)
   if not sight.could_be(hoped_for) { return "Your {card} would be gone for good." }

@@ -18,7 +18,13 @@ pub view Lens() {
       <Inks title="Real" is_real={true} sight={sight}/>
       <Inks title="Mirage" is_real={false} sight={sight}/>
     </div>
-    <p class="forecast">{words.forecast(play.season, spot, sight, play.card)}</p>
+    <p class="forecast">
+      if play.faces_mountains {
+        {words.mountains_forecast(play.season)}
+      } else {
+        {words.forecast(play.season, spot, sight, play.card)}
+      }
+    </p>
   </section>
 }
 

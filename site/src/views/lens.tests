@@ -80,6 +80,15 @@ test "a finger's first tap looks, and its second rains" {
   expect hand(tab) == "2 5 6 7 8"
 }
 
+test "once a tap has taken the ring to the mountains, a tap on the last tile only looks again" {
+  set_time_limit(120s)
+  tab = open_game()
+  for target in [tile("E1"), "#mountains", tile("E1")] { tab.tap(css(target)) }
+  expect text(tab, ".forecast") == "Your 3 would rise as a 2." and hand(tab) == "3 5 6 7 8"
+  tab.tap(css(tile("E1")))
+  expect hand(tab) == "2 5 6 7 8"
+}
+
 test "the lens vouches for a town that was watered last year, and not for one that was skipped" {
   set_time_limit(120s)
   tab = open_game()

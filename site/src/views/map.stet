@@ -38,7 +38,7 @@ pub view Continent() {
       </g>
     }
     if play.season.river is some(river) { <RiverArt river={river}/> }
-    <LensRing/>
+    if play.faces_mountains { <MountainRing/> } else { <LensRing/> }
     if play.season.revealed_route() is some(route) { <RealRoute route={route}/> }
     if play.season.river is some(river) { <RiverPots river={river}/> }
     if play.season.ending() == :arrived { <Monsoon/> }
@@ -76,6 +76,8 @@ view LensRing() {
   />
 }
 
+view MountainRing() { <rect class="mountain-ring" x="7" y="7" width="676" height="119" rx="12"/> }
+
 view MapTile(spot: Spot, sight: Sight) {
   refusal = play.season.refusal_at(spot)
 
@@ -108,11 +110,11 @@ view Goal() {
     class="goal"
     class.in-reach={is_in_reach}
     class.reached={play.season.ending() == :arrived}
-    class.faced={play.faces_mountains}
     id="mountains"
     role="button"
     tabindex="0"
     aria-label={words.mountains_label(@sign)}
+    on.pointermove={if not event.touch { play.face_mountains() }}
     on.focus={play.face_mountains()}
     on.pointerdown={pointer.press_mountains()}
     on.click={pointer.click_mountains(event)}
