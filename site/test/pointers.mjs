@@ -108,3 +108,26 @@ await withFirstContinent(async tab => {
   await tab.send("Input.dispatchMouseEvent", { type: "mouseReleased", ...button });
   assert.deepEqual(await tab.run(loom), { days: "15 days left", looms: false });
 });
+
+// The browser gives the focus back on a return from another tab, but the mouse has led on from there.
+for (const [focused, pointed, news] of [
+  ["tile-0-2", "mountains", "That's too far."],
+  ["tile-0-2", "tile-0-4", "The lake is real."],
+  ["mountains", "tile-0-4", "The lake is real."],
+]) {
+  await withFirstContinent(async tab => {
+    const hasFocus = wanted => tab.run(async wanted => {
+      while (document.hasFocus() !== wanted) await new Promise(done => setTimeout(done, 20));
+    }, wanted);
+
+    await tab.run(id => document.getElementById(id).focus(), focused);
+    await hover(tab, await tab.run(middleOf, pointed), "mouse");
+    await tab.send("Target.createTarget", { url: "about:blank" });
+    await hasFocus(false);
+    await tab.send("Page.bringToFront", {});
+    await hasFocus(true);
+    await tab.send("Input.dispatchKeyEvent", { type: "keyDown", key: "Enter", code: "Enter" });
+    const said = await tab.run(() => document.querySelector(".news").textContent);
+    assert.equal(said.slice(0, news.length), news);
+  });
+}
