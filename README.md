@@ -98,7 +98,7 @@ These are only tested:
 - That a press on a looming mirage only dismisses it, even if the mirage grows over it or goes while it's held, and that tiles it doesn't cover still take rain. A script checks in Chromium that a double press counts once, by mouse, finger and stylus.
 - That pointing, the arrows, picking a card and playing a move never move or resize the map within a year. A script tries 240 windows in Chromium, and moves in 24 of them. An arrow does bring back a map that you've scrolled away.
 - That on upright phones from 360 by 640 up, a first tap leaves the tile where it was, and in view with the lens and the hand. Six sizes are tried. That six cards fit, that a win leaves the river in view, and that a new year opens at the top.
-- That Enter rains where the arrows and the mouse have led, and only once if it's held. That the ring shows whether that's a tile or the mountains.
+- That Enter rains where the arrows and the mouse have led, and only once if it's held. That the ring shows whether that's a tile or the mountains, and that a visit to another tab doesn't change the aim.
 - That a saved game opens as it was left. A hundred recorded games from before the drought, and a hundred with it, must keep their maps, hands and scores in all five years. The page must open two old saves on their scores, and play on from one by the old rules.
 - That no control saves over a game that its tab hasn't shown.
 - Saving, and the page's figures, lists and controls, by mouse, keys, touch and stylus.

@@ -1,4 +1,5 @@
 // Playing by keyboard.
+import browser
 import widgets/shortcuts { Command, Keys }
 
 import ./play
@@ -33,6 +34,10 @@ pub fn hear_rain_key(event: KeyEvent) {
   if event.repeat { return }
   if play.faces_mountains { play.rain_on_mountains() } else { play.rain_on(play.looked_at) }
 }
+
+// What loses the focus to another tab or window gets it back on the player's return. That mustn't
+// take the ring from wherever the mouse has led it.
+pub fn has_left_page() -> Bool { not document.has_focus() }
 
 // Moving the focus isn't enough. The mouse leaves it behind, so it may be there already.
 fn step(northward: Int, eastward: Int) {

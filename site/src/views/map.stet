@@ -79,6 +79,7 @@ view LensRing() {
 view MountainRing() { <rect class="mountain-ring" x="7" y="7" width="676" height="119" rx="12"/> }
 
 view MapTile(spot: Spot, sight: Sight) {
+  var is_away = false
   refusal = play.season.refusal_at(spot)
 
   <g
@@ -93,7 +94,8 @@ view MapTile(spot: Spot, sight: Sight) {
     // Unlike pointerenter, this isn't sent when the map moves under a resting mouse.
     on.pointermove={if not event.touch { play.look_at(spot) }}
     on.pointerdown={pointer.press_tile(spot, event)}
-    on.focus={play.look_at(spot)}
+    on.focus={if not @is_away { play.look_at(spot) }}
+    on.blur={@is_away = keys.has_left_page()}
     on.click={pointer.click_tile(spot, event)}
     on.keydown.enter={keys.hear_rain_key(event)}
     on.keydown.space.prevent={keys.hear_rain_key(event)}
@@ -103,6 +105,7 @@ view MapTile(spot: Spot, sight: Sight) {
 }
 
 view Goal() {
+  var is_away = false
   is_in_reach = play.season.reaches_mountains() and not play.season.is_over()
   live sign = rains_away(play.season).map(rains => words.sign(rains, play.season.days_left))
 
@@ -115,7 +118,8 @@ view Goal() {
     tabindex="0"
     aria-label={words.mountains_label(@sign)}
     on.pointermove={if not event.touch { play.face_mountains() }}
-    on.focus={play.face_mountains()}
+    on.focus={if not @is_away { play.face_mountains() }}
+    on.blur={@is_away = keys.has_left_page()}
     on.pointerdown={pointer.press_mountains()}
     on.click={pointer.click_mountains(event)}
     on.keydown.enter={keys.hear_rain_key(event)}
