@@ -2,7 +2,8 @@ import json
 import test_tabs { BrowserTab, css, open_blank_tab }
 
 import ../helpers {
-  hand, label, open_game, open_year_2, played, played_to, rain, text, tile, tile_at, year_2,
+  hand, label, open_game, open_year_2, played, played_to, rain, text, tile, tile_at, way_north,
+  year_2,
 }
 import ../rules/diary { Diary }
 import ../rules/ink { Kind, real_kind }
@@ -206,4 +207,25 @@ test "a last 1 gets no warning at a well, and the year goes on" {
   rain(tab, "1B2")
   expect hand(tab) == "4" and text(tab, "#days") == "6 days left"
   expect tab.attribute("Shower 4", "aria-pressed") == "true"
+}
+
+const last_day_warning = " That's your last day, so the year would go to the Dry."
+
+test "the forecast warns of the last day, and not of the day before" {
+  tab = open_game(diary: played(way_north.replace(" 7D9", "")))
+  expect text(tab, "#days") == "2 days left"
+  for reference in ["D9", "C8", "A1"] { expect not forecast_on(tab, reference).contains("last") }
+  rain(tab, "7D9")
+  expect forecast_on(tab, "D9") == "Your 4 would rise as a 2.{last_day_warning}"
+}
+
+test "the last day gets no warning at a well, and the year goes on" {
+  moves = "7D1 6D1 5D1 4D1 6C2 5C2 4C2 3C2 5C2 4C2 3C2 4C2 3C2"
+  tab = open_game(diary: played(moves, from: year_2()))
+  expect hand(tab) == "2 2 2 2 3" and text(tab, "#days") == "1 day left"
+  expect forecast_on(tab, "C2") == "Your 2 would rise as a 1.{last_day_warning}"
+  expect forecast_on(tab, "B2")
+    == "Your 2 would fill 1 pot and rise as a 1. Its well would give you the day and a 4."
+  rain(tab, "2B2")
+  expect text(tab, "#days") == "1 day left" and tab.count(css(".report")) == 0
 }
