@@ -1,7 +1,7 @@
 import random
 
 import ./helpers { played, played_to, year_2 }
-import ./rules/game { Game }
+import ./rules/game { Game, Move }
 import ./rules/grid { all_spots }
 import ./rules/peek
 import ./rules/tile { Sketch, Tile }
@@ -113,4 +113,46 @@ test "a forecast promises what a well gives, and only where rain would use one" 
   }
 
   expect endings.size == 2
+}
+
+// Makes a card last, so that the days run out before the rain does.
+fn dawdle(season: Season, edit rng: random.Rng) -> Move {
+  if season.is_over() { return :next_year }
+  open = all_spots.filter(spot => season.refusal_at(spot) is none)
+  safe = open.filter(spot => {
+    sight = season.sight_at(spot) else return false
+    sight.possibilities() == [:lake] or (sight.possibilities() == [:town] and sight.water < 3)
+  })
+
+  choices = if safe.is_empty() { open } else { safe }
+  :rain(rng.below(season.hand.size), choices[rng.below(choices.size)])
+}
+
+test "a forecast gives one warning just when rain would spend the last day or a lone 1" {
+  set_time_limit(120s)
+  var rng = random.new(1), met = Set<(Text, Bool)>()
+  for seed in 0..20 {
+    var game = Game(if seed % 5 == 0 { :original } else { :drought }, u32(seed))
+    while not game.is_over() {
+      season = copy game.season
+      game.play(dawdle(season, edit rng))
+      if season.is_over() or season.days_left > 2 { continue }
+
+      place = rng.below(season.hand.size)
+      for spot, tile in peek.tiles(season) {
+        said = forecast(season, spot, season.sight_at(spot) else continue, season.hand[place])
+        var after = copy season
+        _ = after.rain(place, spot) catch _ {}
+        is_lost = after.days_left == 0 or (after.is_over() and season.hand == [1])
+        lack = if not is_lost { "" } else if season.hand == [1] { "rain" } else { "day" }
+        expect said.split_text("the Dry").list().size == if is_lost { 2 } else { 1 }
+        expect said.ends_with(". That's your last {lack}, so the year would go to the Dry.")
+          == is_lost
+        if season.days_left == 1 and after != season { met.add((lack, tile.sketch.kind.is_real)) }
+      }
+    }
+  }
+
+  // Last days were met with a well, and with a lone 1 or more rain, on real land and on mirages.
+  expect met.size == 5
 }
