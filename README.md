@@ -15,8 +15,8 @@ Pick a card, and click a tile on the coast, or on or beside land that you've wat
 
 The whole map fits in any window, and holds still through a year. Its size and place follow from the window alone, and notes beside it scroll past it.
 
-- **Rain on the mountains before the days run out.** Each card takes a day. The mountains need a card too, so you lose the year if your hand runs out, even with them in reach. A game is five years, and three of them win it. The Dry learns a trick each year.
-- **Real land gives rain back.** A lake keeps one drop, a forest a third and a town half, rounded up. The rest rises as a weaker card, so a 1 is used up anywhere. A mirage takes everything. When your only card is a 1, the lens warns that it would lose the year.
+- **Rain on the mountains before the days run out.** Each card takes a day. The mountains need a card too, so you lose the year if your hand runs out, even with them in reach. On your last day, the lens warns that rain on a tile would lose the year, unless it has a full well. A game is five years, and three of them win it. The Dry learns a trick each year.
+- **Real land gives rain back.** A lake keeps one drop, a forest a third and a town half, rounded up. The rest rises as a weaker card, so a 1 is used up anywhere. A mirage takes everything. When your only card is a 1, the lens warns that it would lose the year, and that's its only warning even on the last day.
 - **Read the ink.** Each of the six kinds of tile has its own pair of dyes. A downpour wets one more edge of each neighbor, up to two, and each wet edge shows one dye. The lens checks them against the chart. To wet a second edge, you can rain on the same land again.
 - **A sign on the mountains counts the rains to go,** as in "At least 7 rains away". It counts one for each tile that you'd still have to water on the shortest way north, one for each row that isn't drawn, and one for the mountains. The way starts wherever you can rain now, so a gale that's blowing counts, though your cards, unplayed winds and wells don't. It goes round the mirages that the lens would call mirages, and through any tile that may still be real, so the sign gives nothing away. The figure may therefore be too low, and may go up. Unless you play another gale, you never arrive in fewer rains. When it's more than your days, the sign is red and says so, and the year goes on. It gives way to "Rain here to win", and is gone once the year is over. Old games have it too.
 - **A year may come down to a guess.** There's always a real route, but not always the days or the water to find it by ink alone.
@@ -87,7 +87,7 @@ These are only tested:
 
 - That the page draws a mirage just as it draws real land with the same ink, on the map and in the lens. The test compares a fixed list of attributes, on six pairs of first-year tiles.
 - That each wet edge has its true dye's stain, line and mark, that the chart is right, and that each dye has the color that it's named for. A script checks in Chromium that the opening map is painted in the chart's colors.
-- That the lens calls a tile real, or a mirage, just when its ink, rain or last year has shown that, and that its chart agrees. That its forecasts come true, including the warning about a last 1 and what a well would give, and that it heads a revealed lake or forest by what it is.
+- That the lens calls a tile real, or a mirage, just when its ink, rain or last year has shown that, and that its chart agrees. That its forecasts come true, including the warnings about a last 1 and a last day, and what a well would give, and that it heads a revealed lake or forest by what it is.
 - That last year's towns fly the right flags, clear of the dyes' marks, and that a screen reader is told of them.
 - That a well is drawn full or empty as it is, clear of the flag, pots and marks, and that a screen reader is told which.
 - That the river is drawn between the tiles and round the towns that it filled, and what the year's end says of it, of the wells and of next year's days.

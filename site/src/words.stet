@@ -148,8 +148,9 @@ pub fn forecast(season: Season, spot: Spot, sight: Sight, chosen: Card?) -> Text
     }
   }
 
-  if season.hand != [1] { return effect }
-  "{effect} That's your last rain, so the year would go to the Dry."
+  if season.hand != [1] and season.days_left > 1 { return effect }
+  last = if season.hand == [1] { "rain" } else { "day" }
+  "{effect} That's your last {last}, so the year would go to the Dry."
 }
 
 // This takes the place of the tile's forecast while the mountains have the ring.
