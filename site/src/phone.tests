@@ -155,3 +155,27 @@ test "no wave crosses the words on the sea" {
   dip = 10.0 * tab.bounding_box(css(".continent")).height / 880.0
   expect hint.height > 0.0 and waves.size == 2 and waves.all(wave => wave.y + dip < hint.y)
 }
+
+test "an upright phone's first screen has the winds, and says that a gale is blowing" {
+  set_time_limit(120s)
+  (width, height) = each((360, 640), (390, 750), (412, 800))
+  tab = open_on_phone(Diary(1), width, height)
+  expect_in_view(tab, ".continent, .lens, .hand, #wind-fog", width, height)
+  tab.store(:local, "game", json.encode(played("7B1 6B2")))
+  expect_in_view(tab, ".continent, .lens, .hand, #wind-fog, #wind-gale", width, height)
+  tab.tap(css("#wind-gale"))
+  tab.reload()
+  expect tab.has_text(css(".winds .caption"), "a gale is blowing")
+  expect_in_view(tab, ".continent, .lens, .hand, #wind-fog, .winds .caption", width, height)
+}
+
+test "six cards and every wind are in view with the map, its sign and the lens" {
+  set_time_limit(120s)
+  (width, height) = (360, 640)
+  tab = open_on_phone(played("7B1 5B2 6B3", from: year_2()), width, height)
+  expect hand(tab) == "2 4 2 3 3 4" and text(tab, ".wind strong") == "Fog ×2 | Gale | Sea breeze"
+  cards = List.filled_by(6, at => ".rain-card:nth-child({at + 1})").join(", ")
+  winds = "#wind-fog, #wind-gale, #wind-breeze"
+  expect_in_view(tab, ".continent, .lens, {cards}, {winds}", width, height)
+  expect tab.bounding_boxes(css(".sign .line path:first-child")).all(letter => letter.height > 8.0)
+}
