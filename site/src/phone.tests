@@ -1,11 +1,15 @@
 import json
-import test_tabs { BrowserTab, css, open_blank_tab, wait }
+import random
+import test_tabs { BoundingBox, BrowserTab, css, open_blank_tab, wait }
 
 import ./helpers {
   finished_game, hand, label, played, played_to, text, tile, tile_at, way_north, year_2,
 }
 import ./rules/diary { Diary }
 import ./rules/grid { Spot, all_spots }
+import ./rules/players { choose_move }
+import ./rules/season { Season }
+import ./rules/winds { Wind }
 import ./words
 
 with test_tabs
@@ -178,4 +182,66 @@ test "six cards and every wind are in view with the map, its sign and the lens" 
   winds = "#wind-fog, #wind-gale, #wind-breeze"
   expect_in_view(tab, ".continent, .lens, {cards}, {winds}", width, height)
   expect tab.bounding_boxes(css(".sign .line path:first-child")).all(letter => letter.height > 8.0)
+}
+
+// Games with one wind, with none, and with all three kinds, both before a gale is played and after.
+fn windy_games() -> List<Diary> {
+  var windy = Diary(485)
+  while windy.replay().season.winds.size < 4 {
+    windy.moves.push(choose_move(windy.replay().season))
+  }
+
+  blown = Diary { ..windy, moves: windy.moves + [:blow(:gale)] }
+  expect Wind.all.all(wind => blown.replay().season.winds.has(wind))
+  calm = Diary { ..Diary(1), moves: played("8D1").moves + [:blow(:fog)] }
+  [Diary(1), calm, played("7B1 5B2 6B3", from: year_2()), windy, blown]
+}
+
+// All that a move is chosen by must be on the first screen, whole, and clear of the rest.
+fn expect_all_in_view(tab: BrowserTab, season: Season, width: Int, height: Int) {
+  var parts: List<Text> = [".continent", "#days", ".news", ".verdict", ".chart", ".forecast"]
+  for place in 0..season.hand.size { parts.push(".rain-card:nth-child({place + 1})") }
+  held = Wind.all.filter(wind => season.winds.has(wind))
+  for wind in held { parts.push("#wind-{wind.name}") }
+  if season.is_gale_blowing { parts.push(".winds .blowing") }
+  expect_in_view(tab, parts.join(", "), width, height)
+  expect not tab.overflows_horizontally(css("html"))
+
+  // A fingertip can play each wind, whose name and number are on it.
+  names = tab.bounding_boxes(css(".wind strong"))
+  for at, button in tab.bounding_boxes(css(".wind")) {
+    expect button.width >= 44.0 and button.height >= 36.0 and holds(button, names[at])
+  }
+
+  expect tab.texts(css(".wind strong")) == held.map(wind => {
+    count = season.winds.count(other => other == wind)
+    if count == 1 { "{wind.label}" } else { "{wind.label} ×{count}" }
+  })
+
+  expect tab.bounding_boxes(css(".sign .line path:first-child")).all(letter => letter.height > 8.0)
+}
+
+fn holds(outer: BoundingBox, inner: BoundingBox) -> Bool {
+  outer.x <= inner.x
+    and outer.y <= inner.y
+    and inner.x + inner.width <= outer.x + outer.width
+    and inner.y + inner.height <= outer.y + outer.height
+}
+
+test "on any phone, all that a move is chosen by is in view together, whatever winds are held" {
+  set_time_limit(120s)
+  (narrowest, widest, lowest, tallest) = (360, 540, 640, 932)
+  var rng = random.new(1)
+  tab = open_on_phone(Diary(1), narrowest, lowest)
+  for diary in windy_games() {
+    tab.store(:local, "game", json.encode(diary))
+    drawn = List.filled_by(2, _ => {
+      (narrowest + rng.below(widest - narrowest), lowest + rng.below(tallest - lowest))
+    })
+
+    for (width, height) in drawn + [(narrowest, lowest), (narrowest, tallest), (widest, lowest)] {
+      tab.resize(width, height)
+      expect_all_in_view(tab, diary.replay().season, width, height)
+    }
+  }
 }
