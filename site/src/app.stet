@@ -8,7 +8,7 @@ import ./views/lens { Lens }
 import ./views/map { Continent }
 import ./views/report { Report }
 import ./views/toolbar { Toolbar }
-import ./views/wind_cards { WindCards }
+import ./views/wind_cards { WindCards, WindNotes }
 import ./words
 
 view Page() {
@@ -22,6 +22,7 @@ view Page() {
         <p class="news" role="status">{play.news else words.advice(play.season)}</p>
         <Hand/>
         <WindCards/>
+        <WindNotes/>
       }
     </div>
     <div class="middle"><Continent key="{play.game.seed} {play.game.year}"/></div>

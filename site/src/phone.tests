@@ -167,6 +167,7 @@ test "an upright phone's first screen has the winds, and says that a gale is blo
   expect_in_view(tab, ".continent, .lens, .hand, #wind-fog", width, height)
   tab.store(:local, "game", json.encode(played("7B1 6B2")))
   expect_in_view(tab, ".continent, .lens, .hand, #wind-fog, #wind-gale", width, height)
+  expect text(tab, ".wind-notes p").contains("Gale Your next rain can leap over one tile.")
   tab.tap(css("#wind-gale"))
   tab.reload()
   expect tab.has_text(css(".winds .caption"), "a gale is blowing")
@@ -208,9 +209,10 @@ fn expect_all_in_view(tab: BrowserTab, season: Season, width: Int, height: Int) 
   expect not tab.overflows_horizontally(css("html"))
 
   // A fingertip can play each wind, whose name and number are on it.
-  names = tab.bounding_boxes(css(".wind strong"))
-  for at, button in tab.bounding_boxes(css(".wind")) {
-    expect button.width >= 44.0 and button.height >= 36.0 and holds(button, names[at])
+  for wind in held {
+    [button, name] = tab.bounding_boxes(css("#wind-{wind.name}, #wind-{wind.name} strong"))
+      else panic("the wind has no name")
+    expect button.width >= 44.0 and button.height >= 36.0 and holds(button, name)
   }
 
   expect tab.texts(css(".wind strong")) == held.map(wind => {

@@ -45,7 +45,7 @@
 }
 
 @media (max-width: 740px) and (orientation: portrait), (max-width: 559px) {
-  .hand { grid-row: 5; padding-bottom: 4px; }
+  .hand { grid-row: 5; }
   .cards { padding-top: 8px; }
   .rain-card { grid-template-columns: auto 1fr; align-items: center; flex-basis: 62px; height: 46px; padding: 2px 3px; }
   .rain-card > svg { margin-top: 0; }

@@ -6,7 +6,8 @@ import ../rules/winds { Wind }
 pub view WindCards() {
   <section class="winds" aria-label="Your winds">
     <h2 class="caption">
-      "Your winds " if play.season.is_gale_blowing { <span>"a gale is blowing"</span> }
+      <strong>"Your winds "</strong>
+      if play.season.is_gale_blowing { <span class="blowing">"a gale is blowing"</span> }
     </h2>
     for wind in Wind.all {
       held = play.season.winds.count(other => other == wind)
@@ -32,5 +33,12 @@ pub view WindCards() {
       </button>
     }
     if play.season.winds.is_empty() { <p>"Fill a town's three pots to earn a wind."</p> }
+  </section>
+}
+
+// A phone's buttons have no room to say what they do, so it's said further down.
+pub view WindNotes() {
+  <section class="wind-notes" aria-label="What the winds do">
+    for wind in Wind.all { <p><strong>{wind.label}</strong> " {wind.effect}"</p> }
   </section>
 }
