@@ -176,13 +176,30 @@ test "an upright phone's first screen has the winds, and says that a gale is blo
 
 test "six cards and every wind are in view with the map, its sign and the lens" {
   set_time_limit(120s)
-  (width, height) = (360, 640)
+  (width, height) = each((360, 640), (640, 360))
   tab = open_on_phone(played("7B1 5B2 6B3", from: year_2()), width, height)
   expect hand(tab) == "2 4 2 3 3 4" and text(tab, ".wind strong") == "Fog ×2 | Gale | Sea breeze"
   cards = List.filled_by(6, at => ".rain-card:nth-child({at + 1})").join(", ")
   winds = "#wind-fog, #wind-gale, #wind-breeze"
   expect_in_view(tab, ".continent, .lens, {cards}, {winds}", width, height)
   expect tab.bounding_boxes(css(".sign .line path:first-child")).all(letter => letter.height > 8.0)
+}
+
+test "on a phone on its side, a first tap leaves the map, lens, days, hand and fog in view" {
+  set_time_limit(120s)
+  (width, height) = each((640, 360), (667, 375), (844, 390), (932, 430))
+  tab = open_on_phone(Diary(1), width, height)
+  parts = ".continent, .lens, #days, .hand, #wind-fog"
+  look_at(tab, Spot { row: 0, column: 4 }, width, height)
+  expect_in_view(tab, parts, width, height)
+  tab.tap(css(tile("E1")))
+  expect hand(tab) == "2 5 6 7 8"
+
+  tab.store(:local, "game", json.encode(played(way_north)))
+  look_at(tab, Spot { row: 8, column: 3 }, width, height)
+  expect_in_view(tab, parts, width, height)
+  expect text(tab, ".forecast")
+    == "Your 4 would rise as a 2. That's your last day, so the year would go to the Dry."
 }
 
 // Games with one wind, with none, and with all three kinds, both before a gale is played and after.
