@@ -65,9 +65,9 @@ test "a first tap in the far north leaves the tile, the lens and the hand in vie
   look_at(tab, Spot { row: 8, column: 3 }, 360, 640)
 }
 
-test "on any upright phone, a first tap shows all that the lens has to say, and moves nothing" {
+test "on any phone, a first tap shows all that the lens has to say, and moves nothing" {
   set_time_limit(120s)
-  (width, height) = each((360, 640), (375, 667), (390, 700), (430, 932), (540, 720))
+  (width, height) = each((360, 640), (375, 667), (390, 700), (430, 932), (540, 720), (640, 360))
   tab = open_on_phone(Diary(1), width, height)
   var seen = Set<Text>()
 
@@ -86,7 +86,7 @@ test "on any upright phone, a first tap shows all that the lens has to say, and 
 
 test "a win leaves the whole river in view, and the head of the report" {
   set_time_limit(120s)
-  (width, height) = each((360, 640), (390, 800))
+  (width, height) = each((360, 640), (390, 800), (640, 360))
   tab = open_on_phone(played(way_north), width, height)
   tab.tap("The mountains")
   expect tab.is_focused(css(".report h2"))
@@ -249,7 +249,7 @@ fn holds(outer: BoundingBox, inner: BoundingBox) -> Bool {
 
 test "on any phone, all that a move is chosen by is in view together, whatever winds are held" {
   set_time_limit(120s)
-  (narrowest, widest, lowest, tallest) = (360, 540, 640, 932)
+  (narrowest, widest, lowest, tallest) = each((360, 540, 640, 932), (640, 932, 360, 430))
   var rng = random.new(1)
   tab = open_on_phone(Diary(1), narrowest, lowest)
   for diary in windy_games() {
