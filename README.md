@@ -11,7 +11,7 @@ It's written in Stet, whose pages are experimental. It has only been tried in Ch
 
 ## How to play
 
-Pick a card, and click a tile on the coast, or on or beside land that you've watered. On a touch screen, tap once to look and again to rain. An upright phone shows the map, the lens, your days, your hand and your winds together, and says further down what each wind does. The keys are the arrows, C for the next card, and Enter, which rains once an arrow, Tab or a click has taken you to the map. It rains where the blue ring is, which the mouse and the arrows lead to a tile or to the mountains. While the mountains have it, the forecast is theirs, Up stays there, and Down goes back to the tile in the lens. A tile ignores more rain until its downpour has stopped. A click or tap on a looming mirage only dismisses it, and a double click counts as one.
+Pick a card, and click a tile on the coast, or on or beside land that you've watered. On a touch screen, tap once to look and again to rain. A phone, upright or on its side, shows the map, the lens, your days, your hand and your winds together, and says further down what each wind does. The keys are the arrows, C for the next card, and Enter, which rains once an arrow, Tab or a click has taken you to the map. It rains where the blue ring is, which the mouse and the arrows lead to a tile or to the mountains. While the mountains have it, the forecast is theirs, Up stays there, and Down goes back to the tile in the lens. A tile ignores more rain until its downpour has stopped. A click or tap on a looming mirage only dismisses it, and a double click counts as one.
 
 The whole map fits in any window, and holds still through a year. Its size and place follow from the window alone, and notes beside it scroll past it.
 
@@ -97,7 +97,7 @@ These are only tested:
 - That a simple player that reads the ink wins over 65 of 100 sample years, and one that ignores it wins under 40, with the drought or without.
 - That a press on a looming mirage only dismisses it, even if the mirage grows over it or goes while it's held, and that tiles it doesn't cover still take rain. A script checks in Chromium that a double press counts once, by mouse, finger and stylus.
 - That pointing, the arrows, picking a card and playing a move never move or resize the map within a year. A script tries 240 windows in Chromium, and moves in 24 of them. An arrow does bring back a map that you've scrolled away.
-- That on upright phones from 360 by 640 up, a first tap leaves the tile where it was, and in view with the lens and the hand. Six sizes are tried. That six cards fit, with every wind and a gale that's blowing, that a win leaves the river in view, and that a new year opens at the top.
+- That on upright phones from 360 by 640 up, and sideways ones from 640 by 360 to 932 by 430, a first tap leaves the tile where it was, and the whole map in view with the lens, the days, the hand, each wind that's held and a gale that's blowing. Some thirty sizes are tried, in one font. That six cards fit, that a win leaves the river in view, and that a new year opens at the top.
 - That Enter rains where the arrows and the mouse have led, and only once if it's held. That the ring shows whether that's a tile or the mountains, and that a visit to another tab doesn't change the aim.
 - That a saved game opens as it was left. A hundred recorded games from before the drought, and a hundred with it, must keep their maps, hands and scores in all five years. The page must open two old saves on their scores, and play on from one by the old rules.
 - That no control saves over a game that its tab hasn't shown.

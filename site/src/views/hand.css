@@ -39,13 +39,9 @@
   .name { display: none; }
 }
 
-@media (max-width: 740px) {
-  .caption { display: none; }
-  .rain-card { flex-basis: 56px; }
-}
-
-@media (max-width: 740px) and (orientation: portrait), (max-width: 559px) {
+@media (max-width: 740px), (max-width: 1020px) and (max-height: 500px) {
   .hand { grid-row: 5; }
+  .caption { display: none; }
   .cards { padding-top: 8px; }
   .rain-card { grid-template-columns: auto 1fr; align-items: center; flex-basis: 62px; height: 46px; padding: 2px 3px; }
   .rain-card > svg { margin-top: 0; }

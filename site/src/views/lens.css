@@ -33,8 +33,8 @@ li:not(.possible) :global(.swatch) { opacity: 0.5; }
   .kind { margin-left: 3px; }
 }
 
-/* The map takes the height that's left, so it would move if this one depended on the tile. */
-@media (max-width: 740px) and (orientation: portrait), (max-width: 559px) {
+/* On a phone, the map or the hand would move if this height depended on the tile. */
+@media (max-width: 740px), (max-width: 1020px) and (max-height: 500px) {
   .lens { grid-row: 4; align-content: start; gap: 2px 8px; height: 11.2em; padding: 4px 8px 2px; overflow-y: auto; }
   .close-up { height: 48px; }
   .reading { gap: 1px; }

@@ -11,7 +11,7 @@ dd + dt { margin-top: 8px; }
   .report { order: 1; }
 }
 
-@media (max-width: 740px) and (orientation: portrait), (max-width: 559px) {
+@media (max-width: 740px), (max-width: 1020px) and (max-height: 500px) {
   .report { grid-row: 5; gap: 6px; margin-top: 4px; padding: 8px 10px; font-size: 14px; }
   dt, .aside { font-size: 14px; }
 }
