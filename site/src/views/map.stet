@@ -76,7 +76,9 @@ view LensRing() {
   />
 }
 
-view MountainRing() { <rect class="mountain-ring" x="7" y="7" width="676" height="119" rx="12"/> }
+view MountainRing() {
+  <rect class="mountain-ring" x="7" y="7" width="676" height="119" rx="12"/>
+}
 
 view MapTile(spot: Spot, sight: Sight) {
   var is_away = false

@@ -1,7 +1,7 @@
 import test_tabs { BrowserTab, css }
 
 import ../helpers {
-  label, open_game, open_year_2, played, played_to, rain, text, tile, tile_at, year_2,
+  label, open_game, open_year_2, played, played_to, rain, text, tile, tile_at, way_north, year_2,
 }
 import ../rules/diary { Diary }
 import ../rules/grid { Spot }
@@ -163,4 +163,20 @@ test "a well is nearly a third as wide as its tile, and clear of every flag, pot
   }
 
   expect wells.size == 4
+}
+
+test "a screen reader is told which tiles are in reach" {
+  tab = open_game()
+  rain(tab, "8D1")
+  expect label(tab, "D2") == "D2 town, bleeding red, in reach"
+  expect label(tab, "E2") == "E2 forest, dry ink, out of reach"
+}
+
+test "a screen reader is told a town's full pots, with those that the river filled" {
+  tab = open_game(diary: played(way_north))
+  expect label(tab, "B2") == "B2 town, watered, 1 of 3 pots full, in reach"
+  expect label(tab, "D3") == "D3 town, watered, 3 of 3 pots full, in reach"
+  tab.click("The mountains")
+  expect label(tab, "B2") == "B2 town, watered, 3 of 3 pots full, out of reach"
+  expect tab.count(css(`.tile[aria-label$=", out of reach"]`)) == 63
 }
