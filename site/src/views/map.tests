@@ -1,3 +1,4 @@
+import json
 import test_tabs { BrowserTab, css }
 
 import ../helpers {
@@ -179,4 +180,51 @@ test "a screen reader is told a town's full pots, with those that the river fill
   tab.click("The mountains")
   expect label(tab, "B2") == "B2 town, watered, 3 of 3 pots full, out of reach"
   expect tab.count(css(`.tile[aria-label$=", out of reach"]`)) == 63
+}
+
+// Everything about a tile that its drawing changes with, as the number of parts that show it.
+fn drawn(tab: BrowserTab, tile: Str) -> List<Int> {
+  [
+    ".in-reach", " .watered", " .barren", " .pot.full", " .pennant", " .torn-flag", " .well.full",
+    " .well",
+  ].map(part => tab.count(css("{tile}{part}")))
+}
+
+// The same, from its label.
+fn heard(said: Str) -> List<Int> {
+  says = [", in reach", "watered", "a mirage", "green flag", "torn flag", "full well", " well"].map(
+    words => if said.contains(words) { 1 } else { 0 }
+  )
+  pots = [1, 2, 3].first_where(full => said.contains(" {full} of 3 pots full")) else 0
+  says[..3] + [pots] + says[3..]
+}
+
+test "each tile's label says what its drawing shows, and whether rain can fall there" {
+  set_time_limit(120s)
+  tab = open_game()
+  gale = played("7B1 5B2 6B3 2D1 4D2", from: year_2())
+  var met = Set<Int>()
+  for diary in [
+    Diary { ..gale, moves: gale.moves + [:blow(:gale)] },
+    played("3C1 5F1 6G1 8D1 7D2 7E2 3D2 1D2"),
+    Diary { ..Diary(1), moves: played(way_north).moves + [:mountains] },
+    played_to(2, 1, 6),
+    played_to(3, 4, 5),
+  ] {
+    tab.store(:local, "game", json.encode(diary))
+    season = diary.replay().season
+    for spot, _ in peek.tiles(season) {
+      said = tab.name_of(css(tile_at(spot)))
+      expect heard(said) == drawn(tab, tile_at(spot))
+      expect said.contains("pots") == (heard(said)[3] > 0)
+      met.add(heard(said)[3])
+
+      var after = copy season
+      _ = after.rain(0, spot) catch _ {}
+      expect said.ends_with(if after == season { ", out of reach" } else { ", in reach" })
+    }
+  }
+
+  // Towns were met with each number of full pots.
+  expect met.size == 4
 }
