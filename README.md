@@ -11,7 +11,7 @@ It's written in Stet, whose pages are experimental. It has only been tried in Ch
 
 ## How to play
 
-Pick a card, and click a tile on the coast, or on or beside land that you've watered. On a touch screen, tap once to look and again to rain. A phone, upright or on its side, shows the map, the lens, your days, your hand and your winds together, and says further down what each wind does. The keys are the arrows, C for the next card, and Enter, which rains once an arrow, Tab or a click has taken you to the map. It rains where the blue ring is, which the mouse and the arrows lead to a tile or to the mountains. While the mountains have it, the forecast is theirs, Up stays there, and Down goes back to the tile in the lens. A tile ignores more rain until its downpour has stopped. A click or tap on a looming mirage only dismisses it, and a double click counts as one.
+Pick a card, and click a tile on the coast, or on or beside land that you've watered. On a touch screen, tap once to look and again to rain. A phone, upright or on its side, shows the map, the lens, your days, your hand and your winds together, and says further down what each wind does. The keys are the arrows, C for the next card, and Enter, which rains once an arrow, Tab or a click has taken you to the map. It rains where the blue ring is, which the mouse and the arrows lead to a tile or to the mountains. While the mountains have it, the forecast is theirs, Up stays there, and Down goes back to the tile in the lens. A tile ignores more rain until its downpour has stopped. A click or tap on a looming mirage only dismisses it, and a double click counts as one. A screen reader hears each tile's ink, how many of a watered town's pots are full, and "in reach" or "out of reach". A dissolved mirage is out of reach, as is every tile once the year is over.
 
 The whole map fits in any window, and holds still through a year. Its size and place follow from the window alone, and notes beside it scroll past it.
 
@@ -89,6 +89,7 @@ These are only tested:
 - That each wet edge has its true dye's stain, line and mark, that the chart is right, and that each dye has the color that it's named for. A script checks in Chromium that the opening map is painted in the chart's colors.
 - That the lens calls a tile real, or a mirage, just when its ink, rain or last year has shown that, and that its chart agrees. That its forecasts come true, including the warnings about a last 1 and a last day, and what a well would give, and that it heads a revealed lake or forest by what it is.
 - That last year's towns fly the right flags, clear of the dyes' marks, and that a screen reader is told of them.
+- That each tile's label gives a screen reader the full pots, flag and well that are drawn, and says that it's in reach just when rain can fall there. A mirage's label is among the attributes that are compared with real land's.
 - That a well is drawn full or empty as it is, clear of the flag, pots and marks, and that a screen reader is told which.
 - That the river is drawn between the tiles and round the towns that it filled, and what the year's end says of it, of the wells and of next year's days.
 - That the sign's felt-tip spells its figure, that a screen reader hears the same, and that it's red just when the figure is more than your days. That the figure matches a slow count in which watered tiles are free, after every move of 120 games. That a click on it is a click on the mountains. That at 360 by 640 it can be read and covers no tile, and no wave crosses the words on the sea.

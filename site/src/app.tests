@@ -25,7 +25,7 @@ test "the sea has wet two edges of each coast tile, in the colors that its label
 
 test "rain on a real lake rises weaker, takes a day, and wets its neighbors" {
   tab = open_game()
-  expect label(tab, "D2") == "D2 town, dry ink"
+  expect label(tab, "D2") == "D2 town, dry ink, out of reach"
   rain(tab, "8D1")
   expect hand(tab) == "3 5 6 7 7" and text(tab, "#drops") == "28 drops"
   expect text(tab, "#days") == "15 days left" and tab.count(css(".wet-day")) == 15
@@ -47,7 +47,7 @@ test "rain on a mirage is gone, and the weakest card is chosen in its place" {
   tab = open_game()
   rain(tab, "7C1")
   expect hand(tab) == "3 5 6 8" and tab.attribute("Drizzle 3", "aria-pressed") == "true"
-  expect label(tab, "C1") == "C1 forest, a mirage over dunes"
+  expect label(tab, "C1") == "C1 forest, a mirage over dunes, out of reach"
   expect text(tab, ".news") == "The forest was a mirage. Your 7 is gone for good."
   rain(tab, "3C1")
   expect hand(tab) == "3 5 6 8" and text(tab, ".news") == "There's nothing there to rain on."

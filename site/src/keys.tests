@@ -13,7 +13,7 @@ with test_tabs
 test "the arrows stop at the border, C picks a card, and Enter rains" {
   tab = open_game()
   for key in ["up", "up", "up", "down", "down", "down", "right", "c", "enter"] { tab.press(key) }
-  expect label(tab, "E1") == "E1 lake, watered" and hand(tab) == "3 4 6 7 8"
+  expect label(tab, "E1") == "E1 lake, watered, in reach" and hand(tab) == "3 4 6 7 8"
 }
 
 test "Enter rains on the ringed tile, even if the mouse moved the ring" {
@@ -21,7 +21,7 @@ test "Enter rains on the ringed tile, even if the mouse moved the ring" {
   tab.press("left")
   tab.hover(css(tile("E1")))
   tab.press("enter")
-  expect label(tab, "E1") == "E1 lake, watered" and hand(tab) == "2 5 6 7 8"
+  expect label(tab, "E1") == "E1 lake, watered, in reach" and hand(tab) == "2 5 6 7 8"
 }
 
 test "Enter that's held until the rain stops doesn't rain again" {
@@ -59,7 +59,7 @@ test "an arrow brings the ring back to the tile that the mouse took it from" {
   tab.press("down")
   tab.hover(css(tile("C1")))
   for key in ["right", "enter"] { tab.press(key) }
-  expect label(tab, "D1") == "D1 lake, watered" and hand(tab) == "2 5 6 7 8"
+  expect label(tab, "D1") == "D1 lake, watered, in reach" and hand(tab) == "2 5 6 7 8"
 }
 
 test "Enter doesn't end the year once the mouse has gone from the mountains to a tile" {
@@ -69,7 +69,7 @@ test "Enter doesn't end the year once the mouse has gone from the mountains to a
   tab.press("up")
   tab.hover(css(tile("D8")))
   tab.press("enter")
-  expect label(tab, "D8") == "D8 forest, watered"
+  expect label(tab, "D8") == "D8 forest, watered, out of reach"
 }
 
 test "Enter wins with the mouse on the banner, unless the mouse has gone back to a tile" {
@@ -184,14 +184,15 @@ test "a resting mouse doesn't take the ring when the arrows scroll the map" {
   // The map is scrolled away, and comes back under the mouse.
   tab.scroll_by(css("h1"), 0.0, 400.0)
   top = tab.bounding_box(css(".continent")).y
-  tab.point_at(css("main"), 190.0, 160.0 - tab.bounding_box(css("main")).y)
+  forest = tab.bounding_box(css("{tile("C2")} .ground"))
+  tab.point_at(css("main"), forest.x + forest.width / 2.0, 178.0 - tab.bounding_box(css("main")).y)
   for key in ["right", "left", "enter"] {
     tab.press(key)
     wait(1s)
   }
 
   expect tab.bounding_box(css(".continent")).y > top and tab.count(css(".tile:hover")) == 1
-  expect label(tab, "D1") == "D1 lake, watered" and hand(tab) == "2 5 6 7 8"
+  expect label(tab, "D1") == "D1 lake, watered, in reach" and hand(tab) == "2 5 6 7 8"
 }
 
 test "a resting mouse doesn't take the ring when the Dry draws under it" {
@@ -205,5 +206,5 @@ test "a resting mouse doesn't take the ring when the Dry draws under it" {
     wait(2s)
   }
 
-  expect label(tab, "D2") == "D2 town, watered"
+  expect label(tab, "D2") == "D2 town, watered, 1 of 3 pots full, in reach"
 }

@@ -56,7 +56,7 @@ test "a first tap on the coast leaves the tile, the lens and the hand in view, a
   look_at(tab, lake, width, height)
   expect text(tab, ".forecast") == "Your 3 would rise as a 2." and hand(tab) == "3 5 6 7 8"
   tab.tap(css(tile_at(lake)))
-  expect label(tab, "E1") == "E1 lake, watered" and hand(tab) == "2 5 6 7 8"
+  expect label(tab, "E1") == "E1 lake, watered, in reach" and hand(tab) == "2 5 6 7 8"
 }
 
 test "a first tap in the far north leaves the tile, the lens and the hand in view" {

@@ -12,8 +12,12 @@ import ./rules/winds { Wind, gift_at }
 pub fn reference(spot: Spot) -> Text { "{Char("ABCDEFG"[spot.column])}{spot.row + 1}" }
 
 // All that the drawing of a tile shows, for a screen reader.
-pub fn tile_label(spot: Spot, sight: Sight) -> Text {
-  label = "{reference(spot)} {sight.drawing.name}, {condition(sight)}"
+pub fn tile_label(spot: Spot, sight: Sight, is_in_reach: Bool) -> Text {
+  reach = if is_in_reach { "in reach" } else { "out of reach" }
+  "{reference(spot)} {sight.drawing.name}, {condition(sight)}{flag_and_well(sight)}, {reach}"
+}
+
+fn flag_and_well(sight: Sight) -> Text {
   well = match sight.well {
     some(:full) => ", with a full well"
     some(:used) => ", with an empty well"
@@ -21,16 +25,18 @@ pub fn tile_label(spot: Spot, sight: Sight) -> Text {
   }
 
   match sight.last_year {
-    some(:watered) => "{label}, under a green flag{well}"
-    some(:skipped) => "{label}, under a torn flag"
-    none => label
+    some(:watered) => ", under a green flag{well}"
+    some(:skipped) => ", under a torn flag"
+    none => ""
   }
 }
 
 fn condition(sight: Sight) -> Text {
   if sight.revealed is some(kind) {
     if not kind.is_real { return "a mirage over {kind.label.lower_ascii()}" }
-    return if sight.water > 0 { "watered" } else { "real" }
+    if sight.water == 0 { return "real" }
+    if kind != :town { return "watered" }
+    return "watered, {min(sight.water, pots_in_town)} of {pots_in_town} pots full"
   }
 
   if sight.bleeds.is_empty() { "dry ink" } else { "bleeding {dyes(sight)}" }

@@ -51,7 +51,7 @@ test "a false lake or forest is headed by what it is, once rain or the year's en
   expect headings(tab, ["C1", "G1", "A2", "D1"]) == ["Dunes", "Stones", "Lake", "Lake"]
   rain(tab, "1D2")
   expect headings(tab, ["A2", "A1", "D2"]) == ["Stones", "Forest", "Maranad"]
-  expect label(tab, "A2") == "A2 lake, a mirage over stones"
+  expect label(tab, "A2") == "A2 lake, a mirage over stones, out of reach"
 }
 
 test "the forecast warns that a last 1 would lose the year, and it does" {

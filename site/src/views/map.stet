@@ -92,7 +92,7 @@ view MapTile(spot: Spot, sight: Sight) {
     id="tile-{spot.row}-{spot.column}"
     role="button"
     tabindex={if spot == play.looked_at { 0 } else { -1 }}
-    aria-label={words.tile_label(spot, sight)}
+    aria-label={words.tile_label(spot, sight, refusal is none)}
     // Unlike pointerenter, this isn't sent when the map moves under a resting mouse.
     on.pointermove={if not event.touch { play.look_at(spot) }}
     on.pointerdown={pointer.press_tile(spot, event)}

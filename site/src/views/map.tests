@@ -97,10 +97,10 @@ test "each tile shows its drawing, what rain has made of it, and whether it's in
 test "last year's towns fly a green flag or a torn one, and a screen reader is told which" {
   tab = open_year_2()
   expect ["B2", "D2", "F2", "B1"].map(reference => label(tab, reference)) == [
-    "B2 town, dry ink, under a green flag, with a full well",
-    "D2 town, dry ink, under a torn flag",
-    "F2 town, dry ink, under a torn flag",
-    "B1 town, bleeding red and yellow",
+    "B2 town, dry ink, under a green flag, with a full well, out of reach",
+    "D2 town, dry ink, under a torn flag, out of reach",
+    "F2 town, dry ink, under a torn flag, out of reach",
+    "B1 town, bleeding red and yellow, in reach",
   ]
 
   expect tab.count(css(".tile .pennant")) == 3 and tab.count(css(".tile .torn-flag")) == 3
@@ -125,8 +125,9 @@ test "a well is full until it's used, on the map, in the lens and to a screen re
   tab = open_year_2()
   expect tab.count(css(".tile .well")) == 3 and tab.count(css(".tile .well.full")) == 3
   rain(tab, "7B1 2B2")
-  expect label(tab, "B2") == "B2 town, watered, under a green flag, with an empty well"
-  expect label(tab, "B3").ends_with("under a green flag, with a full well")
+  expect label(tab, "B2")
+    == "B2 town, watered, 1 of 3 pots full, under a green flag, with an empty well, in reach"
+  expect label(tab, "B3").ends_with("under a green flag, with a full well, in reach")
   for (reference, wells, full_wells) in [("B1", 0, 0), ("B2", 1, 0), ("B3", 1, 1)] {
     tab.hover(css(tile(reference)))
     for drawing in [tile(reference), ".close-up"] {
@@ -141,9 +142,12 @@ test "a town that wasn't filled again keeps its green flag, and loses its well" 
   expect text(tab, ".report h2, #wells") == "The sky is empty | Beludal"
   tab.click("Begin year 3")
   expect helpers.hand(tab) == "2 3 3 4 7" and text(tab, "#days") == "13 days left"
-  expect tab.count(css(".tile .well")) == 1 and label(tab, "B1").ends_with("with a full well")
-  expect label(tab, "B2").ends_with("under a green flag")
-  for skipped in ["B3", "D3"] { expect label(tab, skipped).ends_with("under a torn flag") }
+  expect tab.count(css(".tile .well")) == 1
+    and label(tab, "B1").ends_with("with a full well, in reach")
+  expect label(tab, "B2").ends_with("under a green flag, out of reach")
+  for skipped in ["B3", "D3"] {
+    expect label(tab, skipped).ends_with("under a torn flag, out of reach")
+  }
 }
 
 test "a well is nearly a third as wide as its tile, and clear of every flag, pot and dye's mark" {
@@ -208,6 +212,7 @@ test "each tile's label says what its drawing shows, and whether rain can fall t
     Diary { ..gale, moves: gale.moves + [:blow(:gale)] },
     played("3C1 5F1 6G1 8D1 7D2 7E2 3D2 1D2"),
     Diary { ..Diary(1), moves: played(way_north).moves + [:mountains] },
+    played("5B1 3B2"),
     played_to(2, 1, 6),
     played_to(3, 4, 5),
   ] {

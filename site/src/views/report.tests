@@ -14,7 +14,7 @@ test "a won year lists its towns, and they come back as the list says" {
   expect tab.count(css(".route")) == 0 and tab.count(css(".goal.in-reach .banner")) == 1
   tab.click("The mountains")
   expect text(tab, ".report h2") == "The rivers run" and tab.count(css(".route")) == 1
-  expect label(tab, "G1") == "G1 lake, a mirage over stones"
+  expect label(tab, "G1") == "G1 lake, a mirage over stones, out of reach"
 
   // The route runs through D1, D2, E3, D4, D5, C6, D7, D8 and D9.
   expect tab.attribute(css(".route .dots"), "d")
@@ -52,7 +52,7 @@ test "raining on one lake all season loses the year" {
   expect text(tab, "#skipped")
     == "Kesavari, Maranad, Nilisund, Orupur, Tavadal, Amakot and Chandivari"
   tab.click(css(tile("E1")))
-  expect label(tab, "E1") == "E1 lake, real"
+  expect label(tab, "E1") == "E1 lake, real, out of reach"
 }
 
 test "three years of the five win the game" {

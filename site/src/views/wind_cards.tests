@@ -10,7 +10,7 @@ test "fog is kept when it would tell nothing, and otherwise wets an edge for fre
   expect text(tab, ".wind strong") == "Fog"
   rain(tab, "8D1")
   tab.click(css("#wind-fog"))
-  expect label(tab, "D2") == "D2 town, bleeding red and yellow"
+  expect label(tab, "D2") == "D2 town, bleeding red and yellow, in reach"
   expect tab.count(css(".wind")) == 0 and text(tab, "#days") == "15 days left"
 }
 
@@ -28,5 +28,5 @@ test "a gale carries rain over a tile" {
   expect text(tab, ".news").ends_with("Its people send you a gale.")
   tab.click(css("#wind-gale"))
   rain(tab, "2B4")
-  expect label(tab, "B4") == "B4 forest, a mirage over stones"
+  expect label(tab, "B4") == "B4 forest, a mirage over stones, out of reach"
 }
