@@ -62,7 +62,8 @@ pub view Help(on.close) {
       <summary>"Touch and keys"</summary>
       <p>
         "Tap a tile to look at it, and again to rain on it. "
-        "On a keyboard, Enter rains once the arrows have picked a tile."
+        "On a keyboard, Enter rains once the arrows have picked a tile. "
+        "It rains where the blue ring is, which the mouse or the arrows can also take to the mountains."
       </p>
       <shortcuts.Sheet commands={keys.commands}/>
     </details>

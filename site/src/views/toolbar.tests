@@ -36,6 +36,7 @@ test "the help tells of the last card, the sign, the torn flag and Enter" {
     "Their sign counts the fewest rains that could get you there",
     "Skip it, and it returns as a mirage under a torn flag.",
     "Enter rains once the arrows have picked a tile.",
+    "It rains where the blue ring is",
   ] {
     expect tab.has_text(css("dialog"), rule)
   }
