@@ -39,11 +39,11 @@ h1 .dry { font-size: 33.5px; color: var(--gold); }
    the news, an upright phone's map, the lens, the hand and the winds. On its side, it has the map
    to the left of them. */
 @media (max-width: 740px), (max-width: 1020px) and (max-height: 500px) {
-  .desk { --top: 4px; grid-template-columns: min(var(--widest-map), 100% - 338px) auto minmax(0, 1fr); gap: 4px 8px; max-width: calc(var(--widest-map) + 460px); margin-inline: auto; padding: var(--top) 8px 2px; }
+  .desk { --top: 4px; grid-template-columns: min(var(--widest-map), 100% - 338px) minmax(0, 1fr) auto; gap: 4px 8px; max-width: calc(var(--widest-map) + 460px); margin-inline: auto; padding: var(--top) 8px 2px; }
   .desk::before { content: ""; grid-area: 1 / -3 / 7; }
   .left > :global(*), .right > :global(*) { grid-column: -3 / -1; }
-  .left > h1 { grid-area: 1 / -3; align-items: center; gap: 7px; }
-  h1 .rain, h1 .dry { font-size: 13px; }
+  .left > h1 { grid-area: 1 / -3; align-items: center; justify-content: start; gap: 7px; }
+  h1 .rain, h1 .dry { min-width: 0; font-size: 13px; }
   .left > :global(.calendar) { grid-area: 1 / -2; }
   .news { grid-row: 2; height: 3.6em; font-size: 14px; line-height: 1.2; overflow-y: auto; }
   .middle { grid-row-end: span 9; }
@@ -53,7 +53,7 @@ h1 .dry { font-size: 33.5px; color: var(--gold); }
    what the others leave, so each of them keeps one height. A window that's too narrow for notes
    beside the map is laid out in the same way. */
 @media (max-width: 740px) and (orientation: portrait), (max-width: 559px) {
-  .desk { grid-template: auto auto minmax(clamp(45svh, 255px, 100svh - 90px), 1fr) auto auto auto / auto minmax(0, 1fr); max-width: 520px; padding-bottom: 8px; }
+  .desk { grid-template: auto auto minmax(clamp(45svh, 255px, 100svh - 90px), 1fr) auto auto auto / minmax(0, 1fr) auto; max-width: 520px; padding-bottom: 8px; }
   .desk::before { height: calc(100svh - 4px); max-height: calc(100vw * 880 / 690 + 330px); }
   h1 .rain, h1 .dry { font-size: min(3.7vw, 22px); }
   .middle { grid-area: 3 / 1 / auto / -1; align-self: stretch; position: static; display: grid; place-items: center; container-type: size; }

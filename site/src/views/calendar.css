@@ -5,5 +5,5 @@ svg { display: block; width: 100%; }
 
 @media (max-width: 740px), (max-width: 1020px) and (max-height: 500px) {
   svg { display: none; }
-  .caption { flex-wrap: wrap; justify-content: end; gap: 0 6px; margin: 0; font-size: 14px; }
+  .caption { gap: 6px; margin: 0; font-size: 14px; white-space: nowrap; }
 }

@@ -36,7 +36,7 @@ strong { color: white; }
   .caption:has(.blowing) strong, .effect { position: absolute; width: 1px; height: 1px; overflow: hidden; clip-path: inset(50%); }
   .blowing { font-weight: bold; color: var(--gold); }
   .winds p { font-size: 13px; line-height: 1.1; }
-  .wind { gap: 4px; min-height: 36px; padding: 0 6px; font-size: 13px; line-height: 1.1; }
+  .wind { flex-shrink: 1; gap: 4px; min-height: 36px; padding: 0 6px; font-size: 13px; line-height: 1.1; }
   .wind :global(svg) { width: 18px; height: 18px; }
   .wind-notes { order: 3; display: grid; gap: 4px; margin-top: 8px; }
   .wind-notes p { font-style: normal; line-height: 1.25; }
