@@ -11,9 +11,13 @@ It's written in Stet, whose pages are experimental. It has only been tried in Ch
 
 ## How to play
 
-Pick a card, and click a tile on the coast, or on or beside land that you've watered. On a touch screen, tap once to look and again to rain. A phone, upright or on its side, shows the map, the lens, your days, your hand and your winds together, and says further down what each wind does. The keys are the arrows, C for the next card, and Enter, which rains once an arrow, Tab or a click has taken you to the map. It rains where the blue ring is, which the mouse and the arrows lead to a tile or to the mountains. While the mountains have it, the forecast is theirs, Up stays there, and Down goes back to the tile in the lens. A tile ignores more rain until its downpour has stopped. A click or tap on a looming mirage only dismisses it, and a double click counts as one. A screen reader hears each tile's ink, how many of a watered town's pots are full, and "in reach" or "out of reach". A dissolved mirage is out of reach, as is every tile once the year is over.
+Pick a card, and click a tile on the coast, or on or beside land that you've watered. On a touch screen, tap once to look and again to rain. A tile ignores more rain until its downpour has stopped. A click or tap on a looming mirage only dismisses it, and a double click counts as one.
 
-The whole map fits in any window, and holds still through a year. Its size and place follow from the window alone, and notes beside it scroll past it.
+The keys are the arrows, C for the next card, and Enter, which rains once an arrow, Tab or a click has given the map the focus. It rains where the blue ring is, which the mouse and the arrows lead to a tile or to the mountains. While the mountains have the ring, the forecast is theirs, Up stays there, and Down goes back to the tile in the lens.
+
+The whole map fits in any window, and holds still through a year. Notes beside it scroll past it. A phone, upright or on its side, shows the map, the lens, your days, your hand and your winds together, and says further down what each wind does.
+
+A screen reader hears each tile's ink, how many of a watered town's pots are full, and "in reach" or "out of reach". A dissolved mirage is out of reach, as is every tile once the year is over.
 
 - **Rain on the mountains before the days run out.** Each card takes a day. The mountains need a card too, so you lose the year if your hand runs out, even with them in reach. On your last day, the lens warns that rain on a tile would lose the year, unless it has a full well. A game is five years, and three of them win it. The Dry learns a trick each year.
 - **Real land gives rain back.** A lake keeps one drop, a forest a third and a town half, rounded up. The rest rises as a weaker card, so a 1 is used up anywhere. A mirage takes everything. When your only card is a 1, the lens warns that it would lose the year, and that's its only warning even on the last day.
