@@ -20,7 +20,7 @@ The whole map fits in any window, and holds still through a year. Notes beside i
 A screen reader hears each tile's ink, how many of a watered town's pots are full, and "in reach" or "out of reach". A dissolved mirage is out of reach, as is every tile once the year is over.
 
 - **Rain on the mountains before the days run out.** Each card takes a day. The mountains need a card too, so you lose the year if your hand runs out, even with them in reach. On your last day, the lens warns that rain on a tile would lose the year, unless it has a full well. A game is five years, and three of them win it. The Dry learns a trick each year.
-- **Real land gives rain back.** A lake keeps one drop, a forest a third and a town half, rounded up. The rest rises as a weaker card, so a 1 is used up anywhere. A mirage takes everything. When your only card is a 1, the lens warns that it would lose the year, and that's its only warning even on the last day.
+- **Real land gives rain back.** A lake keeps one drop, a forest a third and a town half, rounded up. The rest rises as a weaker card, so a 1 is used up anywhere. A mirage takes everything. When your only card is a 1, the lens warns that it would lose the year, and that's its only warning even on the last day. Before the last day, a last card above 1 gets no warning over a known mirage, beyond "gone for good", though playing it there loses the year.
 - **Read the ink.** Each of the six kinds of tile has its own pair of dyes. A downpour wets one more edge of each neighbor, up to two, and each wet edge shows one dye. The lens checks them against the chart. To wet a second edge, you can rain on the same land again.
 - **A sign on the mountains counts the rains to go,** as in "At least 7 rains away". It counts one for each tile that you'd still have to water on the shortest way north, one for each row that isn't drawn, and one for the mountains. The way starts wherever you can rain now, so a gale that's blowing counts, though your cards, unplayed winds and wells don't. It goes round the mirages that the lens would call mirages, and through any tile that may still be real, so the sign gives nothing away. The figure may therefore be too low, and may go up. Unless you play another gale, you never arrive in fewer rains. When it's more than your days, the sign is red and says so, and the year goes on. It gives way to "Rain here to win", and is gone once the year is over. Old games have it too.
 - **A year may come down to a guess.** There's always a real route, but not always the days or the water to find it by ink alone.
@@ -30,7 +30,7 @@ A screen reader hears each tile's ink, how many of a watered town's pots are ful
 - **Full towns dig wells.** A real town that ends a year with three full pots, won or lost, has a well for the next. Your first rain there takes no day, even on your last. The card plays as usual, and then a new 4 joins the right end of your hand, unless it would be a seventh card. So a last 1 is safe there. Winds use no wells. The pots start empty, and must be filled again to keep the well.
 - **Winds are free to play.** You start each year with a fog, and filling a town's three pots earns a fog, a gale or a sea breeze for that year.
 
-The game is saved in the browser after every move, so a reload before your very first move deals a new continent. A tab that has missed another's moves catches up when you next play in it, and that play isn't made.
+The game is saved in the browser after every move, so a reload before your very first move deals a new continent. A tab that has missed another's moves catches up when you next play in it, and that play isn't made. A save that can't be read gives way to a new continent without a word.
 
 A game that was saved before the drought came plays on to its end as it began: 16 days and a full hand each year, with no river and no wells. Every game begun since has all three, even by "New game" or "Play again" from an old one.
 
