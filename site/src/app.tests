@@ -179,3 +179,20 @@ test "a new game in another tab leaves this one with a card chosen and a tile un
   expect text(tab, "#days") == "16 days left" and tab.count(css(".lens")) == 1
   expect tab.count(css(".rain-card[aria-pressed=true]")) == 1
 }
+
+test "when there's no news, the page says what to do next" {
+  set_time_limit(120s)
+  tab = open_game()
+  expect text(tab, ".news")
+    == "You are the monsoon, bound for the mountains. Pick a card and rain on the coast, but check the ink first."
+  rain(tab, "3A1")
+  tab.reload()
+  expect text(tab, ".news") == "Pick a card, and rain next to land that you've watered."
+  rain(tab, helpers.way_north.strip_prefix("3A1 ") else panic("the way north begins on A1"))
+  tab.reload()
+  expect text(tab, ".news") == "The mountains are in reach. Rain on them to win the year."
+  tab.click("The mountains")
+  tab.click("Begin year 2")
+  expect text(tab, ".news")
+    == "The Dry has learned something. It draws each mirage in an ink that shares a dye with the real thing."
+}

@@ -74,3 +74,13 @@ export async function withFirstContinent(use) {
     await rm(profile, { recursive: true, force: true, maxRetries: 10 });
   }
 }
+
+// This runs in the page. A move is a card and a tile, such as "8D1", or a selector to click.
+export async function play(move) {
+  const click = element => element.dispatchEvent(new MouseEvent("click", { bubbles: true }));
+  const [, card, column, row] = move.match(/^(\d)([A-G])(\d)$/) ?? [];
+  if (card) click(document.querySelector(`.rain-card[aria-label$=" ${card}"]`));
+  click(document.querySelector(card ? `#tile-${row - 1}-${"ABCDEFG".indexOf(column)}` : move));
+  await new Promise(requestAnimationFrame);
+  for (const animation of document.getAnimations()) animation.cancel();
+}

@@ -1,8 +1,9 @@
 #!/usr/bin/env node
-// Checks that the built page paints each dye as the chart does, and visibly. A page test can read
-// an element's classes, but not the color that all the style sheets together give it.
+// Checks that the built page paints each dye as the chart does, and visibly, and the last days in
+// bold gold. A page test can read an element's classes, but not the color that all the style sheets
+// together give it.
 import assert from "node:assert/strict";
-import { withFirstContinent } from "./chromium.mjs";
+import { play, withFirstContinent } from "./chromium.mjs";
 
 // This runs in the page, and lists every dyed shape in the chart, the map and the lens.
 function readPaint() {
@@ -34,3 +35,25 @@ function check(shapes) {
 }
 
 await withFirstContinent(async tab => check(await tab.run(readPaint)));
+
+// This runs in the page too.
+function readDays() {
+  const days = document.querySelector("#days");
+  const { color, fontWeight } = getComputedStyle(days);
+  return [days.textContent, color, fontWeight];
+}
+
+await withFirstContinent(async tab => {
+  const [mist, gold] = ["rgb(185, 203, 224)", "rgb(248, 198, 83)"];
+  for (const card of "87766655554") {
+    await tab.run(play, `${card}D1`);
+
+    // A tile takes no more rain until its downpour is over.
+    await tab.run(async () => {
+      while (document.querySelector(".rainfall")) await new Promise(requestAnimationFrame);
+    });
+  }
+  assert.deepEqual(await tab.run(readDays), ["5 days left", mist, "400"]);
+  await tab.run(play, "4D1");
+  assert.deepEqual(await tab.run(readDays), ["4 days left", gold, "700"]);
+});

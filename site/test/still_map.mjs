@@ -3,18 +3,9 @@
 // pointer stays on the tile that it was aimed at. A page test would take too long over this many
 // windows.
 import assert from "node:assert/strict";
-import { withFirstContinent } from "./chromium.mjs";
+import { play, withFirstContinent } from "./chromium.mjs";
 
 // These run in the page.
-async function play(move) {
-  const click = element => element.dispatchEvent(new MouseEvent("click", { bubbles: true }));
-  const [, card, column, row] = move.match(/^(\d)([A-G])(\d)$/) ?? [];
-  if (card) click(document.querySelector(`.rain-card[aria-label$=" ${card}"]`));
-  click(document.querySelector(card ? `#tile-${row - 1}-${"ABCDEFG".indexOf(column)}` : move));
-  await new Promise(requestAnimationFrame);
-  for (const animation of document.getAnimations()) animation.cancel();
-}
-
 function placeOfMap() {
   scrollTo(0, 0);
   const { x, y, width, height } = document.querySelector(".continent").getBoundingClientRect();

@@ -1,6 +1,6 @@
 import test_tabs { css }
 
-import ../helpers { open_game, played_to, text }
+import ../helpers { open_game, played, played_to, rain, text }
 
 with test_tabs
 
@@ -10,4 +10,12 @@ test "the calendar shows each year's own length, and the sun starts each from th
   expect text(tab, ".calendar h2") == "Year {year} of 5 {days - 1} days left"
   expect tab.count(css(".wet-day")) == days - 1 and tab.count(css(".dry-day")) == 1
   expect tab.count(css(".sun[style*='548px 72px']")) == 1
+}
+
+// test/paint.mjs checks that urgent days are in bold gold.
+test "the days are urgent once only four are left" {
+  tab = open_game(diary: played("8D1 7D1 7D1 6D1 6D1 6D1 5D1 5D1 5D1 5D1 4D1"))
+  expect text(tab, "#days") == "5 days left" and tab.count(css(".urgent")) == 0
+  rain(tab, "4D1")
+  expect text(tab, "#days.urgent") == "4 days left"
 }

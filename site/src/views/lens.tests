@@ -229,3 +229,11 @@ test "the last day gets no warning at a well, and the year goes on" {
   rain(tab, "2B2")
   expect text(tab, "#days") == "1 day left" and tab.count(css(".report")) == 0
 }
+
+test "before the last day, a last card above 1 gets no warning over a known mirage" {
+  tab = open_game(diary: played("3C1 5F1 6A1 4A2 7E1 6E2"))
+  expect hand(tab) == "8" and text(tab, "#days") == "10 days left"
+  expect forecast_on(tab, "G1") == "Your 8 would be gone for good."
+  rain(tab, "8G1")
+  expect text(tab, ".report h2") == "The sky is empty"
+}

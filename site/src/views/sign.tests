@@ -1,7 +1,7 @@
 import test_tabs { BrowserTab, css }
 
 import ../art/lettering { read_letters }
-import ../helpers { open_game, open_year_2, played, rain, text, way_north }
+import ../helpers { open_game, open_year_2, played, rain, text, way_north, year_2 }
 
 with test_tabs
 
@@ -85,4 +85,13 @@ test "a click on the sign is a click on the mountains" {
   tab.pointer_up()
   expect text(tab, ".news").starts_with("That's too far.") and text(tab, "#days") == "16 days left"
   expect tab.is_focused(css("#mountains"))
+}
+
+test "the sign turns red on the day that it's first more than the days, in a shorter year" {
+  tab = open_game(diary: played("7D1 6D1 5D1 4D1 6C2 5C2", from: year_2()))
+  expect text(tab, "#days") == "8 days left"
+  expect_sign(tab, ["At least 8 rains away"])
+  rain(tab, "4C2")
+  expect text(tab, "#days") == "7 days left"
+  expect_sign(tab, ["At least 8 rains away", "More than your days"])
 }

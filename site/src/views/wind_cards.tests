@@ -30,3 +30,16 @@ test "a gale carries rain over a tile" {
   rain(tab, "2B4")
   expect label(tab, "B4") == "B4 forest, a mirage over stones, out of reach"
 }
+
+test "the page tells of a wind that's kept, one that's played and one that's earned" {
+  tab = open_game()
+  tab.click(css("#wind-fog"))
+  expect text(tab, ".news") == "That wind would change nothing now, so you keep it."
+  rain(tab, "8D1")
+  tab.click(css("#wind-fog"))
+  expect text(tab, ".news") == "Fog rolls in, and the ink begins to creep."
+  expect text(tab, ".winds p") == "Fill a town's three pots to earn a wind."
+  rain(tab, "3D2 1D2")
+  expect text(tab, ".news")
+    == "The town is real, and keeps the whole drop. Its people send you a sea breeze."
+}
