@@ -10,6 +10,7 @@
   --night: #17263c;
   --mist: #b9cbe0;
   --water: #2f8fdc;
+  --sky: #7cc8ff;
   --gold: #f8c653;
   --lifted: 0 6px 22px #0007;
   --font-sans: "Iowan Old Style", "Palatino Linotype", Palatino, Georgia, "Liberation Serif", serif;

@@ -7,7 +7,7 @@ strong { color: white; }
 ol { display: flex; gap: 5px; margin: 0; padding: 0; list-style: none; }
 li { display: grid; place-items: center; width: 29px; height: 29px; margin: 0; border: 2px solid #b9cbe055; border-radius: 50%; line-height: 1; }
 .current { border-color: white; color: white; }
-.won { background: #7cc8ff; color: var(--night); }
+.won { background: var(--sky); color: var(--night); }
 .lost { background: var(--gold); color: var(--night); }
 
 @media (max-width: 1020px) {

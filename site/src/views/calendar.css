@@ -1,5 +1,5 @@
 svg { display: block; width: 100%; }
-.wet-day { fill: #7cc8ff; }
+.wet-day { fill: var(--sky); }
 .dry-day { stroke: var(--gold); stroke-width: 2; stroke-linecap: round; animation: appear 0.8s; }
 .urgent { color: var(--gold); font-weight: bold; }
 

@@ -17,7 +17,7 @@
 
 .rain-card:nth-child(even) { rotate: 1.5deg; }
 .rain-card:hover { translate: 0 -3px; }
-.rain-card[aria-pressed="true"] { translate: 0 -6px; background: white; box-shadow: 0 0 0 4px #7cc8ff, 0 8px 18px #0008; }
+.rain-card[aria-pressed="true"] { translate: 0 -6px; background: white; box-shadow: 0 0 0 4px var(--sky), 0 8px 18px #0008; }
 .rain-card:focus-visible { outline: 3px solid var(--gold); outline-offset: 4px; }
 .rain-card > svg { width: 100%; margin-top: -6px; animation: rise 0.8s ease-out; }
 .strength { font-size: 24px; }

@@ -8,7 +8,7 @@ p { font-size: 15px; font-style: italic; }
   justify-content: start;
   gap: 10px;
   padding: 5px 10px;
-  border: 2px solid #7cc8ff66;
+  border: 2px solid color-mix(in srgb, var(--sky) 40%, transparent);
   border-radius: 9px 7px 10px 8px;
   background: #ffffff10;
   color: var(--mist);
@@ -19,8 +19,8 @@ p { font-size: 15px; font-style: italic; }
   animation: appear 0.8s;
 }
 
-.wind:hover { border-color: #7cc8ff; background: #ffffff20; }
-.wind :global(svg) { flex: none; width: 24px; height: 24px; color: #7cc8ff; }
+.wind:hover { border-color: var(--sky); background: #ffffff20; }
+.wind :global(svg) { flex: none; width: 24px; height: 24px; color: var(--sky); }
 strong { color: white; }
 .wind-notes { display: none; }
 
