@@ -1,5 +1,6 @@
 @import "stet/look";
 @import "./felt.css";
+@import "./layout.css";
 
 @palette { color: #1f6aa5; gray: warm }
 

@@ -9,7 +9,3 @@ li { display: grid; place-items: center; width: 29px; height: 29px; margin: 0; b
 .current { border-color: white; color: white; }
 .won { background: var(--sky); color: var(--night); }
 .lost { background: var(--gold); color: var(--night); }
-
-@media (max-width: 1020px) {
-  .almanac { order: 4; margin-block: 8px; }
-}

@@ -24,25 +24,3 @@
 .name { font-size: 13px; font-style: italic; line-height: 1.2; text-align: center; }
 
 @keyframes rise { from { opacity: 0; translate: 0 16px; } }
-
-@media (max-width: 1020px), (max-height: 760px) {
-  .cards { flex-wrap: nowrap; gap: 7px; max-width: none; }
-  .rain-card { flex: 0 1 64px; min-width: 0; padding: 4px 3px 2px; }
-  .strength { font-size: 20px; }
-
-  /* Six cards in one row are too narrow for their names. */
-  .cards:has(> :nth-child(6)) .name { display: none; }
-}
-
-@media (max-width: 1020px) {
-  .hand { order: 2; }
-  .name { display: none; }
-}
-
-@media (max-width: 740px), (max-width: 1020px) and (max-height: 500px) {
-  .hand { grid-row: 5; }
-  .caption { display: none; }
-  .cards { padding-top: 8px; }
-  .rain-card { grid-template-columns: auto 1fr; align-items: center; flex-basis: 62px; height: 46px; padding: 2px 3px; }
-  .rain-card > svg { margin-top: 0; }
-}

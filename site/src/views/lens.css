@@ -14,31 +14,3 @@ li { display: flex; align-items: center; margin: 0; white-space: nowrap; }
 .possible .kind { font-weight: bold; }
 li:not(.possible) .kind { color: var(--pencil); text-decoration: line-through; }
 li:not(.possible) :global(.swatch) { opacity: 0.5; }
-
-@media (max-height: 760px) {
-  .close-up { height: 19dvh; }
-  .forecast { min-height: 2.6em; }
-}
-
-@media (max-width: 1020px) {
-  .lens { order: 1; grid-template-columns: auto 1fr; gap: 3px 10px; padding: 6px 10px; font-size: 14px; }
-  .close-up { height: 56px; }
-  .reading { justify-items: start; gap: 2px; text-align: left; }
-  h2 { font-size: 16px; }
-  .chart { grid-column: 1 / -1; grid-template-columns: 1fr; gap: 0; padding: 3px 0; border-width: 1px; font-size: 13px; }
-  .forecast { grid-column: 1 / -1; min-height: 2.6em; font-size: 14px; }
-  .chart > div { display: grid; grid-template-columns: 52px 1fr; align-items: center; }
-  h3 { margin: 0; font-size: 10px; }
-  ul { grid-template-columns: repeat(3, 1fr); }
-  .kind { margin-left: 3px; }
-}
-
-/* On a phone, the map or the hand would move if this height depended on the tile. */
-@media (max-width: 740px), (max-width: 1020px) and (max-height: 500px) {
-  .lens { grid-row: 4; align-content: start; gap: 2px 8px; height: 11.2em; padding: 4px 8px 2px; overflow-y: auto; }
-  .close-up { height: 48px; }
-  .reading { gap: 1px; }
-  p { line-height: 1.15; }
-  .verdict, .forecast { min-height: 2.3em; }
-  .chart { padding-block: 2px; line-height: 1.4; }
-}

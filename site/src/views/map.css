@@ -39,7 +39,3 @@
 
 .touch-hint { display: none; fill: var(--night); font-size: 26px; font-style: italic; text-anchor: middle; }
 @media (hover: none) { .touch-hint { display: inline; } }
-
-@media (max-width: 740px) and (orientation: portrait), (max-width: 559px) {
-  .continent { width: min(100cqw, 100cqh * 690 / 880); }
-}

@@ -6,12 +6,3 @@ dl { display: block; }
 dt { font-size: 16px; font-weight: bold; color: var(--black); }
 dd + dt { margin-top: 8px; }
 .aside { font-size: 15px; font-style: italic; color: var(--pencil); }
-
-@media (max-width: 1020px) {
-  .report { order: 1; }
-}
-
-@media (max-width: 740px), (max-width: 1020px) and (max-height: 500px) {
-  .report { grid-row: 5; gap: 6px; margin-top: 4px; padding: 8px 10px; font-size: 14px; }
-  dt, .aside { font-size: 14px; }
-}
