@@ -1,8 +1,8 @@
-import json
-import test_tabs { css, open_tab }
+import test_tabs { css, open_tab, wait }
 
 import ./helpers {
-  finished_game, hand, label, open_game, played, played_to, rain, saved_game, text, tile, year_2,
+  finished_game, hand, label, open_game, open_save, played, played_to, rain, saved_game,
+  switch_game, text, tile, way_north, year_2,
 }
 
 with test_tabs
@@ -76,7 +76,7 @@ test "the game outlasts a reload, and a second tab follows it" {
 
 test "a tab that missed two years of play doesn't wipe them out" {
   (tab, later) = (open_game(), played_to(1, 3, 2))
-  tab.store(:local, "game", json.encode(later), is_heard: false)
+  switch_game(tab, later, is_heard: false)
   rain(tab, "8D1")
   expect saved_game(tab) == later and text(tab, ".calendar h2") == "Year 3 of 5 11 days left"
   expect text(tab, ".news").starts_with("The game has moved on in another tab.")
@@ -96,7 +96,7 @@ test "no control saves over a game that its tab hasn't shown, and the tab catche
   )
 
   (tab, unseen) = (open_game(diary: shown), played_to(2, 2, 3))
-  tab.store(:local, "game", json.encode(unseen), is_heard: false)
+  switch_game(tab, unseen, is_heard: false)
   tab.click(control)
   expect saved_game(tab) == unseen and text(tab, ".calendar h2") == "Year 2 of 5 11 days left"
 }
@@ -117,11 +117,15 @@ test "a damaged save gives a new game" {
 }
 
 test "moves and new games count with no save or a damaged one, however full storage is" {
-  tab = open_game()
-  tab.store(:local, "game", if each(false, true) { `{"seed": "x"}` } else { none })
-  tab.reload()
+  tab = open_save(if each(false, true) { `{"seed": "x"}` } else { none })
   tab.set_storage_full(each(false, true))
-  for reference in ["A1", "B1"] { tab.click(css(tile(reference))) }
+
+  // The continent is any at all, so A1 may be a mirage, which covers B1 until it has dissolved.
+  for reference in ["A1", "B1"] {
+    tab.click(css(tile(reference)))
+    wait(4s)
+  }
+
   expect text(tab, "#days") == "14 days left"
   tab.click("New game")
   tab.click("Leave")
@@ -188,7 +192,7 @@ test "when there's no news, the page says what to do next" {
   rain(tab, "3A1")
   tab.reload()
   expect text(tab, ".news") == "Pick a card, and rain next to land that you've watered."
-  rain(tab, helpers.way_north.strip_prefix("3A1 ") else panic("the way north begins on A1"))
+  rain(tab, way_north.strip_prefix("3A1 ") else panic("the way north begins on A1"))
   tab.reload()
   expect text(tab, ".news") == "The mountains are in reach. Rain on them to win the year."
   tab.click("The mountains")

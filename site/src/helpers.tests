@@ -17,13 +17,32 @@ import ./rules/players { choose_move }
 // These moves leave the mountains in reach, with one day to go.
 pub const way_north = "3A1 2B1 1B2 5C3 3B3 1C2 6D3 3D4 1E5 8D5 7C6 4D7 3C8 2C9 7D9"
 
-// Sound needs a real browser, which is much slower, so a test has it only if it asks.
-pub fn open_game(diary: Diary = Diary(1), has_sound: Bool = false) -> BrowserTab {
+// A phone has a touch screen, and a window of its own size.
+pub type Screen = plain | touch | phone(width: Int, height: Int)
+
+pub fn open_game(
+  diary: Diary = Diary(1),
+  screen: Screen = :plain,
+  has_sound: Bool = false,
+) -> BrowserTab {
+  open_save(json.encode(diary), screen: screen, has_sound: has_sound)
+}
+
+// Opens the page with this text as its saved game, or with none. Sound needs a real browser, which
+// is much slower, so a test has it only if it asks.
+pub fn open_save(save: Str?, screen: Screen = :plain, has_sound: Bool = false) -> BrowserTab {
   tab = open_blank_tab()
-  tab.store(:local, "game", json.encode(diary))
+  if screen != :plain { tab.add_touch_screen() }
+  if screen is :phone(width, height) { tab.resize(width, height) }
+  tab.store(:local, "game", save)
   if not has_sound { tab.store(:local, "sound", "false") }
   tab.visit("/")
   tab
+}
+
+// Saves another game as a second tab would, which is much quicker than opening one.
+pub fn switch_game(tab: BrowserTab, diary: Diary, is_heard: Bool = true) {
+  tab.store(:local, "game", json.encode(diary), is_heard: is_heard)
 }
 
 pub fn saved_game(tab: BrowserTab) -> Diary {

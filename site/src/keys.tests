@@ -1,9 +1,9 @@
-import json
 import random
 import test_tabs { BrowserTab, css, wait }
 
 import ./helpers {
-  hand, label, open_game, played, played_to, rain, saved_game, text, tile, tile_at, way_north,
+  hand, label, open_game, played, played_to, rain, saved_game, switch_game, text, tile, tile_at,
+  way_north,
 }
 import ./rules/diary { Diary }
 import ./rules/game { Move }
@@ -171,7 +171,7 @@ test "Enter rains wherever the arrows and the mouse have led" {
     move = follow(tab, List.filled_by(6, _ => Steer.all[rng.below(Steer.all.size)]))
     tab.press("enter")
     expect saved_game(tab).replay() == Diary { ..diary, moves: diary.moves + [move] }.replay()
-    tab.store(:local, "game", json.encode(diary))
+    switch_game(tab, diary)
     tab.focus("Sound")
   }
 }

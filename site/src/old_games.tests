@@ -1,26 +1,16 @@
-import json
 import test_tabs { BrowserTab, css }
 
-import ./helpers { hand, open_game, played_on, rain, saved_game, text }
+import ./helpers { hand, open_save, played_on, rain, saved_game, switch_game, text, tile }
 import ./views/sign { expect_sign }
 
 with test_tabs
 
 // These are games as the page saved them before the drought came. Players have saves like them, so
 // never remake one.
-const first_year_won: [u8] = embed "saves/continent-1.json"
-const whole_game: [u8] = embed "saves/continent-6.json"
+const first_year_won: Str = embed "saves/continent-1.json"
+const whole_game: Str = embed "saves/continent-6.json"
 
-fn open_save(save: [u8]) -> BrowserTab {
-  tab = open_game()
-  tab.store(:local, "game", save.utf8())
-  tab.reload()
-  tab
-}
-
-fn skip_to_year_2(tab: BrowserTab) {
-  tab.store(:local, "game", json.encode(played_on(saved_game(tab), 2, 0)))
-}
+fn skip_to_year_2(tab: BrowserTab) { switch_game(tab, played_on(saved_game(tab), 2, 0)) }
 
 test "an old save opens on the score that it was left with" {
   expect text(open_save(whole_game), "#final-score")
@@ -62,10 +52,8 @@ test "a game that's begun from an old one has the drought" {
 }
 
 test "so has a first game, and one that replaces a damaged save" {
-  tab = open_game()
-  tab.store(:local, "game", if each(false, true) { `{"seed": "x"}` } else { none })
-  tab.reload()
-  tab.click(css(helpers.tile("A1")))
+  tab = open_save(if each(false, true) { `{"seed": "x"}` } else { none })
+  tab.click(css(tile("A1")))
   skip_to_year_2(tab)
   expect text(tab, ".calendar h2") == "Year 2 of 5 14 days left"
 }

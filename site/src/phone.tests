@@ -1,9 +1,9 @@
-import json
 import random
-import test_tabs { BoundingBox, BrowserTab, css, open_blank_tab, wait }
+import test_tabs { BoundingBox, BrowserTab, css, wait }
 
 import ./helpers {
-  finished_game, hand, label, played, played_to, text, tile, tile_at, way_north, year_2,
+  finished_game, hand, label, open_game, played, played_to, switch_game, text, tile, tile_at,
+  way_north, year_2,
 }
 import ./rules/diary { Diary }
 import ./rules/grid { Spot, all_spots }
@@ -13,16 +13,6 @@ import ./rules/winds { Wind }
 import ./words
 
 with test_tabs
-
-fn open_on_phone(diary: Diary, width: Int, height: Int) -> BrowserTab {
-  tab = open_blank_tab()
-  tab.add_touch_screen()
-  tab.resize(width, height)
-  tab.store(:local, "game", json.encode(diary))
-  tab.store(:local, "sound", "false")
-  tab.visit("/")
-  tab
-}
 
 // Each of these selectors must match one part, which is in the window and clear of the others.
 fn expect_in_view(tab: BrowserTab, selectors: Str, width: Int, height: Int) {
@@ -51,7 +41,7 @@ fn look_at(tab: BrowserTab, spot: Spot, width: Int, height: Int) {
 test "a first tap on the coast leaves the tile, the lens and the hand in view, and a second rains" {
   set_time_limit(120s)
   (width, height) = each((360, 640), (390, 700), (390, 800))
-  tab = open_on_phone(Diary(1), width, height)
+  tab = open_game(screen: :phone(width, height))
   lake = Spot { row: 0, column: 4 }
   look_at(tab, lake, width, height)
   expect text(tab, ".forecast") == "Your 3 would rise as a 2." and hand(tab) == "3 5 6 7 8"
@@ -61,19 +51,19 @@ test "a first tap on the coast leaves the tile, the lens and the hand in view, a
 
 test "a first tap in the far north leaves the tile, the lens and the hand in view" {
   set_time_limit(120s)
-  tab = open_on_phone(played(way_north.replace(" 7D9", "")), 360, 640)
+  tab = open_game(diary: played(way_north.replace(" 7D9", "")), screen: :phone(360, 640))
   look_at(tab, Spot { row: 8, column: 3 }, 360, 640)
 }
 
 test "on any phone, a first tap shows all that the lens has to say, and moves nothing" {
   set_time_limit(120s)
   (width, height) = each((360, 640), (375, 667), (390, 700), (430, 932), (540, 720), (640, 360))
-  tab = open_on_phone(Diary(1), width, height)
+  tab = open_game(screen: :phone(width, height))
   var seen = Set<Text>()
 
   // These have the longest advice, a whole map with flags, and the longest forecast.
   for diary in [Diary(1), played_to(1, 2, 9), played("5C1 6F1 7G1 8D1 3D2 7E2")] {
-    tab.store(:local, "game", json.encode(diary))
+    switch_game(tab, diary)
     season = diary.replay().season
     for spot in all_spots.reversed() {
       sight = season.sight_at(spot) else continue
@@ -87,7 +77,7 @@ test "on any phone, a first tap shows all that the lens has to say, and moves no
 test "a win leaves the whole river in view, and the head of the report" {
   set_time_limit(120s)
   (width, height) = each((360, 640), (390, 800), (640, 360))
-  tab = open_on_phone(played(way_north), width, height)
+  tab = open_game(diary: played(way_north), screen: :phone(width, height))
   tab.tap("The mountains")
   expect tab.is_focused(css(".report h2"))
   expect_in_view(tab, ".continent, .lens, .report h2", width, height)
@@ -102,7 +92,7 @@ test "a new year opens at the top, with its days and news in view" {
     (year_2(), ["New game", "Leave"][..], "Year 1 of 5 16 days left"),
   )
 
-  tab = open_on_phone(diary, 360, 640)
+  tab = open_game(diary: diary, screen: :phone(360, 640))
   for button in buttons {
     wait(1s)
     tab.tap(button)
@@ -116,7 +106,7 @@ test "a new year opens at the top, with its days and news in view" {
 test "six cards leave the map and the lens in view, with a well's forecast and its news" {
   set_time_limit(120s)
   (width, height) = each((360, 640), (390, 700))
-  tab = open_on_phone(played("7B1 2B2", from: year_2()), width, height)
+  tab = open_game(diary: played("7B1 2B2", from: year_2()), screen: :phone(width, height))
   tab.tap("Shower 5")
   look_at(tab, Spot { row: 2, column: 1 }, width, height)
   expect text(tab, ".forecast").ends_with("Its well would give you the day.")
@@ -134,7 +124,7 @@ const too_far = "3A1 2B1 1B2 5C3 3B3 1C2 6D3 3D3 1D3 7D3"
 
 test "both of the sign's lines can be read, and it covers no tile" {
   set_time_limit(120s)
-  tab = open_on_phone(played(too_far), 360, 640)
+  tab = open_game(diary: played(too_far), screen: :phone(360, 640))
   look_at(tab, Spot { row: 3, column: 3 }, 360, 640)
   expect_in_view(tab, ".sign .line:first-of-type, .sign .line:last-of-type", 360, 640)
   board = tab.bounding_box(css(".sign rect"))
@@ -150,7 +140,7 @@ test "both of the sign's lines can be read, and it covers no tile" {
 
 test "no wave crosses the words on the sea" {
   set_time_limit(120s)
-  tab = open_on_phone(played(too_far), 360, 640)
+  tab = open_game(diary: played(too_far), screen: :phone(360, 640))
   tab.tap(css(tile("D4")))
   hint = tab.bounding_box(css(".touch-hint"))
   waves = tab.bounding_boxes(css(".sea path")).filter(wave => wave.height > 0.0)
@@ -163,9 +153,9 @@ test "no wave crosses the words on the sea" {
 test "an upright phone's first screen has the winds, and says that a gale is blowing" {
   set_time_limit(120s)
   (width, height) = each((360, 640), (390, 750), (412, 800))
-  tab = open_on_phone(Diary(1), width, height)
+  tab = open_game(screen: :phone(width, height))
   expect_in_view(tab, ".continent, .lens, .hand, #wind-fog", width, height)
-  tab.store(:local, "game", json.encode(played("7B1 6B2")))
+  switch_game(tab, played("7B1 6B2"))
   expect_in_view(tab, ".continent, .lens, .hand, #wind-fog, #wind-gale", width, height)
   expect text(tab, ".wind-notes p").contains("Gale Your next rain can leap over one tile.")
   tab.tap(css("#wind-gale"))
@@ -177,7 +167,7 @@ test "an upright phone's first screen has the winds, and says that a gale is blo
 test "six cards and every wind are in view with the map, its sign and the lens" {
   set_time_limit(120s)
   (width, height) = each((360, 640), (640, 360))
-  tab = open_on_phone(played("7B1 5B2 6B3", from: year_2()), width, height)
+  tab = open_game(diary: played("7B1 5B2 6B3", from: year_2()), screen: :phone(width, height))
   expect hand(tab) == "2 4 2 3 3 4" and text(tab, ".wind strong") == "Fog ×2 | Gale | Sea breeze"
   cards = List.filled_by(6, at => ".rain-card:nth-child({at + 1})").join(", ")
   winds = "#wind-fog, #wind-gale, #wind-breeze"
@@ -188,14 +178,14 @@ test "six cards and every wind are in view with the map, its sign and the lens" 
 test "on a phone on its side, a first tap leaves the map, lens, days, hand and fog in view" {
   set_time_limit(120s)
   (width, height) = each((640, 360), (667, 375), (844, 390), (932, 430))
-  tab = open_on_phone(Diary(1), width, height)
+  tab = open_game(screen: :phone(width, height))
   parts = ".continent, .lens, #days, .hand, #wind-fog"
   look_at(tab, Spot { row: 0, column: 4 }, width, height)
   expect_in_view(tab, parts, width, height)
   tab.tap(css(tile("E1")))
   expect hand(tab) == "2 5 6 7 8"
 
-  tab.store(:local, "game", json.encode(played(way_north)))
+  switch_game(tab, played(way_north))
   look_at(tab, Spot { row: 8, column: 3 }, width, height)
   expect_in_view(tab, parts, width, height)
   expect text(tab, ".forecast")
@@ -251,9 +241,9 @@ test "on any phone, all that a move is chosen by is in view together, whatever w
   set_time_limit(120s)
   (narrowest, widest, lowest, tallest) = each((360, 540, 640, 932), (640, 932, 360, 430))
   var rng = random.new(1)
-  tab = open_on_phone(Diary(1), narrowest, lowest)
+  tab = open_game(screen: :phone(narrowest, lowest))
   for diary in windy_games() {
-    tab.store(:local, "game", json.encode(diary))
+    switch_game(tab, diary)
     drawn = List.filled_by(2, _ => {
       (narrowest + rng.below(widest - narrowest), lowest + rng.below(tallest - lowest))
     })

@@ -1,9 +1,10 @@
-import json
 import math { tau }
 import test_tabs { BrowserTab, css, wait }
 
 import ./art/shapes { Point }
-import ./helpers { hand, open_game, pick, played, saved_game, text, tile, tile_at, year_2 }
+import ./helpers {
+  hand, open_game, pick, played, saved_game, switch_game, text, tile, tile_at, year_2,
+}
 import ./rules/diary { Diary }
 import ./rules/grid { Spot, all_spots }
 
@@ -40,7 +41,7 @@ fn scenes() -> List<(Diary, Text)> {
 
 // Goes back to this game and rains on a mirage. Returns the middle of where that looms on the map.
 fn raise_mirage(tab: BrowserTab, diary: Diary, reference: Str) -> Point {
-  tab.store(:local, "game", json.encode(diary))
+  switch_game(tab, diary)
   tab.focus("Sound")
   tab.press_in(css(tile(reference)), "enter")
   wait(3.6s)

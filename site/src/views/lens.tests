@@ -1,11 +1,9 @@
-import json
-import test_tabs { BrowserTab, css, open_blank_tab }
+import test_tabs { BrowserTab, css }
 
 import ../helpers {
   hand, label, open_game, open_year_2, played, played_to, rain, text, tile, tile_at, way_north,
   year_2,
 }
-import ../rules/diary { Diary }
 import ../rules/ink { Kind, real_kind }
 import ../rules/peek
 import ../rules/tile as tiles { Fate }
@@ -67,10 +65,7 @@ test "the forecast warns that a last 1 would lose the year, and it does" {
 }
 
 test "a finger's first tap looks, and its second rains" {
-  tab = open_blank_tab()
-  tab.add_touch_screen()
-  tab.store(:local, "game", json.encode(Diary(1)))
-  tab.visit("/")
+  tab = open_game(screen: :touch, has_sound: true)
 
   // The lens starts on D1, but that isn't a tap.
   tab.tap(css(tile("D1")))

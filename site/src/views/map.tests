@@ -1,8 +1,8 @@
-import json
 import test_tabs { BrowserTab, css }
 
 import ../helpers {
-  label, open_game, open_year_2, played, played_to, rain, text, tile, tile_at, way_north, year_2,
+  hand, label, open_game, open_year_2, played, played_to, rain, switch_game, text, tile, tile_at,
+  way_north, year_2,
 }
 import ../rules/diary { Diary }
 import ../rules/grid { Spot }
@@ -104,8 +104,8 @@ test "last year's towns fly a green flag or a torn one, and a screen reader is t
   ]
 
   expect tab.count(css(".tile .pennant")) == 3 and tab.count(css(".tile .torn-flag")) == 3
-  expect tab.attribute(css("{helpers.tile("B2")} .pennant"), "d")
-    != tab.attribute(css("{helpers.tile("D2")} .torn-flag"), "d")
+  expect tab.attribute(css("{tile("B2")} .pennant"), "d")
+    != tab.attribute(css("{tile("D2")} .torn-flag"), "d")
 }
 
 test "a flag is over half as wide as its tile, and clear of every dye's mark" {
@@ -114,7 +114,7 @@ test "a flag is over half as wide as its tile, and clear of every dye's mark" {
 
   // This wets towns of both fates from the north, where their flags are.
   rain(tab, "7A1 6A2 5B3 4C3 4D3 3E3")
-  width = tab.bounding_box(css("{helpers.tile("D2")} .ground")).width
+  width = tab.bounding_box(css("{tile("D2")} .ground")).width
   marks = tab.bounding_boxes(css(".tile .mark"))
   for flag in tab.bounding_boxes(css(".tile .flag")) {
     expect flag.width > width / 2.0 and not marks.any(mark => mark.overlaps(flag))
@@ -141,7 +141,7 @@ test "a town that wasn't filled again keeps its green flag, and loses its well" 
   tab = open_game(diary: played("4F1 5E1 6D2 7G1 6F2 3B1 1B1 2A1 1B2 4A1 2A1 1A1", from: year_2()))
   expect text(tab, ".report h2, #wells") == "The sky is empty | Beludal"
   tab.click("Begin year 3")
-  expect helpers.hand(tab) == "2 3 3 4 7" and text(tab, "#days") == "13 days left"
+  expect hand(tab) == "2 3 3 4 7" and text(tab, "#days") == "13 days left"
   expect tab.count(css(".tile .well")) == 1
     and label(tab, "B1").ends_with("with a full well, in reach")
   expect label(tab, "B2").ends_with("under a green flag, out of reach")
@@ -216,7 +216,7 @@ test "each tile's label says what its drawing shows, and whether rain can fall t
     played_to(2, 1, 6),
     played_to(3, 4, 5),
   ] {
-    tab.store(:local, "game", json.encode(diary))
+    switch_game(tab, diary)
     season = diary.replay().season
     for spot, _ in peek.tiles(season) {
       said = tab.name_of(css(tile_at(spot)))
