@@ -1,9 +1,8 @@
 import test_tabs { css, open_tab, wait }
 
-import ./helpers {
-  finished_game, hand, label, open_game, open_save, played, played_to, rain, saved_game,
-  switch_game, text, tile, way_north, year_2,
-}
+import ./games { after_rains, autoplayed_to, finished_game, way_north, year_2 }
+import ./helpers { hand, label, open_game, open_save, rain, saved_game, switch_game, text, tile }
+import ./rules/diary { Diary }
 
 with test_tabs
 
@@ -75,7 +74,7 @@ test "the game outlasts a reload, and a second tab follows it" {
 }
 
 test "a tab that missed two years of play doesn't wipe them out" {
-  (tab, later) = (open_game(), played_to(1, 3, 2))
+  (tab, later) = (open_game(), autoplayed_to(3, 2))
   switch_game(tab, later, is_heard: false)
   rain(tab, "8D1")
   expect saved_game(tab) == later and text(tab, ".calendar h2") == "Year 3 of 5 11 days left"
@@ -87,15 +86,15 @@ test "a tab that missed two years of play doesn't wipe them out" {
 test "no control saves over a game that its tab hasn't shown, and the tab catches up instead" {
   set_time_limit(120s)
   (shown, control) = each(
-    (played_to(1, 1, 1), css(tile("D1"))),
-    (played_to(1, 1, 1), css("#wind-fog")),
-    (played_to(1, 1, 15), css("#mountains")),
-    (played_to(1, 1, 16), css("button", text: "Begin year 2")),
+    (autoplayed_to(1, 1), css(tile("D1"))),
+    (autoplayed_to(1, 1), css("#wind-fog")),
+    (autoplayed_to(1, 15), css("#mountains")),
+    (autoplayed_to(1, 16), css("button", text: "Begin year 2")),
     (finished_game(3), css("button", text: "Play again")),
     (finished_game(3), css("button", text: "New game")),
   )
 
-  (tab, unseen) = (open_game(diary: shown), played_to(2, 2, 3))
+  (tab, unseen) = (open_game(diary: shown), autoplayed_to(2, 3, from: Diary(2)))
   switch_game(tab, unseen, is_heard: false)
   tab.click(control)
   expect saved_game(tab) == unseen and text(tab, ".calendar h2") == "Year 2 of 5 11 days left"
@@ -148,7 +147,7 @@ test "the page fits a phone, a tablet and a laptop" {
 
 test "six cards fit wherever five do, and each holds all that's on it" {
   set_time_limit(120s)
-  tab = open_game(diary: played("7B1 2B2", from: year_2()))
+  tab = open_game(diary: after_rains("7B1 2B2", from: year_2()))
   for (width, height) in [
     (340, 700), (700, 360), (820, 1100), (1030, 700), (1030, 800), (1366, 650),
   ] {

@@ -1,11 +1,8 @@
 import random
 import test_tabs { BrowserTab, css, wait }
 
-import ./helpers {
-  hand, label, open_game, played, played_to, rain, saved_game, switch_game, text, tile, tile_at,
-  way_north,
-}
-import ./rules/diary { Diary }
+import ./games { after_rains, autoplayed_to, one_row_short, way_north }
+import ./helpers { hand, label, open_game, rain, saved_game, switch_game, text, tile, tile_at }
 import ./rules/game { Move }
 
 with test_tabs
@@ -73,7 +70,7 @@ test "Enter doesn't end the year once the mouse has gone from the mountains to a
 }
 
 test "Enter wins with the mouse on the banner, unless the mouse has gone back to a tile" {
-  tab = open_game(diary: played(way_north.replace(" 7D9", "")))
+  tab = open_game(diary: after_rains(one_row_short))
   rain(tab, "7D9")
   tab.hover(css(".banner"))
   expect text(tab, ".forecast") == "You're aiming at the mountains. Rain there would win the year."
@@ -108,7 +105,7 @@ test "south of the mountains is the last row" {
 }
 
 test "the keys can win the year, by Tab or by going back to the mountains after the mouse" {
-  tab = open_game(diary: played_to(1, 1, 15))
+  tab = open_game(diary: autoplayed_to(1, 15))
   tab.focus(css(tile("D1")))
   tab.press("shift+tab")
   if each(false, true) {
@@ -164,13 +161,13 @@ fn follow(tab: BrowserTab, steers: [Steer]) -> Move {
 // The walks share a tab, since opening one takes far longer than a walk.
 test "Enter rains wherever the arrows and the mouse have led" {
   set_time_limit(120s)
-  diary = played_to(1, 1, 15)
+  diary = autoplayed_to(1, 15)
   tab = open_game(diary: diary)
   var rng = random.new(each(0..3))
   for _ in 0..20 {
     move = follow(tab, List.filled_by(6, _ => Steer.all[rng.below(Steer.all.size)]))
     tab.press("enter")
-    expect saved_game(tab).replay() == Diary { ..diary, moves: diary.moves + [move] }.replay()
+    expect saved_game(tab).replay() == diary.with_move(move).replay()
     switch_game(tab, diary)
     tab.focus("Sound")
   }

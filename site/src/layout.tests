@@ -1,11 +1,10 @@
 // Where layout.css puts each part of the page. phone.tests has what must fit on a phone's screen.
 import test_tabs { BoundingBox, BrowserTab, css }
 
-import ./helpers { open_game, played, rain }
+import ./games { after_rains, down_to_an_8 }
+import ./helpers { open_game, rain }
 
 with test_tabs
-
-const down_to_an_8 = "3C1 5F1 6A1 4A2 7E1 6E2"
 
 const parts: List<Text> = [
   "h1", ".calendar", ".news", ".report", ".continent", ".lens", ".hand", ".winds", ".wind-notes",
@@ -33,7 +32,7 @@ fn is_beside_map(tab: BrowserTab, column_of_parts: Str) -> Bool {
 
 test "a tablet has the map at the left, and the rest in one column beside it" {
   set_time_limit(120s)
-  tab = open_game(diary: played(down_to_an_8))
+  tab = open_game(diary: after_rains(down_to_an_8))
   tab.resize(820, 1100)
   in_play = column(tab, [".continent"])
   expect in_play == "h1 .calendar .news .lens .hand .winds .almanac .toolbar"
@@ -50,7 +49,7 @@ fn shares_top_line(tab: BrowserTab) -> Bool {
 
 test "an upright phone has the title and the days on its top line, and the rest under them" {
   set_time_limit(120s)
-  tab = open_game(diary: played(down_to_an_8))
+  tab = open_game(diary: after_rains(down_to_an_8))
   tab.resize(390, 750)
   expect shares_top_line(tab)
   expect column(tab, [".calendar"])

@@ -1,6 +1,7 @@
 import test_tabs { BrowserTab, css }
 
-import ./helpers { hand, open_save, played_on, rain, saved_game, switch_game, text, tile }
+import ./games { autoplayed_to }
+import ./helpers { hand, open_save, rain, saved_game, switch_game, text, tile }
 import ./views/sign { expect_sign }
 
 with test_tabs
@@ -10,7 +11,7 @@ with test_tabs
 const first_year_won: Str = embed "saves/continent-1.json"
 const whole_game: Str = embed "saves/continent-6.json"
 
-fn skip_to_year_2(tab: BrowserTab) { switch_game(tab, played_on(saved_game(tab), 2, 0)) }
+fn skip_to_year_2(tab: BrowserTab) { switch_game(tab, autoplayed_to(2, 0, from: saved_game(tab))) }
 
 test "an old save opens on the score that it was left with" {
   expect text(open_save(whole_game), "#final-score")

@@ -1,10 +1,11 @@
 import random
 import test_tabs { BoundingBox, BrowserTab, css, wait }
 
-import ./helpers {
-  finished_game, hand, label, open_game, played, played_to, switch_game, text, tile, tile_at,
+import ./games {
+  after_rains, autoplayed_to, every_wind, finished_game, one_row_short, out_of_days, too_far,
   way_north, year_2,
 }
+import ./helpers { hand, label, open_game, switch_game, text, tile, tile_at }
 import ./rules/diary { Diary }
 import ./rules/grid { Spot, all_spots }
 import ./rules/players { choose_move }
@@ -51,7 +52,7 @@ test "a first tap on the coast leaves the tile, the lens and the hand in view, a
 
 test "a first tap in the far north leaves the tile, the lens and the hand in view" {
   set_time_limit(120s)
-  tab = open_game(diary: played(way_north.replace(" 7D9", "")), screen: :phone(360, 640))
+  tab = open_game(diary: after_rains(one_row_short), screen: :phone(360, 640))
   look_at(tab, Spot { row: 8, column: 3 }, 360, 640)
 }
 
@@ -62,7 +63,7 @@ test "on any phone, a first tap shows all that the lens has to say, and moves no
   var seen = Set<Text>()
 
   // These have the longest advice, a whole map with flags, and the longest forecast.
-  for diary in [Diary(1), played_to(1, 2, 9), played("5C1 6F1 7G1 8D1 3D2 7E2")] {
+  for diary in [Diary(1), autoplayed_to(2, 9), after_rains("5C1 6F1 7G1 8D1 3D2 7E2")] {
     switch_game(tab, diary)
     season = diary.replay().season
     for spot in all_spots.reversed() {
@@ -77,7 +78,7 @@ test "on any phone, a first tap shows all that the lens has to say, and moves no
 test "a win leaves the whole river in view, and the head of the report" {
   set_time_limit(120s)
   (width, height) = each((360, 640), (390, 800), (640, 360))
-  tab = open_game(diary: played(way_north), screen: :phone(width, height))
+  tab = open_game(diary: after_rains(way_north), screen: :phone(width, height))
   tab.tap("The mountains")
   expect tab.is_focused(css(".report h2"))
   expect_in_view(tab, ".continent, .lens, .report h2", width, height)
@@ -86,8 +87,8 @@ test "a win leaves the whole river in view, and the head of the report" {
 test "a new year opens at the top, with its days and news in view" {
   set_time_limit(120s)
   (diary, buttons, opening) = each(
-    (played(way_north), ["The mountains", "Begin year 2"][..], "Year 2 of 5 14 days left"),
-    (played(way_north.replace("7D9", "7D5 6D5")), ["Begin year 2"][..], "Year 2 of 5 14 days left"),
+    (after_rains(way_north), ["The mountains", "Begin year 2"][..], "Year 2 of 5 14 days left"),
+    (after_rains(out_of_days), ["Begin year 2"][..], "Year 2 of 5 14 days left"),
     (finished_game(3), ["Play again"][..], "Year 1 of 5 16 days left"),
     (year_2(), ["New game", "Leave"][..], "Year 1 of 5 16 days left"),
   )
@@ -106,7 +107,7 @@ test "a new year opens at the top, with its days and news in view" {
 test "six cards leave the map and the lens in view, with a well's forecast and its news" {
   set_time_limit(120s)
   (width, height) = each((360, 640), (390, 700))
-  tab = open_game(diary: played("7B1 2B2", from: year_2()), screen: :phone(width, height))
+  tab = open_game(diary: after_rains("7B1 2B2", from: year_2()), screen: :phone(width, height))
   tab.tap("Shower 5")
   look_at(tab, Spot { row: 2, column: 1 }, width, height)
   expect text(tab, ".forecast").ends_with("Its well would give you the day.")
@@ -120,11 +121,9 @@ test "six cards leave the map and the lens in view, with a well's forecast and i
   expect_in_view(tab, ".news, .continent, .lens, {cards}", width, height)
 }
 
-const too_far = "3A1 2B1 1B2 5C3 3B3 1C2 6D3 3D3 1D3 7D3"
-
 test "both of the sign's lines can be read, and it covers no tile" {
   set_time_limit(120s)
-  tab = open_game(diary: played(too_far), screen: :phone(360, 640))
+  tab = open_game(diary: after_rains(too_far), screen: :phone(360, 640))
   look_at(tab, Spot { row: 3, column: 3 }, 360, 640)
   expect_in_view(tab, ".sign .line:first-of-type, .sign .line:last-of-type", 360, 640)
   board = tab.bounding_box(css(".sign rect"))
@@ -140,7 +139,7 @@ test "both of the sign's lines can be read, and it covers no tile" {
 
 test "no wave crosses the words on the sea" {
   set_time_limit(120s)
-  tab = open_game(diary: played(too_far), screen: :phone(360, 640))
+  tab = open_game(diary: after_rains(too_far), screen: :phone(360, 640))
   tab.tap(css(tile("D4")))
   hint = tab.bounding_box(css(".touch-hint"))
   waves = tab.bounding_boxes(css(".sea path")).filter(wave => wave.height > 0.0)
@@ -155,7 +154,7 @@ test "an upright phone's first screen has the winds, and says that a gale is blo
   (width, height) = each((360, 640), (390, 750), (412, 800))
   tab = open_game(screen: :phone(width, height))
   expect_in_view(tab, ".continent, .lens, .hand, #wind-fog", width, height)
-  switch_game(tab, played("7B1 6B2"))
+  switch_game(tab, after_rains("7B1 6B2"))
   expect_in_view(tab, ".continent, .lens, .hand, #wind-fog, #wind-gale", width, height)
   expect text(tab, ".wind-notes p").contains("Gale Your next rain can leap over one tile.")
   tab.tap(css("#wind-gale"))
@@ -167,7 +166,7 @@ test "an upright phone's first screen has the winds, and says that a gale is blo
 test "six cards and every wind are in view with the map, its sign and the lens" {
   set_time_limit(120s)
   (width, height) = each((360, 640), (640, 360))
-  tab = open_game(diary: played("7B1 5B2 6B3", from: year_2()), screen: :phone(width, height))
+  tab = open_game(diary: after_rains(every_wind, from: year_2()), screen: :phone(width, height))
   expect hand(tab) == "2 4 2 3 3 4" and text(tab, ".wind strong") == "Fog ×2 | Gale | Sea breeze"
   cards = List.filled_by(6, at => ".rain-card:nth-child({at + 1})").join(", ")
   winds = "#wind-fog, #wind-gale, #wind-breeze"
@@ -185,7 +184,7 @@ test "on a phone on its side, a first tap leaves the map, lens, days, hand and f
   tab.tap(css(tile("E1")))
   expect hand(tab) == "2 5 6 7 8"
 
-  switch_game(tab, played(way_north))
+  switch_game(tab, after_rains(way_north))
   look_at(tab, Spot { row: 8, column: 3 }, width, height)
   expect_in_view(tab, parts, width, height)
   expect text(tab, ".forecast")
@@ -196,13 +195,13 @@ test "on a phone on its side, a first tap leaves the map, lens, days, hand and f
 fn windy_games() -> List<Diary> {
   var windy = Diary(485)
   while windy.replay().season.winds.size < 4 {
-    windy.moves.push(choose_move(windy.replay().season))
+    windy = windy.with_move(choose_move(windy.replay().season))
   }
 
-  blown = Diary { ..windy, moves: windy.moves + [:blow(:gale)] }
+  blown = windy.with_move(:blow(:gale))
   expect Wind.all.all(wind => blown.replay().season.winds.has(wind))
-  calm = Diary { ..Diary(1), moves: played("8D1").moves + [:blow(:fog)] }
-  [Diary(1), calm, played("7B1 5B2 6B3", from: year_2()), windy, blown]
+  calm = after_rains("8D1").with_move(:blow(:fog))
+  [Diary(1), calm, after_rains(every_wind, from: year_2()), windy, blown]
 }
 
 // All that a move is chosen by must be on the first screen, whole, and clear of the rest.

@@ -1,12 +1,12 @@
 // The game in progress, and what the player is doing with it.
 import storage
 
+import ./rules/cards { Card, risen }
 import ./rules/diary { Diary }
 import ./rules/game { Move }
 import ./rules/grid { Spot }
 import ./rules/ink { Kind }
 import ./rules/tile { Sight }
-import ./rules/cards { Card, risen }
 import ./rules/wells { well_gift }
 import ./rules/winds { Wind }
 import ./sound
@@ -90,7 +90,7 @@ fn make(move: Move) -> Bool {
     return false
   }
 
-  save(Diary { ..@diary.value, moves: @diary.value.moves + [move] })
+  save(@diary.value.with_move(move))
 }
 
 pub fn rain_on(spot: Spot) {

@@ -2,9 +2,8 @@ import math { tau }
 import test_tabs { BrowserTab, css, wait }
 
 import ./art/shapes { Point }
-import ./helpers {
-  hand, open_game, pick, played, saved_game, switch_game, text, tile, tile_at, year_2,
-}
+import ./games { after_rains, down_to_a_1, straight_north, year_2 }
+import ./helpers { hand, open_game, pick, saved_game, switch_game, text, tile, tile_at }
 import ./rules/diary { Diary }
 import ./rules/grid { Spot, all_spots }
 
@@ -33,9 +32,9 @@ fn make(tab: BrowserTab, gesture: Gesture, point: Point) {
 // too.
 fn scenes() -> List<(Diary, Text)> {
   [
-    (played("8B1 7D1 6D2"), "C1"),
-    (played("8E1"), "G1"),
-    (played("8D1 7D2 7E3 6D4 6D5 5C6 3D7 3D8 3D9"), "C9"),
+    (after_rains("8B1 7D1 6D2"), "C1"),
+    (after_rains("8E1"), "G1"),
+    (after_rains(straight_north), "C9"),
   ]
 }
 
@@ -82,12 +81,12 @@ test "a tile that a looming mirage doesn't cover takes rain as usual" {
 
   // This is the far side of D1, whose middle is hidden.
   for gesture in gestures { make(tab, gesture, Point { x: middle.x + 118.0, y: 775.0 }) }
-  expect saved_game(tab).moves == before.moves + [:rain(1, Spot { row: 0, column: 3 })]
+  expect saved_game(tab) == before.with_move(:rain(1, Spot { row: 0, column: 3 }))
 }
 
 test "a double click that ends the year doesn't press the button that scrolls under it" {
   set_time_limit(120s)
-  tab = open_game(diary: played("3C1 5F1 6G1 8D1 7D2 7E2 3D2"))
+  tab = open_game(diary: after_rains(down_to_a_1))
   tab.resize(500, 340)
   clicked = tab.bounding_box(css(tile("D3")))
   tab.double_click(css(tile("D3")))
@@ -97,7 +96,7 @@ test "a double click that ends the year doesn't press the button that scrolls un
 
 test "a click or two taps low on a town with a well rain on that town" {
   set_time_limit(120s)
-  tab = open_game(diary: played("5D1 7C2", from: year_2()))
+  tab = open_game(diary: after_rains("5D1 7C2", from: year_2()))
   tab.resize(1024, 700)
   pick(tab, "6")
   (paper, town) = (tab.bounding_box(map), tab.bounding_box(css("{tile("D3")} .ground")))
@@ -119,7 +118,7 @@ test "a click or two taps low on a town with a well rain on that town" {
 
 test "the map stays where it is as each tile is pointed at, and each card picked" {
   set_time_limit(120s)
-  diary = played("7B1", from: year_2())
+  diary = after_rains("7B1", from: year_2())
   (tab, season) = (open_game(diary: diary), diary.replay().season)
   (width, height) = each((1024, 700), (1100, 650), (1120, 760), (1280, 720))
   tab.resize(width, height)

@@ -1,6 +1,7 @@
 import random
 
-import ./helpers { played, played_to, year_2 }
+import ./games { after_rains, autoplayed_to, last_1_by_a_well, year_2 }
+import ./rules/diary { Diary }
 import ./rules/game { Game, Move }
 import ./rules/grid { all_spots }
 import ./rules/peek
@@ -31,7 +32,7 @@ test "what the lens forecasts for real land is what playing the card there does"
   set_time_limit(120s)
   var gifts = Set<Wind>()
   for seed in 0..10 {
-    season = played_to(u32(seed), 1, 4).replay().season
+    season = autoplayed_to(1, 4, from: Diary(u32(seed))).replay().season
     for spot, tile in peek.tiles(season) {
       if not tile.sketch.kind.is_real or season.refusal_at(spot) is not none { continue }
       for place, card in season.hand {
@@ -91,8 +92,8 @@ test "a forecast warns just when a lone 1 can be played with no well to use, and
 
 test "a forecast promises what a well gives, and only where rain would use one" {
   var endings = Set<Text>()
-  for moves in ["7B1", "7B1 2B2", "7B1 2B2 5B3", "4F1 5E1 6D2 7G1 6F2 3B1 1B1 2A1"] {
-    season = played(moves, from: year_2()).replay().season
+  for moves in ["7B1", "7B1 2B2", "7B1 2B2 5B3", last_1_by_a_well] {
+    season = after_rains(moves, from: year_2()).replay().season
     for spot in all_spots {
       for place, card in season.hand {
         said = forecast(season, spot, season.sight_at(spot) else continue, card)

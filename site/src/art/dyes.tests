@@ -2,7 +2,8 @@ import colors
 import math { tau }
 import test_tabs { css }
 
-import ../helpers { open_game, played_to, tile_at }
+import ../games { autoplayed_to }
+import ../helpers { open_game, tile_at }
 import ../rules/grid { Side }
 import ../rules/peek
 
@@ -69,7 +70,7 @@ table degrees(side: Side) -> Int {
 test "each wet edge has its true dye's stain, line and mark, on the map and in the lens"
     with test_tabs {
   set_time_limit(120s)
-  diary = played_to(1, each(1, 5), 6)
+  diary = autoplayed_to(each(1, 5), 6)
   tab = open_game(diary: diary)
   var seen = Set<Dye>()
   for spot, tile in peek.tiles(diary.replay().season) {

@@ -1,6 +1,7 @@
 import test_tabs { css }
 
-import ../helpers { open_game, played, tile, way_north }
+import ../games { after_rains, way_north }
+import ../helpers { open_game, tile }
 import ../rules/grid { all_spots }
 import ../rules/river as rivers { Filling }
 
@@ -38,7 +39,7 @@ test "the river passes its towns in turn, crosses no tile, and reaches the sea i
 test "a win rings the towns that the river filled, and shows their pots over the route"
     with test_tabs {
   set_time_limit(120s)
-  tab = open_game(diary: played(way_north))
+  tab = open_game(diary: after_rains(way_north))
   expect tab.count(css(".river")) == 0
   tab.click("The mountains")
   expect tab.count(css(".river ~ .route ~ .river-pots .pot.full")) == 9

@@ -10,6 +10,13 @@ pub data Diary is Json { seed: u32, moves: List<Move> = [], edition: Edition = :
 
 pub fn Diary.new(seed: u32) -> Diary { Diary { seed, edition: :drought } }
 
+pub fn Diary.with_move(take self, move: Move) -> Diary {
+  claim result == Diary { ..old self, moves: old @moves + [move] }
+
+  @moves.push(move)
+  self
+}
+
 // A move that the rules refuse changes nothing, and the rest are still played.
 pub fn Diary.replay(self) -> Game {
   var game = Game(@edition, @seed)

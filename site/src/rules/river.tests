@@ -1,14 +1,14 @@
+import ../games { after_rains, out_of_days, thirsty_way_north, way_north }
+import ../words
 import ./diary { Diary }
 import ./game { Game }
 import ./grid { all_spots }
 import ./land { Proposal }
 import ./season { Season }
 import ./tile { Sketch }
-import ../helpers { played, way_north }
-import ../words
 
-fn won(moves: Str) -> Game {
-  var game = played(moves).replay()
+fn won(rains: Str) -> Game {
+  var game = after_rains(rains).replay()
   game.play(:mountains)
   game
 }
@@ -20,28 +20,28 @@ fn course(season: Season) -> Text {
 }
 
 test "the river fills the northmost towns first, and its pots score" {
-  expect played(way_north).replay().pots_filled() == 8
+  expect after_rains(way_north).replay().pots_filled() == 8
   game = won(way_north)
   expect course(game.season) == "1 to D4, 1 to B3, 2 to B2, 0 to the sea"
   expect game.pots_filled() == 12 and game.season.hand.is_empty()
 }
 
 test "the river goes from west to east within a row, and stops when it runs dry" {
-  game = won("7B1 3B2 4B3 2C3 1D3 1D4 6D5 5C6 3D7 5C8 8C9 3D9")
+  game = won(thirsty_way_north)
   expect course(game.season) == "2 to D4, 1 to B3, 1 to D3, 0 to the sea"
   expect game.pots_filled() == 10
 }
 
 test "the river sends no wind, and saves no skipped town" {
-  before = played(way_north).replay().season
+  before = after_rains(way_north).replay().season
   after = won(way_north).season
   expect after.winds == before.winds and after.land.next_year() == before.land.next_year()
 }
 
 test "a lost year has no river, and nor has an old game" {
-  lost = played(way_north.replace("7D9", "7D5 6D5")).replay()
+  lost = after_rains(out_of_days).replay()
   expect lost.season.ending() == :out_of_days and lost.season.hand == [5]
-  old_game = Diary { seed: 1, moves: played(way_north).moves + [:mountains] }.replay()
+  old_game = Diary { ..after_rains(way_north).with_move(:mountains), edition: :original }.replay()
   expect old_game.season.ending() == :arrived
   for game in [lost, old_game] {
     expect course(game.season) == "no river" and game.pots_filled() == 8

@@ -1,39 +1,38 @@
 import random { Rng }
 
-import ../helpers { played, way_north, year_2 }
+import ../games { after_rains, one_row_short, out_of_days, too_far, way_north, year_2 }
 import ./diary { Diary }
 import ./drought { Edition }
 import ./game { Game, Move }
 import ./players { choose_move }
 
 fn figure(diary: Diary) -> Int? { rains_away(diary.replay().season) }
-fn in_year_1(moves: Str) -> Int? { figure(played(moves)) }
-fn with_move(diary: Diary, move: Move) -> Diary { Diary { ..diary, moves: diary.moves + [move] } }
+fn in_year_1(moves: Str) -> Int? { figure(after_rains(moves)) }
 
 expect figure(Diary(1)) == 10
 
 test in_year_1 {
-  "3A1"                                     => 10
-  "3A1 5A2"                                 => 10
-  "3A1 2B1 1B2 5C3"                         => 8
-  "3A1 2B1 1B2 5C3 3B3 1C2 6D3"             => 7
-  "3A1 2B1 1B2 5C3 3B3 1C2 6D3 3D4"         => 6
-  "3A1 2B1 1B2 5C3 3B3 1C2 6D3 3D3 1D3 7D3" => 7
-  way_north.replace(" 7D9", "")             => 2
-  way_north                                 => none
-  way_north.replace("7D9", "7D5 6D5")       => none
+  "3A1"                             => 10
+  "3A1 5A2"                         => 10
+  "3A1 2B1 1B2 5C3"                 => 8
+  "3A1 2B1 1B2 5C3 3B3 1C2 6D3"     => 7
+  "3A1 2B1 1B2 5C3 3B3 1C2 6D3 3D4" => 6
+  too_far                           => 7
+  one_row_short                     => 2
+  way_north                         => none
+  out_of_days                       => none
 }
 
 test "a gale counts only while it blows" {
-  holding = played("7B1 5B2", from: year_2())
-  blowing = with_move(holding, :blow(:gale))
+  holding = after_rains("7B1 5B2", from: year_2())
+  blowing = holding.with_move(:blow(:gale))
   expect holding.replay().season.winds.has(:gale)
-  expect [year_2(), played("7B1", from: year_2()), holding].map(figure) == [10, 9, 8]
-  expect [blowing, played("4C4", from: blowing)].map(figure) == [7, 8]
+  expect [year_2(), after_rains("7B1", from: year_2()), holding].map(figure) == [10, 9, 8]
+  expect [blowing, after_rains("4C4", from: blowing)].map(figure) == [7, 8]
 }
 
 test "a win's rains are counted with the one on the mountains, unless a gale was played" {
-  (start, moves) = (Diary(1).replay().season, played(way_north).moves)
+  (start, moves) = (Diary(1).replay().season, after_rains(way_north).moves)
   expect rains_to_win(start, [Move.mountains] + moves + [:mountains]) == 16
   expect rains_to_win(start, moves) is none
   expect rains_to_win(start, [Move.blow(:gale)] + moves + [:mountains]) is none

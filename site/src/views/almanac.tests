@@ -1,5 +1,6 @@
 import test_tabs { css }
 
+import ../games { out_of_rain }
 import ../helpers { open_game, rain, text, tile }
 
 with test_tabs
@@ -14,7 +15,7 @@ test "a town fills at most three pots, and the drawing agrees with the score" {
 
 test "a year lost for lack of rain keeps its pots, and its skipped towns are listed" {
   tab = open_game()
-  rain(tab, "3C1 5F1 6G1 8D1 7D2 7E2 3D2 1D2")
+  rain(tab, out_of_rain)
   expect text(tab, ".report h2") == "The sky is empty"
   skipped = text(tab, "#skipped")
   tab.click("Begin year 2")

@@ -1,9 +1,10 @@
 import test_tabs { BrowserTab, css }
 
-import ../helpers {
-  hand, label, open_game, open_year_2, played, played_to, rain, text, tile, tile_at, way_north,
-  year_2,
+import ../games {
+  after_rains, autoplayed_to, down_to_a_1, down_to_a_3, down_to_an_8, last_1_by_a_well,
+  one_row_short, out_of_rain, year_2,
 }
+import ../helpers { hand, label, open_game, rain, text, tile, tile_at }
 import ../rules/ink { Kind, real_kind }
 import ../rules/peek
 import ../rules/tile as tiles { Fate }
@@ -45,7 +46,7 @@ fn headings(tab: BrowserTab, references: [Str]) -> List<Text> {
 test "a false lake or forest is headed by what it is, once rain or the year's end reveals it" {
   tab = open_game()
   expect headings(tab, ["C1", "G1"]) == ["Forest", "Lake"]
-  rain(tab, "3C1 5F1 6G1 8D1 7D2 7E2 3D2")
+  rain(tab, down_to_a_1)
   expect headings(tab, ["C1", "G1", "A2", "D1"]) == ["Dunes", "Stones", "Lake", "Lake"]
   rain(tab, "1D2")
   expect headings(tab, ["A2", "A1", "D2"]) == ["Stones", "Forest", "Maranad"]
@@ -54,7 +55,7 @@ test "a false lake or forest is headed by what it is, once rain or the year's en
 
 test "the forecast warns that a last 1 would lose the year, and it does" {
   tab = open_game()
-  rain(tab, "3C1 5F1 6G1 8D1 7D2 7E2")
+  rain(tab, down_to_a_3)
   tab.hover(css(tile("D2")))
   expect hand(tab) == "3" and text(tab, ".forecast") == "Your 3 would rise as a 1."
   rain(tab, "3D2")
@@ -89,8 +90,7 @@ test "the lens vouches for a town that was watered last year, and not for one th
   set_time_limit(120s)
   tab = open_game()
 
-  // This waters D2, skips B2, and uses up the hand.
-  rain(tab, "3C1 5F1 6G1 8D1 7D2 7E2 3D2 1D2")
+  rain(tab, out_of_rain)
   tab.click("Begin year 2")
   tab.hover(css(tile("D2")))
   expect text(tab, ".verdict") == "You watered this town last year, so it's real."
@@ -101,7 +101,7 @@ test "the lens vouches for a town that was watered last year, and not for one th
 }
 
 test "the lens calls a skipped town a mirage, though its one wet edge is innocent" {
-  tab = open_year_2()
+  tab = open_game(diary: year_2())
   rain(tab, "2G1")
   tab.hover(css(tile("F2")))
   expect tab.count(css(".close-up .stain.dye-yellow")) == 1
@@ -115,7 +115,7 @@ test "the lens calls a skipped town a mirage, though its one wet edge is innocen
 }
 
 test "the chart agrees with the verdict on last year's towns, while their ink is dry" {
-  tab = open_year_2()
+  tab = open_game(diary: year_2())
   tab.hover(css(tile("B2")))
   expect text(tab, ".possible .kind") == "Town"
   tab.hover(css(tile("D2")))
@@ -129,7 +129,7 @@ test "in later years, the lens is sure of a tile just when the player could be, 
   set_time_limit(120s)
   var fates_in_doubt = Set<Fate>()
   for year in 2..=5 {
-    diary = played_to(1, year, year)
+    diary = autoplayed_to(year, year)
     (tab, season) = (open_game(diary: diary), diary.replay().season)
     for spot, truth in peek.tiles(season) {
       (kind, fate) = (truth.sketch.kind, season.land.last_year.get(spot))
@@ -171,7 +171,7 @@ fn forecast_on(tab: BrowserTab, reference: Str) -> Text {
 }
 
 test "the forecast says what a well would give, and the news what it gave" {
-  tab = open_year_2()
+  tab = open_game(diary: year_2())
   expect hand(tab) == "2 4 5 6 7" and text(tab, "#days") == "14 days left"
   rain(tab, "7B1")
   expect text(tab, "#days") == "13 days left" and not text(tab, ".news").contains("well")
@@ -194,7 +194,7 @@ test "the forecast says what a well would give, and the news what it gave" {
 }
 
 test "a last 1 gets no warning at a well, and the year goes on" {
-  tab = open_game(diary: played("4F1 5E1 6D2 7G1 6F2 3B1 1B1 2A1", from: year_2()))
+  tab = open_game(diary: after_rains(last_1_by_a_well, from: year_2()))
   expect hand(tab) == "1" and text(tab, "#days") == "6 days left"
   expect forecast_on(tab, "A1").ends_with("That's your last rain, so the year would go to the Dry.")
   expect forecast_on(tab, "B2")
@@ -207,7 +207,7 @@ test "a last 1 gets no warning at a well, and the year goes on" {
 const last_day_warning = " That's your last day, so the year would go to the Dry."
 
 test "the forecast warns of the last day, and not of the day before" {
-  tab = open_game(diary: played(way_north.replace(" 7D9", "")))
+  tab = open_game(diary: after_rains(one_row_short))
   expect text(tab, "#days") == "2 days left"
   for reference in ["D9", "C8", "A1"] { expect not forecast_on(tab, reference).contains("last") }
   rain(tab, "7D9")
@@ -216,7 +216,7 @@ test "the forecast warns of the last day, and not of the day before" {
 
 test "the last day gets no warning at a well, and the year goes on" {
   moves = "7D1 6D1 5D1 4D1 6C2 5C2 4C2 3C2 5C2 4C2 3C2 4C2 3C2"
-  tab = open_game(diary: played(moves, from: year_2()))
+  tab = open_game(diary: after_rains(moves, from: year_2()))
   expect hand(tab) == "2 2 2 2 3" and text(tab, "#days") == "1 day left"
   expect forecast_on(tab, "C2") == "Your 2 would rise as a 1.{last_day_warning}"
   expect forecast_on(tab, "B2")
@@ -226,7 +226,7 @@ test "the last day gets no warning at a well, and the year goes on" {
 }
 
 test "before the last day, a last card above 1 gets no warning over a known mirage" {
-  tab = open_game(diary: played("3C1 5F1 6A1 4A2 7E1 6E2"))
+  tab = open_game(diary: after_rains(down_to_an_8))
   expect hand(tab) == "8" and text(tab, "#days") == "10 days left"
   expect forecast_on(tab, "G1") == "Your 8 would be gone for good."
   rain(tab, "8G1")

@@ -1,9 +1,7 @@
 import test_tabs { BrowserTab, css }
 
-import ../helpers {
-  hand, label, open_game, open_year_2, played, played_to, rain, switch_game, text, tile, tile_at,
-  way_north, year_2,
-}
+import ../games { after_rains, autoplayed_to, last_1_by_a_well, out_of_rain, way_north, year_2 }
+import ../helpers { hand, label, open_game, rain, switch_game, text, tile, tile_at }
 import ../rules/diary { Diary }
 import ../rules/grid { Spot }
 import ../rules/ink { Drawing }
@@ -17,7 +15,7 @@ const landfall = Spot { row: 0, column: 3 }
 fn twins(spot: Spot, drawing: Drawing) -> (Diary, Diary) {
   var real = Map<Text, Diary>()
   for seed in 0..5000 {
-    diary = Diary { ..Diary(u32(seed)), moves: [:rain(0, landfall)] }
+    diary = Diary(u32(seed)).with_move(:rain(0, landfall))
     season = diary.replay().season
     sight = season.sight_at(spot) else continue
     if sight.drawing != drawing or not season.land.is_watered(landfall) { continue }
@@ -75,8 +73,8 @@ table landmark(drawing: Drawing) -> Str {
 
 test "each tile shows its drawing, what rain has made of it, and whether it's in reach" {
   set_time_limit(120s)
-  diary = played_to(1, 1, 4)
-  dissolved = Diary { ..diary, moves: diary.moves + [:rain(0, Spot { row: 0, column: 2 })] }
+  diary = autoplayed_to(1, 4)
+  dissolved = diary.with_move(:rain(0, Spot { row: 0, column: 2 }))
   (tab, season) = (open_game(diary: dissolved), dissolved.replay().season)
   for spot, truth in peek.tiles(season) {
     (tile, is_real) = (tile_at(spot), truth.sketch.kind.is_real)
@@ -95,7 +93,7 @@ test "each tile shows its drawing, what rain has made of it, and whether it's in
 }
 
 test "last year's towns fly a green flag or a torn one, and a screen reader is told which" {
-  tab = open_year_2()
+  tab = open_game(diary: year_2())
   expect ["B2", "D2", "F2", "B1"].map(reference => label(tab, reference)) == [
     "B2 town, dry ink, under a green flag, with a full well, out of reach",
     "D2 town, dry ink, under a torn flag, out of reach",
@@ -110,7 +108,7 @@ test "last year's towns fly a green flag or a torn one, and a screen reader is t
 
 test "a flag is over half as wide as its tile, and clear of every dye's mark" {
   set_time_limit(120s)
-  tab = open_year_2()
+  tab = open_game(diary: year_2())
 
   // This wets towns of both fates from the north, where their flags are.
   rain(tab, "7A1 6A2 5B3 4C3 4D3 3E3")
@@ -122,7 +120,7 @@ test "a flag is over half as wide as its tile, and clear of every dye's mark" {
 }
 
 test "a well is full until it's used, on the map, in the lens and to a screen reader" {
-  tab = open_year_2()
+  tab = open_game(diary: year_2())
   expect tab.count(css(".tile .well")) == 3 and tab.count(css(".tile .well.full")) == 3
   rain(tab, "7B1 2B2")
   expect label(tab, "B2")
@@ -138,7 +136,7 @@ test "a well is full until it's used, on the map, in the lens and to a screen re
 }
 
 test "a town that wasn't filled again keeps its green flag, and loses its well" {
-  tab = open_game(diary: played("4F1 5E1 6D2 7G1 6F2 3B1 1B1 2A1 1B2 4A1 2A1 1A1", from: year_2()))
+  tab = open_game(diary: after_rains(last_1_by_a_well + " 1B2 4A1 2A1 1A1", from: year_2()))
   expect text(tab, ".report h2, #wells") == "The sky is empty | Beludal"
   tab.click("Begin year 3")
   expect hand(tab) == "2 3 3 4 7" and text(tab, "#days") == "13 days left"
@@ -154,7 +152,7 @@ test "a well is nearly a third as wide as its tile, and clear of every flag, pot
   set_time_limit(120s)
 
   // This wets B3 from the east and south-east, and D3 from the west and south-west.
-  tab = open_game(diary: played("7B1 2B2 5C3 4C2", from: year_2()))
+  tab = open_game(diary: after_rains("7B1 2B2 5C3 4C2", from: year_2()))
   width = tab.bounding_box(css("{tile("D3")} .ground")).width
   others = tab.bounding_boxes(css(".tile :is(.flag, .pot, .mark)"))
   wells = tab.bounding_boxes(css(".tile .well"))
@@ -178,7 +176,7 @@ test "a screen reader is told which tiles are in reach" {
 }
 
 test "a screen reader is told a town's full pots, with those that the river filled" {
-  tab = open_game(diary: played(way_north))
+  tab = open_game(diary: after_rains(way_north))
   expect label(tab, "B2") == "B2 town, watered, 1 of 3 pots full, in reach"
   expect label(tab, "D3") == "D3 town, watered, 3 of 3 pots full, in reach"
   tab.click("The mountains")
@@ -206,15 +204,15 @@ fn heard(said: Str) -> List<Int> {
 test "each tile's label says what its drawing shows, and whether rain can fall there" {
   set_time_limit(120s)
   tab = open_game()
-  gale = played("7B1 5B2 6B3 2D1 4D2", from: year_2())
+  gale = after_rains("7B1 5B2 6B3 2D1 4D2", from: year_2())
   var met = Set<Int>()
   for diary in [
-    Diary { ..gale, moves: gale.moves + [:blow(:gale)] },
-    played("3C1 5F1 6G1 8D1 7D2 7E2 3D2 1D2"),
-    Diary { ..Diary(1), moves: played(way_north).moves + [:mountains] },
-    played("5B1 3B2"),
-    played_to(2, 1, 6),
-    played_to(3, 4, 5),
+    gale.with_move(:blow(:gale)),
+    after_rains(out_of_rain),
+    after_rains(way_north).with_move(:mountains),
+    after_rains("5B1 3B2"),
+    autoplayed_to(1, 6, from: Diary(2)),
+    autoplayed_to(4, 5, from: Diary(3)),
   ] {
     switch_game(tab, diary)
     season = diary.replay().season

@@ -1,8 +1,10 @@
 import test_tabs { css }
 
-import ../helpers {
-  finished_game, hand, label, open_game, played, played_to, rain, text, tile, way_north,
+import ../games {
+  after_rains, autoplayed_to, finished_game, out_of_days, out_of_rain, straight_north,
+  thirsty_way_north, way_north,
 }
+import ../helpers { hand, label, open_game, rain, text, tile }
 import ../rules/diary { Diary }
 
 with test_tabs
@@ -37,7 +39,7 @@ test "a won year lists its towns, and they come back as the list says" {
 test "a town that was watered last year takes rain like any real one" {
   set_time_limit(120s)
   tab = open_game()
-  rain(tab, "3C1 5F1 6G1 8D1 7D2 7E2 3D2 1D2")
+  rain(tab, out_of_rain)
   tab.click("Begin year 2")
   rain(tab, "5D1 7D2")
   expect text(tab, ".news").starts_with("The town is real. It keeps 4")
@@ -71,7 +73,7 @@ test "three years of the five win the game" {
 }
 
 test "a won year says what the river filled, and gives next year's wells and days" {
-  tab = open_game(diary: played(way_north))
+  tab = open_game(diary: after_rains(way_north))
   expect hand(tab) == "4" and text(tab, "#pots") == "8 pots filled"
   tab.click("The mountains")
   if each(false, true) { tab.reload() }
@@ -84,7 +86,7 @@ test "a won year says what the river filled, and gives next year's wells and day
 }
 
 test "a town that the river leaves short gets no well" {
-  tab = open_game(diary: played("7B1 3B2 4B3 2C3 1D3 1D4 6D5 5C6 3D7 5C8 8C9 3D9"))
+  tab = open_game(diary: after_rains(thirsty_way_north))
   expect hand(tab) == "2 2"
   tab.click("The mountains")
   expect text(tab, "#river") == "2 pots in Chandivari, 1 in Orupur and 1 in Tavadal"
@@ -92,7 +94,7 @@ test "a town that the river leaves short gets no well" {
 }
 
 test "a lost year has no river, but has wells" {
-  tab = open_game(diary: played(way_north.replace("7D9", "7D5 6D5")))
+  tab = open_game(diary: after_rains(out_of_days))
   expect text(tab, ".report h2") == "The season turns" and not tab.has_text(css(".report"), "river")
   expect text(tab, "#pots") == "8 pots filled" and text(tab, "#wells") == "Tavadal"
   expect tab.count(css(".river")) == 0 and tab.count(css(".route")) == 1
@@ -100,14 +102,14 @@ test "a lost year has no river, but has wells" {
 }
 
 test "a river that finds no empty pot says so" {
-  tab = open_game(diary: played("8D1 7D2 7E3 6D4 6D5 5C6 3D7 3D8 3D9"))
+  tab = open_game(diary: after_rains(straight_north))
   tab.click("The mountains")
   expect text(tab, "#river") == "no pots" and text(tab, "#pots") == "6 pots filled"
 }
 
 test "each year but the last gives the next one's days" {
   (year, days) = each((2, 13), (3, 12), (4, 12))
-  diary = played_to(1, year + 1, 0)
+  diary = autoplayed_to(year + 1, 0)
   tab = open_game(diary: Diary { ..diary, moves: diary.moves[..diary.moves.size - 1] })
   expect text(tab, "#next-days") == "Next year has {days} days."
 }

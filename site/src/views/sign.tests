@@ -1,7 +1,8 @@
 import test_tabs { BrowserTab, css }
 
 import ../art/lettering { read_letters }
-import ../helpers { open_game, open_year_2, played, rain, text, way_north, year_2 }
+import ../games { after_rains, one_row_short, year_2 }
+import ../helpers { open_game, rain, text }
 
 with test_tabs
 
@@ -39,7 +40,7 @@ test "the sign counts a step aside, and is the same after a reload" {
 }
 
 test "the sign gives way to the banner, and neither shows once the year is won" {
-  tab = open_game(diary: played(way_north.replace(" 7D9", "")))
+  tab = open_game(diary: after_rains(one_row_short))
   expect text(tab, "#days") == "2 days left" and tab.count(css(".banner")) == 0
   expect_sign(tab, ["At least 2 rains away"])
   rain(tab, "7D9")
@@ -51,14 +52,14 @@ test "the sign gives way to the banner, and neither shows once the year is won" 
 }
 
 test "neither shows once the year is lost" {
-  tab = open_game(diary: played(way_north.replace(" 7D9", "")))
+  tab = open_game(diary: after_rains(one_row_short))
   rain(tab, "7D5 6D5")
   expect tab.count(css(".report")) == 1 and tab.count(css(".banner")) == 0
   expect_sign(tab, [])
 }
 
 test "the sign warns when it's more than the days, and the year goes on" {
-  tab = open_game(diary: played("3A1 2B1 1B2 5C3 3B3 1C2 6D3 3D3 1D3"))
+  tab = open_game(diary: after_rains("3A1 2B1 1B2 5C3 3B3 1C2 6D3 3D3 1D3"))
   expect text(tab, "#days") == "7 days left"
   expect_sign(tab, ["At least 7 rains away"])
   for (move, days, rains) in [("7D3", 6, 7), ("3D4", 5, 6)] {
@@ -69,7 +70,7 @@ test "the sign warns when it's more than the days, and the year goes on" {
 }
 
 test "the sign falls as a gale is played, and rises when a mirage spends it" {
-  tab = open_year_2()
+  tab = open_game(diary: year_2())
   expect_sign(tab, ["At least 10 rains away"])
   for (move, rains) in [("7B1", 9), ("5B2", 8), ("gale", 7), ("4C4", 8)] {
     if move == "gale" { tab.click(css("#wind-gale")) } else { rain(tab, move) }
@@ -88,7 +89,7 @@ test "a click on the sign is a click on the mountains" {
 }
 
 test "the sign turns red on the day that it's first more than the days, in a shorter year" {
-  tab = open_game(diary: played("7D1 6D1 5D1 4D1 6C2 5C2", from: year_2()))
+  tab = open_game(diary: after_rains("7D1 6D1 5D1 4D1 6C2 5C2", from: year_2()))
   expect text(tab, "#days") == "8 days left"
   expect_sign(tab, ["At least 8 rains away"])
   rain(tab, "4C2")

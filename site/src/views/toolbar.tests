@@ -1,6 +1,7 @@
 import test_tabs { css }
 
-import ../helpers { open_game, rain, text, year_2 }
+import ../games { year_2 }
+import ../helpers { open_game, rain, text }
 import ../rules/diary { Diary }
 import ../rules/ink { Dye }
 
