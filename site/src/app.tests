@@ -59,12 +59,6 @@ test "reaching too far costs nothing" {
   expect hand(tab) == "3 5 6 7 8" and text(tab, "#days") == "16 days left"
 }
 
-test "a double click rains once" {
-  tab = open_game()
-  tab.double_click(css(tile("D1")))
-  expect text(tab, "#days") == "15 days left"
-}
-
 test "the game outlasts a reload, and a second tab follows it" {
   tab = open_game()
   other = open_tab("/")

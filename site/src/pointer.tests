@@ -11,6 +11,75 @@ with test_tabs
 
 const map = css(".continent")
 
+test "a double click rains once" {
+  tab = open_game()
+  tab.double_click(css(tile("D1")))
+  expect text(tab, "#days") == "15 days left"
+}
+
+test "a click on the sign is a click on the mountains" {
+  set_time_limit(120s)
+  tab = open_game()
+  tab.point_at(css(".sign"), 20.0, 20.0)
+  tab.pointer_down()
+  tab.pointer_up()
+  expect text(tab, ".news").starts_with("That's too far.") and text(tab, "#days") == "16 days left"
+  expect tab.is_focused(css("#mountains"))
+}
+
+test "a finger's first tap looks, and its second rains" {
+  tab = open_game(screen: :touch, has_sound: true)
+
+  // The lens starts on D1, but that isn't a tap.
+  tab.tap(css(tile("D1")))
+  tab.tap(css(tile("C1")))
+  tab.tap(css(tile("E1")))
+  expect text(tab, ".possible .kind") == "Lake" and hand(tab) == "3 5 6 7 8"
+  tab.tap(css(tile("E1")))
+  expect hand(tab) == "2 5 6 7 8"
+}
+
+test "once a tap has taken the ring to the mountains, a tap on the last tile only looks again" {
+  set_time_limit(120s)
+  tab = open_game()
+  for target in [tile("E1"), "#mountains", tile("E1")] { tab.tap(css(target)) }
+  expect text(tab, ".forecast") == "Your 3 would rise as a 2." and hand(tab) == "3 5 6 7 8"
+  tab.tap(css(tile("E1")))
+  expect hand(tab) == "2 5 6 7 8"
+}
+
+test "a click or a double click on a looming mirage only dismisses it" {
+  tab = open_game()
+  tab.click(css(tile("C1")))
+  wait(1.5s)
+
+  // This is the middle of D1.
+  tab.point_at(map, 323.3, 775.0)
+  if each(false, true) {
+    tab.double_click(map)
+  } else {
+    tab.pointer_down()
+    tab.pointer_up()
+  }
+
+  expect hand(tab) == "5 6 7 8" and text(tab, "#days") == "15 days left"
+  expect tab.count(css(".dissolving")) == 0
+  wait(1s)
+  tab.click(css(tile("D1")))
+  expect hand(tab) == "4 6 7 8" and text(tab, "#days") == "14 days left"
+}
+
+test "a double click that rains on a mirage leaves it to dissolve in full" {
+  tab = open_game()
+  tab.point_at(map, 236.7, 775.0)
+  tab.double_click(map)
+  expect hand(tab) == "5 6 7 8" and text(tab, "#days") == "15 days left"
+  wait(3.7s)
+  expect tab.count(css(".dissolving")) == 1
+  wait(0.2s)
+  expect tab.count(css(".dissolving")) == 0 and text(tab, ".reading h2") == "Dunes"
+}
+
 // A late press begins on the mirage, and ends once it has dissolved.
 type Gesture = click | double_click | late_click | tap | late_tap
 

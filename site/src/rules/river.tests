@@ -51,7 +51,8 @@ test "a lost year has no river, and nor has an old game" {
 type Rainfall = Int where 0 <= it <= 4
 type Drops = Int where 0 <= it <= 54
 
-// The ticket's words, a drop at a time.
+// A slow river. Each drop in turn goes to the northmost, and then the westmost, of the real towns
+// that have had rain and still have an empty pot.
 fn trickle(take water: Map<Spot, Int>, real_towns: [Spot], drops: Int) -> Map<Spot, Int> {
   for _ in 0..drops {
     thirsty = real_towns.filter(town => 0 < water[town] < 3)

@@ -38,7 +38,8 @@ test "a win's rains are counted with the one on the mountains, unless a gale was
   expect rains_to_win(start, [Move.blow(:gale)] + moves + [:mountains]) is none
 }
 
-// The ticket's rule, word for word: each tile's cost is lowered until none can be.
+// A slow sign. It counts the tiles still to be watered on the cheapest way to the last row drawn,
+// each row that isn't drawn, and the mountains. Each tile's cost is lowered until none can be.
 fn slow_count(season: Season, is_mirage: fn(Spot) -> Bool) -> Int {
   ground = all_spots.filter(spot => season.sight_at(spot) is not none and not is_mirage(spot))
   var costs = Map<Spot, Int>(), has_changed = true

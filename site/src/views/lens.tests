@@ -65,27 +65,6 @@ test "the forecast warns that a last 1 would lose the year, and it does" {
   expect text(tab, ".report h2") == "The sky is empty"
 }
 
-test "a finger's first tap looks, and its second rains" {
-  tab = open_game(screen: :touch, has_sound: true)
-
-  // The lens starts on D1, but that isn't a tap.
-  tab.tap(css(tile("D1")))
-  tab.tap(css(tile("C1")))
-  tab.tap(css(tile("E1")))
-  expect text(tab, ".possible .kind") == "Lake" and hand(tab) == "3 5 6 7 8"
-  tab.tap(css(tile("E1")))
-  expect hand(tab) == "2 5 6 7 8"
-}
-
-test "once a tap has taken the ring to the mountains, a tap on the last tile only looks again" {
-  set_time_limit(120s)
-  tab = open_game()
-  for target in [tile("E1"), "#mountains", tile("E1")] { tab.tap(css(target)) }
-  expect text(tab, ".forecast") == "Your 3 would rise as a 2." and hand(tab) == "3 5 6 7 8"
-  tab.tap(css(tile("E1")))
-  expect hand(tab) == "2 5 6 7 8"
-}
-
 test "the lens vouches for a town that was watered last year, and not for one that was skipped" {
   set_time_limit(120s)
   tab = open_game()

@@ -78,16 +78,6 @@ test "the sign falls as a gale is played, and rises when a mirage spends it" {
   }
 }
 
-test "a click on the sign is a click on the mountains" {
-  set_time_limit(120s)
-  tab = open_game()
-  tab.point_at(css(".sign"), 20.0, 20.0)
-  tab.pointer_down()
-  tab.pointer_up()
-  expect text(tab, ".news").starts_with("That's too far.") and text(tab, "#days") == "16 days left"
-  expect tab.is_focused(css("#mountains"))
-}
-
 test "the sign turns red on the day that it's first more than the days, in a shorter year" {
   tab = open_game(diary: after_rains("7D1 6D1 5D1 4D1 6C2 5C2", from: year_2()))
   expect text(tab, "#days") == "8 days left"
