@@ -103,10 +103,10 @@ pub fn rain_on(spot: Spot) {
   played = chosen else panic("rain was played without a card")
   kind = sight_at(spot)?.revealed else panic("rain reveals its tile")
   @news = if @season.land.last_year.get(spot) == :skipped {
-    words.lost_town(@game.seed, spot, played)
+    words.skipped_town(@game.seed, spot, played)
   } else {
     words.downpour(played, kind, before.drawing)
-      + words.gift(@season.winds.get(winds_held))
+      + words.wind_sent(@season.winds.get(winds_held))
       + (if before.well == :full { words.well_gave(well_gift(cards_held, played)) } else { "" })
   }
 

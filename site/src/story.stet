@@ -1,6 +1,6 @@
 // What the page says about whole years.
 import ./names
-import ./rules/game { Game, last_year }
+import ./rules/game { Game, year_count }
 import ./rules/grid { Spot }
 import ./rules/river { River }
 import ./rules/season { Ending }
@@ -18,12 +18,12 @@ pub table outcome(ending: Ending) -> Str {
 }
 
 pub fn winner(game: Game) -> Text {
-  if 2 * game.years_won() > last_year { "The Rain wins" } else { "The Dry wins" }
+  if 2 * game.years_won() > year_count { "The Rain wins" } else { "The Dry wins" }
 }
 
 pub fn final_score(game: Game) -> Text {
   pots = game.pots_filled().with_noun("pot", "pots")
-  "You won {game.years_won()} of the {last_year} years, and filled {pots}."
+  "You won {game.years_won()} of the {year_count} years, and filled {pots}."
 }
 
 // Names the towns as in "Amapur, Ilukot and Tavadal".

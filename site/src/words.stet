@@ -6,7 +6,7 @@ import ./rules/ink { Drawing, Kind, real_kind }
 import ./rules/season { Refusal, Season }
 import ./rules/tile { Sight }
 import ./rules/wells { WellGift, well_card, well_gift }
-import ./rules/winds { Wind, gift_at }
+import ./rules/winds { Wind, wind_sent_from }
 
 // A map reference, such as C1 for the third tile of the coast.
 pub fn reference(spot: Spot) -> Text { "{Char("ABCDEFG"[spot.column])}{spot.row + 1}" }
@@ -84,7 +84,7 @@ pub fn downpour(card: Card, kind: Kind, drawing: Drawing) -> Text {
   "The {drawing.name} is real. It keeps {drops_kept(card, kind)}, and your {card} rises again as {with_article(weaker)}."
 }
 
-pub fn gift(earned: Wind?) -> Text {
+pub fn wind_sent(earned: Wind?) -> Text {
   if earned is some(sent) { " Its people send you a {sent.label.lower_ascii()}." } else { "" }
 }
 
@@ -95,7 +95,7 @@ pub fn well_gave(given: WellGift) -> Text {
   }
 }
 
-pub fn lost_town(seed: u32, site: Spot, card: Card) -> Text {
+pub fn skipped_town(seed: u32, site: Spot, card: Card) -> Text {
   "{names.town(seed, site)} waited for you, and you never came. Your {card} is gone for good."
 }
 
@@ -106,7 +106,7 @@ fn with_article(card: Card) -> Text {
 pub table refusal(why: Refusal) -> Str {
   :season_over     => "This season is over."
   :season_not_over => "This season isn't over yet."
-  :no_such_card    => "You aren't holding that card."
+  :not_held        => "You aren't holding that card."
   :out_of_reach    => "That's too far. Rain on the coast, or next to land that you've watered."
   :dissolved       => "There's nothing there to rain on."
   :wasted_wind     => "That wind would change nothing now, so you keep it."
@@ -145,7 +145,7 @@ fn dyes(sight: Sight) -> Text { sight.bleeds.map(bleed => bleed.dye.name).join("
 // What the chosen card would do here, as far as the player can know.
 pub fn forecast(season: Season, spot: Spot, sight: Sight, chosen: Card?) -> Text {
   if season.refusal_at(spot) is some(why) { return refusal(why) }
-  card = chosen else return refusal(:no_such_card)
+  card = chosen else return refusal(:not_held)
   effect = card_effect(spot, sight, card)
   if sight.well == :full {
     return match well_gift(season.hand.size, card) {
@@ -191,7 +191,7 @@ fn card_effect(spot: Spot, sight: Sight, card: Card) -> Text {
     return "{start} would fill {filled.with_noun("pot", "pots")} and {rise}."
   }
 
-  "{start} would fill every pot, earn a {gift_at(spot).label.lower_ascii()} and {rise}."
+  "{start} would fill every pot, earn a {wind_sent_from(spot).label.lower_ascii()} and {rise}."
 }
 
 pub table wind(blown: Wind) -> Str {

@@ -30,7 +30,7 @@ test verdict_on_lake {
 
 test "what the lens forecasts for real land is what playing the card there does" {
   set_time_limit(120s)
-  var gifts = Set<Wind>()
+  var winds_earned = Set<Wind>()
   for seed in 0..10 {
     season = autoplayed_to(1, 4, from: Diary(u32(seed))).replay().season
     for spot, tile in peek.tiles(season) {
@@ -45,7 +45,7 @@ test "what the lens forecasts for real land is what playing the card there does"
         kept = peek.tiles(after)[spot].water - tile.water
         if after.winds.get(season.winds.size) is some(earned) {
           expect said.contains("fill every pot, earn a {earned.label.lower_ascii()} ")
-          gifts.add(earned)
+          winds_earned.add(earned)
         } else if tile.sketch.kind == :town and tile.water < 3 {
           expect said.contains("fill {kept} pot")
         } else {
@@ -55,7 +55,7 @@ test "what the lens forecasts for real land is what playing the card there does"
     }
   }
 
-  expect gifts.size == 3
+  expect winds_earned.size == 3
 }
 
 test "a forecast warns just when a lone 1 can be played with no well to use, and that always loses the year" {

@@ -5,7 +5,7 @@ import codec
 import random { Rng }
 import sha256 { Sha256 }
 
-import ./game { last_year }
+import ./game { year_count }
 import ./grid { Spot, all_spots }
 import ./season { Ending, Season }
 import ./winds { Wind }
@@ -47,7 +47,7 @@ fn describe_tile(season: Season, spot: Spot) -> Text {
 
 // Plays a hundred games, and returns a digest of each of their years.
 fn recording(edition: Edition) -> List<Text> {
-  var years = List.filled(last_year, Sha256()), endings = Set<(Int, Ending)>(), winds = Set<Wind>()
+  var years = List.filled(year_count, Sha256()), endings = Set<(Int, Ending)>(), winds = Set<Wind>()
   for number in 0..100 {
     var rng = random.new(number)
     var game = Game(edition, u32(rng.below(1_000_000_000)))

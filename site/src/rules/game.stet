@@ -11,9 +11,9 @@ import ./season { Refusal, Season, Terms, after_mountains, after_rain, after_win
 import ./tile { Fate }
 import ./winds { Wind }
 
-pub const last_year = 5
+pub const year_count = 5
 
-pub type Year = Int where 1 <= it <= last_year
+pub type Year = Int where 1 <= it <= year_count
 pub type Move = rain(place: Size, spot: Spot) | mountains | blow(Wind) | next_year
 pub Move is Json
 
@@ -171,7 +171,7 @@ pub fn Game.play(edit self, move: Move) {
 }
 
 fn Game.turn_year(edit self) {
-  claim succeeds == (old @season.is_over() and old @year < last_year)
+  claim succeeds == (old @season.is_over() and old @year < year_count)
   claim if succeeds {
     identical(
       @season,
@@ -218,7 +218,7 @@ pub fn Game.finished_years(self) -> List<Harvest> {
 
 pub fn Game.pots_filled(self) -> Int { @earlier.sum(year => year.pots) + @harvest().pots }
 pub fn Game.years_won(self) -> Int { @finished_years().count(year => year.has_arrived) }
-pub fn Game.is_over(self) -> Bool { @year == last_year and @season.is_over() }
+pub fn Game.is_over(self) -> Bool { @year == year_count and @season.is_over() }
 
 // This is empty until the year is over, since it tells the real towns from the false ones.
 pub fn Game.towns(self, fate: Fate) -> List<Spot> {

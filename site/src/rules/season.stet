@@ -7,20 +7,14 @@ import ./land { Land }
 import ./river { River, only_fills_pots, run_down }
 import ./tile { Sight }
 import ./wells { Well, well_card, well_gift }
-import ./winds { Wind, gift_at }
+import ./winds { Wind, wind_sent_from }
 
 pub const most_days = 16
 
 pub type Days = Int where 0 <= it <= most_days
 pub type Ending = arrived | out_of_days | out_of_rain
 
-pub type Refusal =
-  | season_over
-  | season_not_over
-  | no_such_card
-  | out_of_reach
-  | dissolved
-  | wasted_wind
+pub type Refusal = season_over | season_not_over | not_held | out_of_reach | dissolved | wasted_wind
 
 // What a year allows the monsoon. The Dry is never shown it.
 pub data Terms { days: Days = most_days, has_river: Bool = false, wells: List<Spot> = [] }
@@ -248,26 +242,29 @@ pub fn Season.rain(edit self, place: Size, spot: Spot) {
   claim if succeeds { not @is_gale_blowing }
   claim if old @land.tiles.get(spot) is some(target) and @land.tiles.get(spot) is some(now) {
     if target.sketch.kind == :town and target.water < 3 and now.water >= 3 {
-      @winds == old @winds + [gift_at(spot)]
+      @winds == old @winds + [wind_sent_from(spot)]
     } else {
       @winds == old @winds
     }
   }
 
   if @refusal_at(spot) is some(refusal) { fail refusal }
-  card = @hand.get(place) else fail Refusal.no_such_card
+  card = @hand.get(place) else fail Refusal.not_held
   tile = @land.tiles.get(spot) else fail Refusal.out_of_reach
   kind = tile.sketch.kind
-  gift = if @well_at(spot) == :full { some(well_gift(@hand.size, card)) } else { none }
+  from_well = if @well_at(spot) == :full { some(well_gift(@hand.size, card)) } else { none }
   match risen(card, kind) {
     some(weaker) => @hand[place] = weaker
     none => _ = @hand.remove(place)
   }
 
   kept = drops_kept(card, kind)
-  if kind == :town and tile.water < pots_in_town <= tile.water + kept { @winds.push(gift_at(spot)) }
-  if gift == :day_and_card { @hand.push(well_card) }
-  if gift is none { @days_left -= 1 }
+  if kind == :town and tile.water < pots_in_town <= tile.water + kept {
+    @winds.push(wind_sent_from(spot))
+  }
+
+  if from_well == :day_and_card { @hand.push(well_card) }
+  if from_well is none { @days_left -= 1 }
   @is_gale_blowing = false
   @land.pour(spot, kept)
   @dry.draw_ahead(edit @land)
@@ -364,7 +361,7 @@ pub fn Season.blow(edit self, wind: Wind) {
   }
 
   if @is_over() { fail Refusal.season_over }
-  place = @winds.find(wind) else fail Refusal.no_such_card
+  place = @winds.find(wind) else fail Refusal.not_held
   if @would_waste(wind) { fail Refusal.wasted_wind }
   _ = @winds.remove(place)
   match wind {

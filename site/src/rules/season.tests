@@ -45,7 +45,7 @@ test "rain on a mirage is gone, and opens nothing, though it still wets the neig
 
 test "the season ends with the last card" {
   var season = sample([1])
-  expect season.rain(1, lake(0)) fails Refusal.no_such_card
+  expect season.rain(1, lake(0)) fails Refusal.not_held
   season.rain(0, lake(0))
   expect season.ending() == :out_of_rain
 }
@@ -146,7 +146,7 @@ test "fog wets the tiles in reach, and isn't spent when they're all settled" {
   season.blow(:fog)
   expect season.land.tiles.get(lake(1))?.bleeds().size == 2
   expect season.land.tiles.get(lake(2))?.bleeds().size == 0
-  expect season.blow(:fog) fails Refusal.no_such_card
+  expect season.blow(:fog) fails Refusal.not_held
 }
 
 test "a gale carries one rain over a tile, and a sea breeze feeds every card" {

@@ -13,4 +13,4 @@ pub Wind is Json
 
 // The wind that a town sends up when its pots are full. It's the same every year, and depends only
 // on the site, so a mirage promises it too.
-pub fn gift_at(site: Spot) -> Wind { Wind.all[(site.row + site.column / 2) % Wind.all.size] }
+pub fn wind_sent_from(site: Spot) -> Wind { Wind.all[(site.row + site.column / 2) % Wind.all.size] }

@@ -3,23 +3,25 @@ import icons { Icon }
 
 import ../art/lettering { Lettering }
 import ../play
-import ../rules/game { Harvest, last_year }
+import ../rules/game { Harvest, year_count }
 import ../rules/grid { all_spots }
 import ../story
 
 pub view Almanac() {
   cunning = play.season.dry.cunning
-  lost = all_spots.filter(spot => play.season.land.last_year.get(spot) == :skipped)
+  skipped = all_spots.filter(spot => play.season.land.last_year.get(spot) == :skipped)
 
   <section class="almanac" aria-label="The almanac">
     <h2 class="opponent"><Lettering text={cunning.title}/></h2>
     <p>{cunning.trick}</p>
-    if not lost.is_empty() {
-      <p id="lost"><strong>"Skipped last year: "</strong> "{story.towns(play.game.seed, lost)}."</p>
+    if not skipped.is_empty() {
+      <p id="skipped-last-year">
+        <strong>"Skipped last year: "</strong> "{story.towns(play.game.seed, skipped)}."
+      </p>
     }
     <div class="score">
       <ol>
-        for year in 1..=last_year {
+        for year in 1..=year_count {
           <YearMark year={year} harvest={play.game.finished_years().get(year - 1)}/>
         }
       </ol>

@@ -19,7 +19,7 @@ test "a year lost for lack of rain keeps its pots, and its skipped towns are lis
   expect text(tab, ".report h2") == "The sky is empty"
   skipped = text(tab, "#skipped")
   tab.click("Begin year 2")
-  expect text(tab, "#lost") == "Skipped last year: {skipped}."
+  expect text(tab, "#skipped-last-year") == "Skipped last year: {skipped}."
   expect text(tab, "#pots") == "3 pots filled" and text(tab, ".opponent") == "The Forger"
   expect tab.name_of(css("li.lost")) == "Year 1, lost" and tab.count(css("li.won")) == 0
 }

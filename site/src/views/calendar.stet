@@ -1,5 +1,5 @@
 import ../play
-import ../rules/game { last_year }
+import ../rules/game { year_count }
 import ../rules/season { most_days }
 
 pub view Calendar() {
@@ -7,7 +7,7 @@ pub view Calendar() {
 
   <section class="calendar" aria-label="The season">
     <h2 class="caption">
-      "Year {play.game.year} of {last_year} "
+      "Year {play.game.year} of {year_count} "
       <span id="days" class.urgent={days_left <= 4}>
         "{days_left.with_noun("day", "days")} left"
       </span>

@@ -73,10 +73,12 @@ test "the lens vouches for a town that was watered last year, and not for one th
   tab.click("Begin year 2")
   tab.hover(css(tile("D2")))
   expect text(tab, ".verdict") == "You watered this town last year, so it's real."
-  expect text(tab, ".reading h2") == "Maranad" and not text(tab, "#lost").contains("Maranad")
+  expect text(tab, ".reading h2") == "Maranad"
+    and not text(tab, "#skipped-last-year").contains("Maranad")
   tab.hover(css(tile("B2")))
   expect text(tab, ".verdict") == "You skipped this town last year, so it's a mirage."
-  expect text(tab, ".reading h2") == "Kesavari" and text(tab, "#lost").contains("Kesavari")
+  expect text(tab, ".reading h2") == "Kesavari"
+    and text(tab, "#skipped-last-year").contains("Kesavari")
 }
 
 test "the lens calls a skipped town a mirage, though its one wet edge is innocent" {
