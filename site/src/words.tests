@@ -11,7 +11,7 @@ import ./rules/tile { Sketch, Tile }
 fn lake(kind: Kind, wet_edges: Int, water: Size) -> Sight {
   var tile = Tile { sketch: Sketch { kind, drawing: :lake }, water }
   for _ in 0..wet_edges { tile.dampen(:west) }
-  tile.sight()
+  tile.bare_sight()
 }
 
 fn verdict_on_lake(kind: Kind, wet_edges: Int, water: Size) -> Text {
@@ -36,7 +36,7 @@ test "what the lens forecasts for real land is what playing the card there does"
     for spot, tile in peek.tiles(season) {
       if not tile.sketch.kind.is_real or season.refusal_at(spot) is not none { continue }
       for place, card in season.hand {
-        said = forecast(season, spot, tile.sight(), card)
+        said = forecast(season, spot, season.sight_at(spot) else continue, card)
         var after = copy season
         after.rain(place, spot)
         has_risen = after.hand.size == season.hand.size

@@ -6,14 +6,10 @@ import ./season { Season }
 
 // A guess, out of 100, that rain on this spot would rise again.
 fn trust(season: Season, spot: Spot, reads_ink: Bool) -> Int {
-  sight = season.land.tiles.get(spot)?.sight() else return 0
+  sight = season.sight_at(spot) else return 0
   kinds = sight.possibilities()
   if not reads_ink { return 60 }
   if not kinds.any(kind => kind.is_real) { return 0 }
-  if season.land.last_year.get(spot) is some(fate) {
-    return if fate == :watered { 100 } else { 0 }
-  }
-
   120 - 20 * kinds.size
 }
 
@@ -30,7 +26,7 @@ pub fn choose_move(season: Season, reads_ink: Bool = true) -> Move {
   best = open.max_by(spot => 25 * spot.row + trust(season, spot, reads_ink))
     else panic("the Dry left no way north")
   is_sure = trust(season, best, reads_ink) == 100
-  is_sure_lake = is_sure and season.land.tiles.get(best)?.sight().drawing == :lake
+  is_sure_lake = is_sure and season.sight_at(best)?.drawing == :lake
   card = (if is_sure_lake { season.hand.max() } else { season.hand.min() }) else panic("no cards")
   :rain(season.hand.find(card) else panic("no such card"), best)
 }

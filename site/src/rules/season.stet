@@ -190,8 +190,8 @@ pub fn Season.rain(edit self, place: Size, spot: Spot) {
 
   // Someone who waits until the ink says that a tile is real never loses a card to it.
   claim if succeeds and old @land.tiles.get(spot) is some(target) and (old @hand)[place] > 1 {
-    if target.sight().bleeds.size == 2
-        and target.sight().could_be(real_kind(target.sight().drawing)) {
+    if target.bare_sight().bleeds.size == 2
+        and target.bare_sight().could_be(real_kind(target.bare_sight().drawing)) {
       @hand.size == old @hand.size + drawn.size
     }
   }

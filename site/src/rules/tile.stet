@@ -87,12 +87,8 @@ pub data Sight {
   well: Well?,
 }
 
-pub fn Tile.sight(
-  self,
-  is_season_over: Bool = false,
-  last_year: Fate? = none,
-  well: Well? = none,
-) -> Sight {
+// A tile doesn't know its own flag or well. For one that's on a map, ask `Season.sight_at`.
+internal fn Tile.sight(self, is_season_over: Bool, last_year: Fate?, well: Well?) -> Sight {
   is_revealed = is_season_over or @is_rained_on()
   Sight {
     drawing: @sketch.drawing,
@@ -104,6 +100,9 @@ pub fn Tile.sight(
   }
 }
 
+// How the tile would look while the year is on, with no flag and no well.
+pub fn Tile.bare_sight(self) -> Sight { @sight(is_season_over: false, last_year: none, well: none) }
+
 pub fn Sight.could_be(self, kind: Kind) -> Bool {
   if @revealed is some(truth) { return kind == truth }
   if @last_year is some(fate) and kind.is_real != (fate == :watered) { return false }
@@ -113,24 +112,26 @@ pub fn Sight.could_be(self, kind: Kind) -> Bool {
 pub fn Sight.possibilities(self) -> List<Kind> { Kind.all.filter(kind => @could_be(kind)) }
 
 pub proof fn ink_never_lies(tile: Tile) {
-  claim every bleed in tile.sight().bleeds { tile.sketch.kind.has_dye(bleed.dye) }
-  claim tile.sight().could_be(tile.sketch.kind)
+  claim every bleed in tile.bare_sight().bleeds { tile.sketch.kind.has_dye(bleed.dye) }
+  claim tile.bare_sight().could_be(tile.sketch.kind)
 }
 
 pub proof fn one_edge_narrows(sketch: Sketch, side: Side) {
   claim any kind: Kind {
-    Tile { sketch }.sight().could_be(kind)
-      and not Tile { sketch, dampness: :one(side) }.sight().could_be(kind)
+    Tile { sketch }.bare_sight().could_be(kind)
+      and not Tile { sketch, dampness: :one(side) }.bare_sight().could_be(kind)
   }
 }
 
 pub proof fn two_edges_settle(tile: Tile, kind: Kind) {
-  claim if tile.bleeds().size == 2 { tile.sight().could_be(kind) == (kind == tile.sketch.kind) }
+  claim if tile.bleeds().size == 2 {
+    tile.bare_sight().could_be(kind) == (kind == tile.sketch.kind)
+  }
 }
 
 // The ink is the only clue: until they're wet, tiles with the same drawing look the same.
 pub proof fn dry_ink_tells_nothing(one: Sketch, other: Sketch) {
   claim if one.drawing == other.drawing {
-    Tile { sketch: one }.sight() == Tile { sketch: other }.sight()
+    Tile { sketch: one }.bare_sight() == Tile { sketch: other }.bare_sight()
   }
 }

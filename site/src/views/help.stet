@@ -96,7 +96,7 @@ view Example(kind: Kind, dampness: Dampness, caption: Str) {
 
   <figure>
     <svg viewBox="-48 -51 96 102" aria-hidden="true">
-      <TileArt spot={Spot { row: 0, column: 1 }} sight={tile.sight()}/>
+      <TileArt spot={Spot { row: 0, column: 1 }} sight={tile.bare_sight()}/>
     </svg>
     <figcaption>{caption}</figcaption>
   </figure>
