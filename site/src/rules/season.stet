@@ -9,7 +9,7 @@ import ./tile { Sight }
 import ./wells { Well, well_card, well_gift }
 import ./winds { Wind, wind_sent_from }
 
-part season/fair_play
+part season/fair_play, season/rain_claims
 
 pub const most_days = 16
 
@@ -163,92 +163,25 @@ pub fn Season.refusal_at(self, spot: Spot) -> Refusal? {
   if @reaches(spot) { none } else { :out_of_reach }
 }
 
-// Plays the card that's at this place in the hand.
+// Plays the card that's at this place in the hand. season/rain_claims.stet spells out its claims.
 pub fn Season.rain(edit self, place: Size, spot: Spot) {
-  spec uses_well = old @terms.wells.has(spot) and old @land.tiles.get(spot)?.water == 0
-  spec gets_card =
-    uses_well and (old @hand.size < 6 or (old @hand.size == 6 and old @hand.get(place) == 1))
-  spec drawn = List<Card>.filled(if gets_card { 1 } else { 0 }, 4)
   claim succeeds == (old @refusal_at(spot) is none and place < old @hand.size)
   claim if fails { identical(self, old self) }
-  claim if succeeds {
-    @days_left == old @days_left - (if uses_well { 0 } else { 1 })
-  }
+  claim keeps_what_is_settled(old self, self)
 
-  claim @terms == old @terms
-  claim @land.keeps_tiles_of(old @land)
-  claim every row, step in old @land.route { @land.route.get(row) == step }
-  claim @has_arrived == old @has_arrived
+  // The card.
+  claim if succeeds { changes_just_that_card(old self, self, place, spot) }
+  claim if succeeds { spares_card_on_sure_land(old self, self, place, spot) }
+  claim if succeeds { leaves_its_drops_on_tile(old self, self, place, spot) }
 
-  // Only the card that was played changes, and what's really on the tile decides how. A well may
-  // add one more.
-  claim if succeeds and old @land.tiles.get(spot) is some(target) {
-    (earlier, later) = ((old @hand)[..place], (old @hand)[place + 1..])
-    match risen((old @hand)[place], target.sketch.kind) {
-      some(weaker) => @hand == earlier + [weaker] + later + drawn
-      none => @hand == earlier + later + drawn
-    }
-  }
+  // The map.
+  claim if succeeds { waters_just_that_tile(old self, self, spot) }
+  claim if succeeds { gains_nothing_by_mirage(old self, self, spot) }
+  claim if succeeds { wets_just_its_neighbors(old self, self, spot) }
 
-  // Someone who waits until the ink says that a tile is real never loses a card to it.
-  claim if succeeds and old @land.tiles.get(spot) is some(target) and (old @hand)[place] > 1 {
-    if target.bare_sight().bleeds.size == 2
-        and target.bare_sight().could_be(real_kind(target.bare_sight().drawing)) {
-      @hand.size == old @hand.size + drawn.size
-    }
-  }
-
-  // The monsoon gains ground only where it rained, and only if that's real.
-  claim if succeeds and old @land.tiles.get(spot) is some(target) {
-    every other: Spot {
-      @land.holds_rain(other)
-        == ((old @land).holds_rain(other) or (other == spot and target.sketch.kind.is_real))
-    }
-  }
-
-  // Rain on a mirage brings nothing into reach, least of all the mountains.
-  claim if succeeds and old @land.tiles.get(spot)?.sketch.kind.is_real == false {
-    (old @reaches_mountains() or not @reaches_mountains()) and every other: Spot {
-      (old self).is_within_reach(other) or not @is_within_reach(other)
-    }
-  }
-
-  // Rain is credited to the tile that it was played on, and to no other.
-  claim if succeeds {
-    every other, earlier in old @land.tiles {
-      @land.tiles.get(other)?.is_rained_on() == (earlier.is_rained_on() or other == spot)
-    }
-  }
-
-  // Each neighbor gets one more wet edge, up to two, and no other tile gets any.
-  claim if succeeds {
-    every other, earlier in old @land.tiles {
-      wet_edges = earlier.bleeds().size + if other.touches(spot) { 1 } else { 0 }
-      @land.tiles.get(other) is some(now) and now.bleeds().size == min(2, wet_edges)
-    }
-  }
-
-  // A well never makes a seventh card, and has nothing more to give once it's been rained on.
-  claim @hand.size <= max(6, old @hand.size)
-  claim if succeeds { @well_at(spot) != :full }
-
-  // Nobody can rain for free, and every drop that leaves the hand stays on the tile.
-  claim if succeeds { @hand.sum() < old @hand.sum() + drawn.sum() }
-  claim if succeeds
-      and old @land.tiles.get(spot) is some(target)
-      and @land.tiles.get(spot) is some(now) {
-    now.water + @hand.sum() == target.water + old @hand.sum() + drawn.sum()
-  }
-
-  // A gale lasts for one rain. Only a real town sends a wind, and only as its third pot fills.
-  claim if succeeds { not @is_gale_blowing }
-  claim if old @land.tiles.get(spot) is some(target) and @land.tiles.get(spot) is some(now) {
-    if target.sketch.kind == :town and target.water < 3 and now.water >= 3 {
-      @winds == old @winds + [wind_sent_from(spot)]
-    } else {
-      @winds == old @winds
-    }
-  }
+  // The day, the well and the winds.
+  claim if succeeds { takes_day_or_well(old self, self, spot) }
+  claim if succeeds { ends_gale_and_earns_wind(old self, self, spot) }
 
   if @refusal_at(spot) is some(refusal) { fail refusal }
   card = @hand.get(place) else fail Refusal.not_held
