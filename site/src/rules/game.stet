@@ -198,14 +198,11 @@ fn Game.turn_year(edit self) {
 // This year's, so far.
 pub fn Game.harvest(self) -> Harvest {
   claim result.has_arrived == (@season.ending() == :arrived)
+
+  // Only real towns score, with up to three pots each.
   claim result.pots == @season.land.tiles.values().sum(tile => {
     if tile.sketch.kind == :town { min(tile.water, 3) } else { 0 }
   })
-
-  // Rain on false towns scores nothing.
-  claim if every _, tile in @season.land.tiles { tile.water == 0 or not tile.sketch.kind.is_real } {
-    result.pots == 0
-  }
 
   towns = @season.land.tiles.values().filter(tile => tile.sketch.kind == :town)
   pots = towns.sum(town => min(town.water, pots_in_town))

@@ -267,13 +267,15 @@ pub fn Season.would_waste(self, wind: Wind) -> Bool {
 }
 
 pub fn Season.blow(edit self, wind: Wind) {
-  claim if fails { identical(self, old self) } else { @winds.size == old @winds.size - 1 }
-  claim @land.keeps_tiles_of(old @land)
+  claim succeeds == old (not @is_over() and @winds.has(wind) and not @would_waste(wind))
+  claim if fails { identical(self, old self) }
+
+  // It costs that one wind, and nothing else.
+  claim if succeeds { is_permutation(@winds + [wind], old @winds) }
   claim @days_left == old @days_left and @hand.size == old @hand.size
   claim every spot: Spot { @well_at(spot) == old @well_at(spot) }
+  claim @land.keeps_tiles_of(old @land)
   claim @has_arrived == old @has_arrived
-  claim succeeds == old (not @is_over() and @winds.has(wind) and not @would_waste(wind))
-  claim if succeeds { is_permutation(@winds + [wind], old @winds) }
 
   // A gale or a breeze is never spent for nothing.
   claim if succeeds and wind != :fog {

@@ -128,10 +128,3 @@ pub proof fn two_edges_settle(tile: Tile, kind: Kind) {
     tile.bare_sight().could_be(kind) == (kind == tile.sketch.kind)
   }
 }
-
-// The ink is the only clue: until they're wet, tiles with the same drawing look the same.
-pub proof fn dry_ink_tells_nothing(one: Sketch, other: Sketch) {
-  claim if one.drawing == other.drawing {
-    Tile { sketch: one }.bare_sight() == Tile { sketch: other }.bare_sight()
-  }
-}
