@@ -4,6 +4,7 @@ import test_tabs { BrowserTab, css, wait }
 import ./games { after_rains, autoplayed_to, one_row_short, way_north }
 import ./helpers { hand, label, open_game, rain, saved_game, switch_game, text, tile, tile_at }
 import ./rules/game { Move }
+import ./rules/grid { Spot }
 
 with test_tabs
 

@@ -2,6 +2,7 @@
 import storage
 
 import ./rules/cards { Card, risen }
+import ./ring as rings { Ring, Target }
 import ./rules/diary { Diary }
 import ./rules/game { Move }
 import ./rules/grid { Spot }
@@ -15,8 +16,6 @@ import ./words
 // Rain that's still falling. `before` is how its tile looked until then.
 pub data Downpour { spot: Spot, card: Card, kind: Kind, before: Sight }
 
-const middle_of_coast = Spot { row: 0, column: 3 }
-
 var first_seed = new_seed()
 live diary = storage.slot("game", Diary(@first_seed), on.outside_change: start_afresh())
 
@@ -27,12 +26,9 @@ pub live season = @game.season
 pub var place: Size = 0
 pub live card = @season.hand.get(@place)
 
-// The tile that the player last pointed at, which is the one under the lens.
-pub var pointed_at: Spot? = none
-pub live looked_at = @pointed_at else middle_of_coast
-
-// The player has turned from that tile to the mountains, so that's where Enter rains.
-pub var faces_mountains = false
+pub var ring = Ring.unmoved
+pub live target = @ring.target()
+pub live lens_spot = @ring.lens_spot()
 
 pub var downpour: Downpour? = none
 
@@ -43,12 +39,7 @@ fn new_seed() -> u32 { u32(Random.below(1_000_000_000)) }
 
 pub fn sight_at(spot: Spot) -> Sight? { @season.sight_at(spot) }
 
-pub fn look_at(spot: Spot) {
-  @pointed_at = spot
-  @faces_mountains = false
-}
-
-pub fn face_mountains() { @faces_mountains = true }
+pub fn aim_at(wanted: Target) { @ring = @ring.aimed_at(wanted) }
 pub fn choose(chosen: Size) { @place = chosen }
 
 fn choose_weakest() {
@@ -58,8 +49,7 @@ fn choose_weakest() {
 
 fn start_afresh() {
   @place = 0
-  @pointed_at = none
-  @faces_mountains = false
+  @ring = :unmoved
   @downpour = none
   @news = none
 }
@@ -93,7 +83,14 @@ fn make(move: Move) -> Bool {
   save(@diary.value.with_move(move))
 }
 
-pub fn rain_on(spot: Spot) {
+pub fn rain_on(wanted: Target) {
+  match wanted {
+    :tile(spot) => rain_on_tile(spot)
+    :mountains => if make(:mountains) { sound.arrival() }
+  }
+}
+
+fn rain_on_tile(spot: Spot) {
   // A double click mustn't spend a second day on the same tile.
   if @downpour?.spot == spot { return }
   before = sight_at(spot) else return
@@ -126,10 +123,6 @@ action show(falling: Downpour) {
 pub fn dismiss_mirage() {
   show.stop()
   @downpour = none
-}
-
-pub fn rain_on_mountains() {
-  if make(:mountains) { sound.arrival() }
 }
 
 pub fn blow(wind: Wind) {

@@ -2,40 +2,38 @@
 import browser
 
 import ./play
-import ./rules/grid { Spot }
+import ./ring { Target }
 
-type Aim = look | rain | dismiss
+type Purpose = look | rain | dismiss
 
 // What a press is for is settled as it begins, since a mirage may be gone when the finger lifts.
-var aim = Aim.rain
+var purpose = Purpose.rain
 
 // A tap that only looked may be followed at once by one that rains.
 var has_only_looked = false
 
 // A finger can't hover, and nor can every stylus, so a first tap only moves the lens.
-pub fn press_tile(spot: Spot, event: PointerEvent) {
-  is_ringed = play.pointed_at == spot and not play.faces_mountains
-  @aim = if (event.touch or event.pen) and not is_ringed { :look } else { :rain }
+pub fn press(target: Target, event: PointerEvent) {
+  is_new_tile = target is :tile(spot) and play.ring != :on_tile(spot)
+  @purpose = if (event.touch or event.pen) and is_new_tile { :look } else { :rain }
 }
 
-pub fn press_mountains() { @aim = :rain }
-pub fn press_mirage() { @aim = :dismiss }
+pub fn press_mirage() { @purpose = :dismiss }
 
 // The lens follows the focus, and a tap rains on the tile under the lens. So a press that dismisses
 // a mirage mustn't give the focus to what was behind it.
 pub fn hold_focus(event: PointerEvent) {
-  if @aim == :dismiss or event.click_count > 1 { event.prevent_default() }
+  if @purpose == :dismiss or event.click_count > 1 { event.prevent_default() }
 }
 
-pub fn click_tile(spot: Spot, event: PointerEvent) {
+pub fn click(target: Target, event: PointerEvent) {
   wanted = end_press(event) else return
-  if wanted == :dismiss { return play.dismiss_mirage() }
-  play.look_at(spot)
-  if wanted == :rain { play.rain_on(spot) }
-}
+  if target is :tile(_) {
+    if wanted == :dismiss { return play.dismiss_mirage() }
+    play.aim_at(target)
+  }
 
-pub fn click_mountains(event: PointerEvent) {
-  if end_press(event) == :rain { play.rain_on_mountains() }
+  if wanted == :rain { play.rain_on(target) }
 }
 
 pub fn click_mirage(event: PointerEvent) {
@@ -44,9 +42,9 @@ pub fn click_mirage(event: PointerEvent) {
 
 // Gives none for the second half of a double click or tap. Stet drops one that lands on something
 // new, but only for half a second, and a slow mouse or a busy phone can take longer.
-fn end_press(event: PointerEvent) -> Aim? {
+fn end_press(event: PointerEvent) -> Purpose? {
   // A screen reader's click may come with no press before it.
-  wanted = replace(edit @aim, :rain)
+  wanted = replace(edit @purpose, :rain)
   if event.click_count > 1 and not @has_only_looked { return none }
   @has_only_looked = wanted == :look
   if is_over_mirage(event) { :dismiss } else { wanted }

@@ -9,7 +9,7 @@ import ../rules/tile { Sight }
 import ../words
 
 pub view Lens() {
-  spot = play.looked_at
+  spot = play.lens_spot
   sight = play.sight_at(spot) else return
 
   <section class="lens note" aria-label="The lens">
@@ -19,10 +19,9 @@ pub view Lens() {
       <Inks title="Mirage" is_real={false} sight={sight}/>
     </div>
     <p class="forecast">
-      if play.faces_mountains {
-        {words.mountains_forecast(play.season)}
-      } else {
-        {words.forecast(play.season, spot, sight, play.card)}
+      match play.target {
+        :tile(_) => "{words.forecast(play.season, spot, sight, play.card)}"
+        :mountains => "{words.mountains_forecast(play.season)}"
       }
     </p>
   </section>

@@ -1,3 +1,5 @@
+import browser
+
 import ../art/backdrop { Mountains, Sea, Sun }
 import ../art/dyes { WetPaper }
 import ../art/lettering { Letters }
@@ -7,6 +9,7 @@ import ../art/tile_art { PotsArt, TileArt }
 import ../keys
 import ../play
 import ../pointer
+import ../ring { Target }
 import ../rules/grid { Spot, all_spots }
 import ../rules/river as rivers { River }
 import ../rules/sign { rains_away }
@@ -38,7 +41,10 @@ pub view Continent() {
       </g>
     }
     if play.season.river is some(river) { <RiverArt river={river}/> }
-    if play.faces_mountains { <MountainRing/> } else { <LensRing/> }
+    match play.target {
+      :tile(spot) => <TileRing spot={spot}/>
+      :mountains => <MountainRing/>
+    }
     if play.season.revealed_route() is some(route) { <RealRoute route={route}/> }
     if play.season.river is some(river) { <RiverPots river={river}/> }
     if play.season.ending() == :arrived { <Monsoon/> }
@@ -66,13 +72,13 @@ view RiverPots(river: River) {
   }
 }
 
-view LensRing() {
-  center = shapes.center(play.looked_at)
+view TileRing(spot: Spot) {
+  center = shapes.center(spot)
 
   <path
     class="lens-ring"
     transform="translate({center.x} {center.y}) scale(1.13)"
-    d={shapes.outline(play.looked_at)}
+    d={shapes.outline(spot)}
   />
 }
 
@@ -80,52 +86,56 @@ view MountainRing() {
   <rect class="mountain-ring" x="7" y="7" width="676" height="119" rx="12"/>
 }
 
-view MapTile(spot: Spot, sight: Sight) {
+// A tile or the mountains, as something to aim at and rain on.
+view TargetButton(target: Target, children: view(), ...g) {
+  // What loses the focus to another tab or window gets it back on the player's return. That mustn't
+  // take the ring from wherever the mouse has led it.
   var is_away = false
-  refusal = play.season.refusal_at(spot)
 
   <g
+    ...
+    id={target.id()}
+    role="button"
+    // Tab stops at the mountains, and at just one tile.
+    tabindex={if target is :tile(spot) and spot != play.lens_spot { -1 } else { 0 }}
+    // Unlike pointerenter, this isn't sent when the map moves under a resting mouse.
+    on.pointermove={if not event.touch { play.aim_at(target) }}
+    on.pointerdown={pointer.press(target, event)}
+    on.click={pointer.click(target, event)}
+    on.focus={if not @is_away { play.aim_at(target) }}
+    on.blur={@is_away = not document.has_focus()}
+    on.keydown.enter={keys.hear_rain_key(event)}
+    on.keydown.space.prevent={keys.hear_rain_key(event)}
+  >
+    children()
+  </g>
+}
+
+view MapTile(spot: Spot, sight: Sight) {
+  refusal = play.season.refusal_at(spot)
+
+  <TargetButton
+    target={:tile(spot)}
     class="tile"
     class.in-reach={refusal is none}
     class.far={refusal == :out_of_reach}
     style.animation-delay="{300 + 160 * spot.column}ms"
-    id="tile-{spot.row}-{spot.column}"
-    role="button"
-    tabindex={if spot == play.looked_at { 0 } else { -1 }}
     aria-label={words.tile_label(spot, sight, refusal is none)}
-    // Unlike pointerenter, this isn't sent when the map moves under a resting mouse.
-    on.pointermove={if not event.touch { play.look_at(spot) }}
-    on.pointerdown={pointer.press_tile(spot, event)}
-    on.focus={if not @is_away { play.look_at(spot) }}
-    on.blur={@is_away = keys.has_left_page()}
-    on.click={pointer.click_tile(spot, event)}
-    on.keydown.enter={keys.hear_rain_key(event)}
-    on.keydown.space.prevent={keys.hear_rain_key(event)}
   >
     <TileArt spot={spot} sight={sight}/>
-  </g>
+  </TargetButton>
 }
 
 view Goal() {
-  var is_away = false
   is_in_reach = play.season.reaches_mountains() and not play.season.is_over()
   live sign = rains_away(play.season).map(rains => words.sign(rains, play.season.days_left))
 
-  <g
+  <TargetButton
+    target={:mountains}
     class="goal"
     class.in-reach={is_in_reach}
     class.reached={play.season.ending() == :arrived}
-    id="mountains"
-    role="button"
-    tabindex="0"
     aria-label={words.mountains_label(@sign)}
-    on.pointermove={if not event.touch { play.face_mountains() }}
-    on.focus={if not @is_away { play.face_mountains() }}
-    on.blur={@is_away = keys.has_left_page()}
-    on.pointerdown={pointer.press_mountains()}
-    on.click={pointer.click_mountains(event)}
-    on.keydown.enter={keys.hear_rain_key(event)}
-    on.keydown.space.prevent={keys.hear_rain_key(event)}
   >
     <rect width="690" height="126" fill="transparent"/>
     <Mountains/>
@@ -136,7 +146,7 @@ view Goal() {
       </g>
     }
     if @sign is some(sign) { <Signboard sign={sign}/> }
-  </g>
+  </TargetButton>
 }
 
 // It stands north of the last row and west of the sun's face, and grows upward to take a warning.
