@@ -9,7 +9,7 @@ import ./views/map { Continent }
 import ./views/report { Report }
 import ./views/toolbar { Toolbar }
 import ./views/wind_cards { WindCards, WindNotes }
-import ./words
+import ./words/news
 
 view Page() {
   <main class="desk light" on.keydown={keys.hear(event)}>
@@ -19,7 +19,7 @@ view Page() {
       if play.season.ending() is some(ending) {
         <Report ending={ending}/>
       } else {
-        <p class="news" role="status">{play.news else words.advice(play.season)}</p>
+        <p class="news" role="status">{play.latest_news else news.advice(play.season)}</p>
         <Hand/>
         <WindCards/>
         <WindNotes/>

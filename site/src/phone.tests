@@ -11,7 +11,7 @@ import ./rules/grid { Spot, all_spots }
 import ./rules/players { choose_move }
 import ./rules/season { Season }
 import ./rules/winds { Wind }
-import ./words
+import ./words/lens { forecast, verdict }
 
 with test_tabs
 
@@ -68,7 +68,7 @@ test "on any phone, a first tap shows all that the lens has to say, and moves no
     season = diary.replay().season
     for spot in all_spots.reversed() {
       sight = season.sight_at(spot) else continue
-      reading = [words.verdict(sight), words.forecast(season, spot, sight, season.hand[0])]
+      reading = [verdict(sight), forecast(season, spot, sight, season.hand[0])]
       if reading.any(line => not seen.has(line)) { look_at(tab, spot, width, height) }
       for line in reading { seen.add(line) }
     }

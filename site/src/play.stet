@@ -1,8 +1,8 @@
 // The game in progress, and what the player is doing with it.
 import storage
 
-import ./rules/cards { Card, risen }
 import ./ring as rings { Ring, Target }
+import ./rules/cards { Card, risen }
 import ./rules/diary { Diary }
 import ./rules/game { Move }
 import ./rules/grid { Spot }
@@ -11,7 +11,7 @@ import ./rules/tile { Sight }
 import ./rules/wells { well_gift }
 import ./rules/winds { Wind }
 import ./sound
-import ./words
+import ./words/news
 
 // Rain that's still falling. `before` is how its tile looked until then.
 pub data Downpour { spot: Spot, card: Card, kind: Kind, before: Sight }
@@ -33,7 +33,7 @@ pub live lens_spot = @ring.lens_spot()
 pub var downpour: Downpour? = none
 
 // What just happened, or why it couldn't.
-pub var news: Text? = none
+pub var latest_news: Text? = none
 
 fn new_seed() -> u32 { u32(Random.below(1_000_000_000)) }
 
@@ -51,7 +51,7 @@ fn start_afresh() {
   @place = 0
   @ring = :unmoved
   @downpour = none
-  @news = none
+  @latest_news = none
 }
 
 // Returns false if another tab has played on unheard. The player chose by a map that's out of date,
@@ -66,7 +66,7 @@ fn save(next: Diary) -> Bool {
 
   if not is_saved {
     start_afresh()
-    @news = words.overtaken
+    @latest_news = news.overtaken
   }
 
   is_saved
@@ -76,7 +76,7 @@ fn save(next: Diary) -> Bool {
 fn make(move: Move) -> Bool {
   var trial = copy @game
   trial.play(move) catch refusal {
-    @news = words.refusal(refusal)
+    @latest_news = news.refusal(refusal)
     return false
   }
 
@@ -99,12 +99,12 @@ fn rain_on_tile(spot: Spot) {
 
   played = chosen else panic("rain was played without a card")
   kind = sight_at(spot)?.revealed else panic("rain reveals its tile")
-  @news = if @season.land.last_year.get(spot) == :skipped {
-    words.skipped_town(@game.seed, spot, played)
+  @latest_news = if @season.land.last_year.get(spot) == :skipped {
+    news.skipped_town(@game.seed, spot, played)
   } else {
-    words.downpour(played, kind, before.drawing)
-      + words.wind_sent(@season.winds.get(winds_held))
-      + (if before.well == :full { words.well_gave(well_gift(cards_held, played)) } else { "" })
+    news.downpour(played, kind, before.drawing)
+      + news.wind_sent(@season.winds.get(winds_held))
+      + (if before.well == :full { news.well_gave(well_gift(cards_held, played)) } else { "" })
   }
 
   if risen(played, kind) is none { choose_weakest() }
@@ -126,7 +126,7 @@ pub fn dismiss_mirage() {
 }
 
 pub fn blow(wind: Wind) {
-  if make(:blow(wind)) { @news = words.wind(wind) }
+  if make(:blow(wind)) { @latest_news = news.wind(wind) }
 }
 
 pub fn next_year() {

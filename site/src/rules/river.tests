@@ -1,5 +1,5 @@
 import ../games { after_rains, out_of_days, thirsty_way_north, way_north }
-import ../words
+import ../words/labels
 import ./diary { Diary }
 import ./game { Game }
 import ./grid { all_spots }
@@ -15,7 +15,7 @@ fn won(rains: Str) -> Game {
 
 fn course(season: Season) -> Text {
   river = season.river else return "no river"
-  stops = river.fillings.map(filling => "{filling.pots} to {words.reference(filling.town)}, ")
+  stops = river.fillings.map(filling => "{filling.pots} to {labels.reference(filling.town)}, ")
   "{stops.join("")}{river.drops_to_sea} to the sea"
 }
 

@@ -1,7 +1,7 @@
 import random
 
 import ../games { after_rains, last_1_by_a_well, out_of_days, thirsty_way_north, year_2 }
-import ../words
+import ../words/labels
 import ./diary { Diary }
 import ./drought { Edition }
 import ./game { Game, Move }
@@ -11,7 +11,7 @@ import ./players { choose_move }
 const b2 = Spot { row: 1, column: 1 }
 
 fn wells(diary: Diary) -> Text {
-  diary.replay().season.terms.wells.map(words.reference).join(" ")
+  diary.replay().season.terms.wells.map(labels.reference).join(" ")
 }
 
 fn hand_and_days(diary: Diary) -> Text {

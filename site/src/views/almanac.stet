@@ -5,7 +5,7 @@ import ../art/lettering { Lettering }
 import ../play
 import ../rules/game { Harvest, year_count }
 import ../rules/grid { all_spots }
-import ../story
+import ../words/story
 
 pub view Almanac() {
   cunning = play.season.dry.cunning

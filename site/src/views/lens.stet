@@ -6,7 +6,8 @@ import ../play
 import ../rules/grid { Spot }
 import ../rules/ink { Kind }
 import ../rules/tile { Sight }
-import ../words
+import ../words/labels
+import ../words/lens
 
 pub view Lens() {
   spot = play.lens_spot
@@ -20,20 +21,20 @@ pub view Lens() {
     </div>
     <p class="forecast">
       match play.target {
-        :tile(_) => "{words.forecast(play.season, spot, sight, play.card)}"
-        :mountains => "{words.mountains_forecast(play.season)}"
+        :tile(_) => "{lens.forecast(play.season, spot, sight, play.card)}"
+        :mountains => "{lens.mountains_forecast(play.season)}"
       }
     </p>
   </section>
 }
 
 view CloseUp(spot: Spot, sight: Sight) {
-  <svg class="close-up" key={words.reference(spot)} viewBox="-48 -51 96 102" aria-hidden="true">
+  <svg class="close-up" key={labels.reference(spot)} viewBox="-48 -51 96 102" aria-hidden="true">
     <TileArt spot={spot} sight={sight}/>
   </svg>
   <div class="reading">
-    <h2><Lettering text={words.place_name(play.game.seed, spot, sight)}/></h2>
-    <p class="verdict">{words.verdict(sight)}</p>
+    <h2><Lettering text={lens.place_name(play.game.seed, spot, sight)}/></h2>
+    <p class="verdict">{lens.verdict(sight)}</p>
   </div>
 }
 

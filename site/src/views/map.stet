@@ -12,9 +12,9 @@ import ../pointer
 import ../ring { Target }
 import ../rules/grid { Spot, all_spots }
 import ../rules/river as rivers { River }
-import ../rules/sign { rains_away }
 import ../rules/tile { Sight }
-import ../words { Sign }
+import ../words/labels
+import ../words/sign { Sign, current_sign, mountains_label }
 import ./weather { Monsoon, Pen, Rainfall }
 
 pub view Continent() {
@@ -50,7 +50,7 @@ pub view Continent() {
     if play.season.ending() == :arrived { <Monsoon/> }
     if play.season.land.last_row() is some(row) { <Pen key={row} row={row}/> }
     if play.downpour is some(downpour) {
-      <Rainfall key={words.reference(downpour.spot)} downpour={downpour}/>
+      <Rainfall key={labels.reference(downpour.spot)} downpour={downpour}/>
     }
   </svg>
 }
@@ -120,7 +120,7 @@ view MapTile(spot: Spot, sight: Sight) {
     class.in-reach={refusal is none}
     class.far={refusal == :out_of_reach}
     style.animation-delay="{300 + 160 * spot.column}ms"
-    aria-label={words.tile_label(spot, sight, refusal is none)}
+    aria-label={labels.tile_label(spot, sight, refusal is none)}
   >
     <TileArt spot={spot} sight={sight}/>
   </TargetButton>
@@ -128,14 +128,14 @@ view MapTile(spot: Spot, sight: Sight) {
 
 view Goal() {
   is_in_reach = play.season.reaches_mountains() and not play.season.is_over()
-  live sign = rains_away(play.season).map(rains => words.sign(rains, play.season.days_left))
+  live sign = current_sign(play.season)
 
   <TargetButton
     target={:mountains}
     class="goal"
     class.in-reach={is_in_reach}
     class.reached={play.season.ending() == :arrived}
-    aria-label={words.mountains_label(@sign)}
+    aria-label={mountains_label(@sign)}
   >
     <rect width="690" height="126" fill="transparent"/>
     <Mountains/>

@@ -2,7 +2,7 @@
 import ../art/lettering { Lettering }
 import ../play
 import ../rules/season { Ending }
-import ../story
+import ../words/story
 
 pub view Report(ending: Ending) {
   game = play.game

@@ -1,11 +1,13 @@
 import random
 
-import ./games { after_rains, autoplayed_to, last_1_by_a_well, year_2 }
-import ./rules/diary { Diary }
-import ./rules/game { Game, Move }
-import ./rules/grid { all_spots }
-import ./rules/peek
-import ./rules/tile { Sketch, Tile }
+import ../games { after_rains, autoplayed_to, last_1_by_a_well, year_2 }
+import ../rules/diary { Diary }
+import ../rules/game { Game, Move }
+import ../rules/grid { all_spots }
+import ../rules/ink { Kind }
+import ../rules/peek
+import ../rules/tile { Sketch, Tile }
+import ../rules/winds { Wind }
 
 // A drawing of a lake, with this many wet edges.
 fn lake(kind: Kind, wet_edges: Int, water: Size) -> Sight {

@@ -1,5 +1,5 @@
 // Invented names. A town's comes from its site, so it keeps that name when it returns as a mirage.
-import ./rules/grid { Spot }
+import ../rules/grid { Spot }
 
 const starts: List<Text> = ["Ama", "Belu", "Chandi", "Ilu", "Kesa", "Mara", "Nili", "Oru", "Tava"]
 const ends: List<Text> = ["pur", "dal", "kot", "mesh", "vari", "nad", "sund"]

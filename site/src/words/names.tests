@@ -1,4 +1,4 @@
-import ./rules/grid { all_spots }
+import ../rules/grid { all_spots }
 
 test "no two towns share a name" (seed: u32) {
   sites = all_spots.filter(spot => spot.is_town_site())

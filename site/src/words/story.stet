@@ -1,9 +1,9 @@
 // What the page says about whole years.
+import ../rules/game { Game, year_count }
+import ../rules/grid { Spot }
+import ../rules/river { River }
+import ../rules/season { Ending }
 import ./names
-import ./rules/game { Game, year_count }
-import ./rules/grid { Spot }
-import ./rules/river { River }
-import ./rules/season { Ending }
 
 pub table headline(ending: Ending) -> Str {
   :arrived     => "The rivers run"
