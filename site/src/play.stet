@@ -8,7 +8,6 @@ import ./rules/game { Move }
 import ./rules/grid { Spot }
 import ./rules/ink { Kind }
 import ./rules/tile { Sight }
-import ./rules/wells { well_gift }
 import ./rules/winds { Wind }
 import ./sound
 import ./words/news
@@ -72,7 +71,7 @@ fn save(next: Diary) -> Bool {
   is_saved
 }
 
-// Returns false, and tells the player why, if the move can't be made.
+// Tells the player what the move did, or returns false and tells them why it can't be made.
 fn make(move: Move) -> Bool {
   var trial = copy @game
   trial.play(move) catch refusal {
@@ -80,7 +79,10 @@ fn make(move: Move) -> Bool {
     return false
   }
 
-  save(@diary.value.with_move(move))
+  told = news.of_move(@game, move, trial.season)
+  if not save(@diary.value.with_move(move)) { return false }
+  @latest_news = told
+  true
 }
 
 pub fn rain_on(wanted: Target) {
@@ -94,19 +96,11 @@ fn rain_on_tile(spot: Spot) {
   // A double click mustn't spend a second day on the same tile.
   if @downpour?.spot == spot { return }
   before = sight_at(spot) else return
-  (chosen, cards_held, winds_held) = (@card, @season.hand.size, @season.winds.size)
+  chosen = @card
   if not make(:rain(@place, spot)) { return }
 
   played = chosen else panic("rain was played without a card")
   kind = sight_at(spot)?.revealed else panic("rain reveals its tile")
-  @latest_news = if @season.land.last_year.get(spot) == :skipped {
-    news.skipped_town(@game.seed, spot, played)
-  } else {
-    news.downpour(played, kind, before.drawing)
-      + news.wind_sent(@season.winds.get(winds_held))
-      + (if before.well == :full { news.well_gave(well_gift(cards_held, played)) } else { "" })
-  }
-
   if risen(played, kind) is none { choose_weakest() }
   show(Downpour { spot, card: played, kind, before })
 }
@@ -125,9 +119,7 @@ pub fn dismiss_mirage() {
   @downpour = none
 }
 
-pub fn blow(wind: Wind) {
-  if make(:blow(wind)) { @latest_news = news.wind(wind) }
-}
+pub fn blow(wind: Wind) { _ = make(:blow(wind)) }
 
 pub fn next_year() {
   if make(:next_year) { open_year() }

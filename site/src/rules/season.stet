@@ -1,5 +1,5 @@
 // One year's monsoon, from the sea to the mountains.
-import ./cards { Card, drops_kept, pots_in_town, risen, strongest }
+import ./cards { Card, drops_kept, risen, strongest }
 import ./dry { Dry }
 import ./grid { Spot, all_spots, all_spots_are_in_order, column_count, row_count }
 import ./ink { Kind, real_kind }
@@ -7,7 +7,7 @@ import ./land { Land }
 import ./river { River, only_fills_pots, run_down }
 import ./tile { Sight }
 import ./wells { Well, well_card, well_gift }
-import ./winds { Wind, wind_sent_from }
+import ./winds { Wind, wind_earned, wind_sent_from }
 
 part season/fair_play, season/rain_claims
 
@@ -193,15 +193,11 @@ pub fn Season.rain(edit self, place: Size, spot: Spot) {
     none => _ = @hand.remove(place)
   }
 
-  kept = drops_kept(card, kind)
-  if kind == :town and tile.water < pots_in_town <= tile.water + kept {
-    @winds.push(wind_sent_from(spot))
-  }
-
+  if wind_earned(spot, kind, tile.water, card) is some(wind) { @winds.push(wind) }
   if from_well == :day_and_card { @hand.push(well_card) }
   if from_well is none { @days_left -= 1 }
   @is_gale_blowing = false
-  @land.pour(spot, kept)
+  @land.pour(spot, drops_kept(card, kind))
   @dry.draw_ahead(edit @land)
 }
 

@@ -4,8 +4,8 @@ import ../rules/grid { Spot }
 import ../rules/ink { real_kind }
 import ../rules/season { Season }
 import ../rules/tile { Sight }
-import ../rules/wells { well_card, well_gift }
-import ../rules/winds { wind_sent_from }
+import ../rules/wells { WellGift, well_card, well_gift }
+import ../rules/winds { wind_earned }
 import ./names
 import ./news { refusal }
 import ./phrases { dyes, with_article }
@@ -41,16 +41,29 @@ pub fn forecast(season: Season, spot: Spot, sight: Sight, chosen: Card?) -> Text
   if season.refusal_at(spot) is some(why) { return refusal(why) }
   card = chosen else return refusal(:not_held)
   effect = card_effect(spot, sight, card)
+
+  // A well saves the day, and replaces a last 1, so it needs no warning.
   if sight.well == :full {
-    return match well_gift(season.hand.size, card) {
-      :day => "{effect} Its well would give you the day."
-      :day_and_card => "{effect} Its well would give you the day and a {well_card}."
-    }
+    return "{effect} {well_effect(well_gift(season.hand.size, card))}"
   }
 
-  if season.hand != [1] and season.days_left > 1 { return effect }
-  last = if season.hand == [1] { "rain" } else { "day" }
-  "{effect} That's your last {last}, so the year would go to the Dry."
+  resource = running_out(season) else return effect
+  "{effect} That's your last {resource}, so the year would go to the Dry."
+}
+
+// What the next rain would use the last of, on any tile with no well. If that's both, it's the
+// rain.
+fn running_out(season: Season) -> Text? {
+  if season.hand == [1] { return "rain" }
+  if season.days_left == 1 { return "day" }
+  none
+}
+
+fn well_effect(gift: WellGift) -> Text {
+  match gift {
+    :day => "Its well would give you the day."
+    :day_and_card => "Its well would give you the day and a {well_card}."
+  }
 }
 
 // This takes the place of the tile's forecast while the mountains have the ring.
@@ -77,13 +90,10 @@ fn card_effect(spot: Spot, sight: Sight, card: Card) -> Text {
     "be used up"
   }
 
-  empty_pots = pots_in_town - sight.water
-  if sight.drawing != :town or empty_pots <= 0 { return "{start} would {rise}." }
-
-  filled = drops_kept(card, :town)
-  if filled < empty_pots {
-    return "{start} would fill {filled.with_noun("pot", "pots")} and {rise}."
+  if wind_earned(spot, hoped_for, sight.water, card) is some(wind) {
+    return "{start} would fill every pot, earn a {wind.label.lower_ascii()} and {rise}."
   }
 
-  "{start} would fill every pot, earn a {wind_sent_from(spot).label.lower_ascii()} and {rise}."
+  if sight.drawing != :town or sight.water >= pots_in_town { return "{start} would {rise}." }
+  "{start} would fill {drops_kept(card, :town).with_noun("pot", "pots")} and {rise}."
 }

@@ -1,10 +1,12 @@
 // The line of news, which says what just happened, or why it couldn't.
 import ../rules/cards { Card, drops_kept, risen }
+import ../rules/game { Game, Move }
 import ../rules/grid { Spot }
 import ../rules/ink { Drawing, Kind }
 import ../rules/season { Refusal, Season }
-import ../rules/wells { WellGift, well_card }
-import ../rules/winds { Wind }
+import ../rules/tile { Sight }
+import ../rules/wells { WellGift, well_card, well_gift }
+import ../rules/winds { Wind, wind_earned }
 import ./names
 import ./phrases { with_article }
 
@@ -23,31 +25,56 @@ pub fn advice(season: Season) -> Text {
   "You are the monsoon, bound for the mountains. Pick a card and rain on the coast, but check the ink first."
 }
 
-pub fn downpour(card: Card, kind: Kind, drawing: Drawing) -> Text {
+// What a move did. One that wins or begins a year is left to the report, or to the advice.
+pub fn of_move(before: Game, move: Move, after: Season) -> Text? {
+  match move {
+    :rain(place, spot) => of_rain(before, before.season.hand[place], spot, after)
+    :blow(wind) => of_wind(wind)
+    :mountains | :next_year => none
+  }
+}
+
+// What became of the card, and then any wind that it earned, and what any well gave.
+fn of_rain(before: Game, card: Card, spot: Spot, after: Season) -> Text {
+  sight = before.season.sight_at(spot) else panic("rain falls only on a laid tile")
+  kind = after.sight_at(spot)?.revealed else panic("rain reveals its tile")
   if not kind.is_real {
-    return "The {drawing.name} was a mirage. Your {card} is gone for good."
+    return "{of_mirage(before.seed, spot, sight)} Your {card} is gone for good."
   }
 
+  var sentences: List<Text> = [of_real_land(card, kind, sight.drawing)]
+  if wind_earned(spot, kind, sight.water, card) is some(wind) {
+    sentences.push("Its people send you a {wind.label.lower_ascii()}.")
+  }
+
+  if sight.well == :full {
+    sentences.push(of_well(well_gift(before.season.hand.size, card)))
+  }
+
+  sentences.join(" ")
+}
+
+fn of_mirage(seed: u32, spot: Spot, sight: Sight) -> Text {
+  if sight.last_year == :skipped {
+    "{names.town(seed, spot)} waited for you, and you never came."
+  } else {
+    "The {sight.drawing.name} was a mirage."
+  }
+}
+
+fn of_real_land(card: Card, kind: Kind, drawing: Drawing) -> Text {
   weaker = risen(card, kind) else return "The {drawing.name} is real, and keeps the whole drop."
   "The {drawing.name} is real. It keeps {drops_kept(card, kind)}, and your {card} rises again as {with_article(weaker)}."
 }
 
-pub fn wind_sent(earned: Wind?) -> Text {
-  if earned is some(sent) { " Its people send you a {sent.label.lower_ascii()}." } else { "" }
-}
-
-pub fn well_gave(given: WellGift) -> Text {
-  match given {
-    :day => " Its well gives you the day, but your hand is full."
-    :day_and_card => " Its well gives you the day and a {well_card}."
+fn of_well(gift: WellGift) -> Text {
+  match gift {
+    :day => "Its well gives you the day, but your hand is full."
+    :day_and_card => "Its well gives you the day and a {well_card}."
   }
 }
 
-pub fn skipped_town(seed: u32, site: Spot, card: Card) -> Text {
-  "{names.town(seed, site)} waited for you, and you never came. Your {card} is gone for good."
-}
-
-pub table wind(blown: Wind) -> Str {
+table of_wind(blown: Wind) -> Str {
   :fog    => "Fog rolls in, and the ink begins to creep."
   :gale   => "A gale is blowing. Your next rain can leap over one tile."
   :breeze => "A sea breeze swells your clouds."
