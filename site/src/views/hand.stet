@@ -19,7 +19,6 @@ pub view Hand() {
           <CardFace key={card} card={card}/>
         </button>
       }
-      if play.season.hand.is_empty() { <p>"The sky is empty."</p> }
     </div>
   </section>
 }
