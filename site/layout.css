@@ -37,7 +37,7 @@
 
 /* Notes that are too long for the window scroll past the map. */
 .desk > .middle { grid-area: map; align-self: start; position: sticky; top: var(--top); }
-.desk > :is(.left, .right) { display: flex; flex-direction: column; gap: 14px; width: 100%; max-width: 360px; color: var(--mist); }
+.desk > .left, .desk > .right { display: flex; flex-direction: column; gap: 14px; width: 100%; max-width: 360px; color: var(--mist); }
 .desk > .left { grid-area: left; justify-self: end; }
 .desk > .right { grid-area: right; }
 .desk .wind-notes { display: none; }
@@ -71,7 +71,7 @@
 
   /* The notes run from the top in this order, in which an upright phone's map is 0. Once the year is
      over, there's a report and no news, hand or winds. Only a phone shows the winds' notes. */
-  .desk > :is(.left, .right) { display: contents; }
+  .desk > .left, .desk > .right { display: contents; }
   .desk h1 { order: -3; }
   .desk .calendar { order: -2; }
   .desk .news { order: -1; }
@@ -87,7 +87,7 @@
   .desk > .middle { grid-area: 1 / 1 / span 8; }
 
   .desk h1 { display: flex; justify-content: center; gap: 12px; }
-  .desk h1 :is(.rain, .dry) { font-size: 22px; }
+  .desk h1 .rain, .desk h1 .dry { font-size: 22px; }
   .desk .news { min-height: 2.6em; font-size: 15px; line-height: 1.25; }
 
   .desk .lens { grid-template-columns: auto 1fr; gap: 3px 10px; padding: 6px 10px; font-size: 14px; }
@@ -140,15 +140,15 @@
   .desk .calendar { grid-area: days; }
   .desk .news { grid-area: news; }
   .desk .lens { grid-area: lens; }
-  .desk :is(.hand, .report) { grid-area: hand; }
+  .desk .hand, .desk .report { grid-area: hand; }
   .desk .winds { grid-area: winds; }
-  .desk :is(.wind-notes, .almanac, .toolbar) { grid-column: title / days; }
+  .desk .wind-notes, .desk .almanac, .desk .toolbar { grid-column: title / days; }
 
   /* This empty box stands in all six rows, so that nothing from below moves up into an empty one. */
   .desk::before { content: ""; grid-row: title / winds; grid-column: title; }
 
   .desk h1 { align-items: center; justify-content: start; gap: 7px; }
-  .desk h1 :is(.rain, .dry) { min-width: 0; font-size: 13px; }
+  .desk h1 .rain, .desk h1 .dry { min-width: 0; font-size: 13px; }
   .calendar > svg { display: none; }
   .calendar .caption { gap: 6px; margin: 0; font-size: 14px; white-space: nowrap; }
   .desk .news { height: 3.6em; font-size: 14px; line-height: 1.2; overflow-y: auto; }
@@ -157,7 +157,7 @@
   .desk .lens { align-content: start; gap: 2px 8px; height: 11.2em; padding: 4px 8px 2px; overflow-y: auto; }
   .lens .close-up { height: 48px; }
   .lens .reading { gap: 1px; }
-  .lens :is(.verdict, .forecast) { min-height: 2.3em; line-height: 1.15; }
+  .lens .verdict, .lens .forecast { min-height: 2.3em; line-height: 1.15; }
   .lens .chart { padding-block: 2px; line-height: 1.4; }
 
   .hand .caption { display: none; }
@@ -166,7 +166,7 @@
   .hand .rain-card > svg { margin-top: 0; }
 
   .desk .report { gap: 6px; margin-top: 4px; padding: 8px 10px; font-size: 14px; }
-  .report :is(dt, .aside) { font-size: 14px; }
+  .report dt, .report .aside { font-size: 14px; }
 
   /* The winds are a row of small buttons. A gale that's blowing takes the heading's place, so that
      the buttons stay where they are. */
@@ -217,7 +217,7 @@
 
   .desk > .middle { align-self: stretch; position: static; display: grid; place-items: center; container-type: size; }
   .middle .continent { width: min(100cqw, 100cqh * var(--map-width) / var(--map-height)); }
-  .desk h1 :is(.rain, .dry) { font-size: min(3.7vw, 22px); }
+  .desk h1 .rain, .desk h1 .dry { font-size: min(3.7vw, 22px); }
 
   /* A SHORT UPRIGHT PHONE has no height to spare, so its winds are a column beside the map. */
   @media (max-height: 739px) {

@@ -38,7 +38,12 @@ fn new_seed() -> u32 { u32(Random.below(1_000_000_000)) }
 
 pub fn sight_at(spot: Spot) -> Sight? { @season.sight_at(spot) }
 
-pub fn aim_at(wanted: Target) { @ring = @ring.aimed_at(wanted) }
+// A mouse aims anew with every pixel that it moves, so a ring that's already there is left alone.
+pub fn aim_at(wanted: Target) {
+  aimed = @ring.aimed_at(wanted)
+  if aimed != @ring { @ring = aimed }
+}
+
 pub fn choose(chosen: Size) { @place = chosen }
 
 fn choose_weakest() {
