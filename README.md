@@ -1,127 +1,125 @@
 # The Rain and the Dry
 
-A game for one, in HTML and SVG. You are the monsoon, raining your way north across a map that the Dry draws ahead of you in black felt-tip. Some of its lakes, forests and towns are mirages, and wet ink gives them away.
+This is a game for one player, in a web page. You are the monsoon, and you play cards of rain to cross a continent from its southern coast to its northern mountains. Your opponent, the Dry, draws the land ahead of you in black felt-tip, as tiles of lake, forest and town. Some of those tiles are mirages, which swallow your rain. Wet ink creeps apart into colors, and the colors give the mirages away.
 
-It's written in Stet, whose pages are experimental. It has only been tried in Chromium.
+## Run it
 
-    stet run --watch    # serves it at http://127.0.0.1:8080, with Node 22.15 or later
-    stet prove
-    stet test --scripts # needs Chromium
+The game is written in Stet, whose pages are experimental. You need `stet` and Node 22.15 or later. Run this in the project's folder, and open http://127.0.0.1:8080.
+
+    stet run --watch
+
+Each game deals a new continent, and this first move works on all of them.
+
+1. Move the mouse along the bottom row of tiles, which is the coast. A blue **ring** follows it, and the **lens**, a sheet beside the map, shows that tile large and says what its ink means.
+2. Stop where the lens says "This lake is real", or says that of a forest or a town. The coast always has such a tile.
+3. Click it. Your first card is already picked, so it rains there and comes back weaker. "16 days left" becomes "15 days left", and the Dry draws another row.
+
+These commands check the game and publish it.
+
+    stet prove          # proves the rules
+    stet test --scripts # runs the tests, and needs Chromium
     stet release        # writes the site to site/dist
 
-## How to play
+## The rules
 
-Pick a card, and click a tile on the coast, or on or beside land that you've watered. On a touch screen, tap once to look and again to rain. A tile ignores more rain until its downpour has stopped. A click or tap on a looming mirage only dismisses it, and a double click counts as one.
+### A year
 
-The keys are the arrows, C for the next card, and Enter, which rains once an arrow, Tab or a click has given the map the focus. It rains where the blue ring is, which the mouse and the arrows lead to a tile or to the mountains. While the mountains have the ring, the forecast is theirs, Up stays there, and Down goes back to the tile in the lens.
+A game lasts five years, and you win it by winning three. You win a year by raining on the mountains, and you lose it if your days or your cards run out first. Each card takes a day, and the mountains need a card too.
 
-The whole map fits in any window, and holds still through a year. Notes beside it scroll past it. A phone, upright or on its side, shows the map, the lens, your days, your hand and your winds together, and says further down what each wind does.
+Rain can fall on the coast, or on or beside real land that you've watered. The mountains are in reach once you've watered real land in the last row. A move that the rules refuse costs nothing.
 
-A screen reader hears each tile's ink, how many of a watered town's pots are full, and "in reach" or "out of reach". A dissolved mirage is out of reach, as is every tile once the year is over.
+A card's number is its drops of rain. A real lake keeps one drop, a forest a third and a town half, rounded up. The rest rises again as a weaker card, so a 1 is used up anywhere. A mirage takes the whole card and dissolves, and you can't rain there again.
 
-- **Rain on the mountains before the days run out.** Each card takes a day. The mountains need a card too, so you lose the year if your hand runs out, even with them in reach. On your last day, the lens warns that rain on a tile would lose the year, unless it has a full well. A game is five years, and three of them win it. The Dry learns a trick each year.
-- **Real land gives rain back.** A lake keeps one drop, a forest a third and a town half, rounded up. The rest rises as a weaker card, so a 1 is used up anywhere. A mirage takes everything. When your only card is a 1, the lens warns that it would lose the year, and that's its only warning even on the last day. Before the last day, a last card above 1 gets no warning over a known mirage, beyond "gone for good", though playing it there loses the year.
-- **Read the ink.** Each of the six kinds of tile has its own pair of dyes. A downpour wets one more edge of each neighbor, up to two, and each wet edge shows one dye. The lens checks them against the chart. To wet a second edge, you can rain on the same land again.
-- **A sign on the mountains counts the rains to go,** as in "At least 7 rains away". It counts one for each tile that you'd still have to water on the shortest way north, one for each row that isn't drawn, and one for the mountains. The way starts wherever you can rain now, so a gale that's blowing counts, though your cards, unplayed winds and wells don't. It goes round the mirages that the lens would call mirages, and through any tile that may still be real, so the sign gives nothing away. The figure may therefore be too low, and may go up. Unless you play another gale, you never arrive in fewer rains. When it's more than your days, the sign is red and says so, and the year goes on. It gives way to "Rain here to win", and is gone once the year is over. Old games have it too.
-- **A year may come down to a guess.** There's always a real route, but not always the days or the water to find it by ink alone.
-- **Towns remember.** A real town that gets any rain is there next year, under a green flag. One that gets none returns for a year as a mirage, with the same name, under a torn flag. A town that the map never reaches counts as skipped, even if it was under a green flag or already a mirage. The page lists those names, and the lens calls each a mirage, though you may still rain on it.
-- **The drought deepens.** The five years have 16, 14, 13, 12 and 12 days. Every card that's dealt is weaker by 0, 1, 2, 3 and 4 drops in turn, but never below 2.
-- **A win sends a river.** When you rain on the mountains, every drop in your hand runs down to the empty pots of the real towns that had rain this year, a drop to a pot. It fills each town before the next, from north to south and from west to east within a row, and what's left goes to the sea. Those pots score. The river sends no wind and saves no skipped town, and a lost year has none.
-- **Full towns dig wells.** A real town that ends a year with three full pots, won or lost, has a well for the next. Your first rain there takes no day, even on your last. The card plays as usual, and then a new 4 joins the right end of your hand, unless it would be a seventh card. So a last 1 is safe there. Winds use no wells. The pots start empty, and must be filled again to keep the well.
-- **Winds are free to play.** You start each year with a fog, and filling a town's three pots earns a fog, a gale or a sea breeze for that year.
-
-The game is saved in the browser after every move, so a reload before your very first move deals a new continent. A tab that has missed another's moves catches up when you next play in it, and that play isn't made. A save that can't be read gives way to a new continent without a word.
-
-A game that was saved before the drought came plays on to its end as it began: 16 days and a full hand each year, with no river and no wells. Every game begun since has all three, even by "New game" or "Play again" from an old one.
-
-## The rules that it keeps
-
-These are proved of the rules in site/src/rules, apart from the gaps that they name. The proofs don't cover a move that panics or never finishes, or anything that the page draws or says.
+The drought deepens as the game goes on. The five years have 16, 14, 13, 12 and 12 days, and their cards are dealt weaker by 0, 1, 2, 3 and 4 drops, but never below 2.
 
 ### The ink
 
-- **Ink never lies.** A wet edge shows one of the tile's true dyes, and what you can see never rules out the truth. One wet edge rules out some kind of tile, and two leave only the truth. Which kinds one edge rules out is only tested.
-- **Water wets the ink, and it stays wet.** A year opens with two wet edges on each coast tile, and every other tile is laid dry. A downpour wets one more edge of each neighbor, up to two, and of no other tile. No edge dries within a year.
-- **Nothing else on a tile gives it away.** Only rain or the year's end reveals a tile. Until then, a mirage and real land look the same if they have the same drawing, wet edges, flag and well. Whether rain is refused depends only on what you can see. The route and the list of real towns are held back until the year ends.
+There are three kinds of real land and three kinds of mirage, and each is drawn in its own pair of dyes. A wet edge shows one of the tile's true dyes, so one wet edge rules out some kinds, and two leave only the truth. Unless it was a town last year, nothing else gives a tile away until rain on it or the year's end reveals it.
+
+The coast begins with two wet edges on each tile, and all other tiles are drawn dry. Each rain wets one more edge of every neighboring tile, up to two, so you can rain on the same land twice to read what's beside it. No edge dries within a year.
 
 ### The Dry
 
-- **It always leaves a real route north.** A chain of real, touching tiles runs from the coast to the last row laid, however many towns you skipped. The map is always drawn three rows ahead of you, or up to the mountains.
-- **It can't change a laid tile.** No move within a year changes a tile's drawing, its dyes or what it really is.
-- **It can't see your hand.** It lays a year's first rows the same against any hand. The same card on the same tile, or the same wind, leads to the same map whatever else you hold. Your deal and the Dry's luck both come from the game's seed, and it isn't proved that they're unrelated.
-- **It takes no notice of wells.** It lays the same map with them or without.
-- **It moves on to its next trick each year.** What each trick does is only tested.
+The Dry keeps the map drawn three rows ahead of you, as far as the mountains, and it moves on to a new trick each year. It can't change a tile that it has drawn, and it can't see your cards or winds.
 
-### Rain and winds
-
-- **Rain on real land rises as a weaker card,** unless it was a 1, and rain on a mirage never does. What doesn't rise stays on the tile, and your other cards stay as they were, though a well may add one. A card above 1 is never lost to a tile that two wet edges show to be real.
-- **Only real land leads north.** Rain can fall only on the coast, or on or beside real land that you've watered, and never on a mirage that has dissolved. The mountains are in reach just when you've watered real land in the last row. A gale adds one step to your reach, for tiles and mountains alike.
-- **Only rain on the mountains wins a year.** Otherwise the year goes on until you run out of cards or days.
-- **Each wind does what its card says,** uses up that one wind, and takes no day. Fog leaves alone the tiles that have had rain.
-- **Rain that these rules allow is never refused,** and a move that's refused changes nothing. That you can play any wind that you hold, unless it would change nothing, is only tested.
-
-### The sign
-
-- **Its figure is never too high.** Unless you play another gale, you can't win the year in fewer rains, counting the one on the mountains.
-- **It counts the shortest way north:** a rain for each tile, and one for the mountains. The way starts where you can rain now, and goes round the mirages that you can tell.
-- **It gives nothing away.** Two maps that look the same have the same figure, wherever their mirages really are.
-- **There's a figure just while the year is on and the mountains are out of reach.** Working it out never panics.
+It always leaves a route of real tiles from the coast to the north, and shows it when the year ends. Someone who knew that route would have enough rain and days to win any year. You may not have enough to find it by ink alone, so a year can come down to a guess.
 
 ### Towns
 
-- **A real town that you skip is a mirage next year,** drawn as a town in the same place, once the map gets that far. One that you water is still real. A town of last year's that the map never reaches counts as skipped. A false town that was drawn this year is forgotten.
-- **Last year's towns are never in doubt.** You can always tell that one you watered is real, and that one you skipped is a mirage.
-- **Only real towns score,** with up to three pots each. Only they send a wind, as your rain fills the third pot. A finished year's score never changes. Adding up the years is only tested.
-- **The river fills no more pots than you had drops.** It runs just when you win a year, and each drop fills one pot or goes to the sea. It fills only real towns that had rain, from north to south and then west to east, and passes none of their empty pots. It sends no wind, wets no ink and saves no skipped town. The pots that it reports for each town are right, but that it names just the towns it filled, in order, is only tested.
-- **A well stands just where a real town ended last year full, and gives once a year at most.** The first rain there takes no day, and adds a 4 unless that would be a seventh card. All other rain takes a day and adds no card. No wind uses a well.
+A real town has three pots, and each drop that it keeps fills one. Full pots are your score.
 
-### The years
+A real town that gets any rain is there next year, under a green flag. One that gets none is skipped, and returns for a year as a mirage, in the same place and under a torn flag. A town of last year's that the map never reaches counts as skipped, whichever flag it had.
 
-That a new game's very first hand is dealt by these rules is only tested.
+A win sends a **river** down from the mountains, with every drop that's left in your hand. It fills the empty pots of the real towns that had rain this year, a drop to a pot, from north to south and then from west to east. What's left goes to the sea. The river wets no ink, earns no wind and saves no skipped town.
 
-- **Every year can be won** by someone who knows the route. They'd have enough rain and days, even in the worst drought, with no wells, and whatever became of last year's towns. Someone who doesn't know it may have to guess.
-- **The drought takes just the days and drops that "How to play" above gives,** however the earlier years went.
-- **A game keeps the rules that it began with.** An old one has 16 days each year, and never a weakened deal, a river or a well. Telling an old save from a new one is only tested.
+A town that ends a year with full pots, won or lost, has a **well** for the next. Your first rain there takes no day, even on your last. The card plays as usual, and then a 4 joins the right end of your hand, unless it would be a seventh card. The pots begin each year empty, so you must fill them again to keep the well. The Dry draws the same map with wells or without.
 
-### What isn't proved
+### Winds
 
-The compiler keeps the map's tiles and route private to site/src/rules, so a view can't read what a tile really is. Nor can it find out by making moves on a copy of the game, which package.stet allows only in the rules and play.stet.
+You begin each year with a fog, and rain that fills a town's third pot earns another wind for that year. A wind is played once, and uses no day, card or well.
 
-These are only tested:
+- A **fog** wets one more edge of every tile in reach that hasn't had rain.
+- A **gale** lets your next rain reach one step further, to a tile or to the mountains.
+- A **sea breeze** adds a drop to every card in your hand, up to 9.
 
-- That the page draws a mirage just as it draws real land with the same ink, on the map and in the lens. The test compares a fixed list of attributes, on six pairs of first-year tiles.
-- That each wet edge has its true dye's stain, line and mark, that the chart is right, and that each dye has the color that it's named for. A script checks in Chromium that the opening map is painted in the chart's colors.
-- That the lens calls a tile real, or a mirage, just when its ink, rain or last year has shown that, and that its chart agrees. That its forecasts come true, including the warnings about a last 1 and a last day, and what a well would give, and that it heads a revealed lake or forest by what it is.
-- That last year's towns fly the right flags, clear of the dyes' marks, and that a screen reader is told of them.
-- That each tile's label gives a screen reader the full pots, flag and well that are drawn, and says that it's in reach just when rain can fall there. A mirage's label is among the attributes that are compared with real land's.
-- That a well is drawn full or empty as it is, clear of the flag, pots and marks, and that a screen reader is told which.
-- That the river is drawn between the tiles and round the towns that it filled, and what the year's end says of it, of the wells and of next year's days.
-- That the sign's felt-tip spells its figure, that a screen reader hears the same, and that it's red just when the figure is more than your days. That the figure matches a slow count in which watered tiles are free, after every move of 120 games. That a click on it is a click on the mountains. That at 360 by 640 it can be read and covers no tile, and no wave crosses the words on the sea.
-- What each of the Dry's tricks does, and that it keeps the earlier ones.
-- Which edge faces the rain, how far two steps is, how much each kind of land keeps, which wind a town sends, and who wins the game.
-- That a simple player that reads the ink wins over 65 of 100 sample years, and one that ignores it wins under 40, with the drought or without.
-- That a press on a looming mirage only dismisses it, even if the mirage grows over it or goes while it's held, and that tiles it doesn't cover still take rain. A script checks in Chromium that a double press counts once, by mouse, finger and stylus.
-- That pointing, the arrows, picking a card and playing a move never move or resize the map within a year. A script tries 240 windows in Chromium, and moves in 24 of them. An arrow does bring back a map that you've scrolled away.
-- That on upright phones from 360 by 640 up, and sideways ones from 640 by 360 to 932 by 430, a first tap leaves the tile where it was, and the whole map in view with the lens, the days, the hand, each wind that's held and a gale that's blowing. Some thirty sizes are tried, in one font. That six cards fit, that a win leaves the river in view, and that a new year opens at the top.
-- That Enter rains where the arrows and the mouse have led, and only once if it's held. That the ring shows whether that's a tile or the mountains, and that a visit to another tab doesn't change the aim.
-- That a saved game opens as it was left. A hundred recorded games from before the drought, and a hundred with it, must keep their maps, hands and scores in all five years. The page must open two old saves on their scores, and play on from one by the old rules.
-- That no control saves over a game that its tab hasn't shown.
-- Saving, and the page's figures, lists and controls, by mouse, keys, touch and stylus.
+A wind that would change nothing is refused, and you keep it.
 
-Checked at run time: a saved move is played by the rules as it's loaded, and is left out if they refuse it. It isn't proved that the game never panics.
+### The sign
 
-The animations were checked by eye. The sounds are run by a test, but nobody has listened to them.
+Until the mountains are in reach or the year ends, a sign on them says something like "At least 7 rains away". It counts a rain for each tile, drawn or not, on the shortest way north from where you can rain now, and one for the mountains. That way avoids only the mirages that you can already tell, so the figure gives nothing away, and it may be too low or go up. You can't arrive in fewer rains unless you play another gale.
+
+## Using the page
+
+Pick a card and click a tile, or the mountains. On a touch screen, tap a tile once to look and again to rain. A double click counts as one, a tile ignores more rain until its downpour has stopped, and a press on a dissolving mirage only dismisses it.
+
+On a keyboard, the arrows move the ring and C picks the next card. Enter rains where the ring is, once an arrow, Tab or a click has given the map the focus. From the mountains, Up stays there and Down returns to the tile in the lens.
+
+The lens forecasts what your card would do where the ring is. If your only card is a 1, or else if it's your last day, it warns that rain on a tile would lose the year, unless the tile has an unused well. **Before the last day, a last card above 1 gets no warning over a known mirage,** beyond "gone for good", though playing it there loses the year. The sign turns red when its figure is more than your days, but the year goes on.
+
+The whole map fits in the window, and holds still through a year, though an arrow brings it back if you've scrolled it away. A phone shows it together with the lens, your days, your hand and your winds, from 360 by 640 upright, and from 640 by 360 to 932 by 430 on its side. A screen reader is told each tile's ink, pots, flag and well, and whether rain can fall there.
+
+### Saved games
+
+The game is saved in the browser after every move, so a reload before your very first move deals a new continent. A tab that has missed another's moves catches up when you next play in it, and that play isn't made. **A save that can't be read gives way to a new continent without a word.** A saved move that the rules refuse is left out, which is checked each time that the game is loaded.
+
+A game that was saved before the drought was added keeps its old rules to its end. It has 16 days and unweakened cards each year, and no river or wells. Every new game has today's rules.
+
+## What is proved, and what is only tested
+
+**Everything under "The rules" is proved** for every continent and every way of playing, and so is an old game's keeping its old rules. The exceptions are these details, which are only tested:
+
+- The proofs say that real land gives back a weaker card and that no drop is lost, but not how much each kind of land keeps.
+- They say how many edges get wet and that one edge rules something out, but not which edge gets wet or which kinds it rules out.
+- They say what each wind does, but not how far a gale's extra step reaches, which wind a town sends, or that a year begins with a fog. Nor do they say in full that a wind is refused just when it would change nothing.
+- They say that the Dry moves on to its next trick, but not what each trick does, or that it keeps the earlier ones.
+- They cover each year's score, but not adding up the years or naming the winner.
+- They cover the pots that the river reports for each town, but not that it lists just the towns it filled, in order.
+- They cover the deal in later years, but not a new game's very first hand.
+
+The proofs say nothing of a move that panics or never finishes, and only the sign's count is proved never to panic. Your deal and the Dry's luck both come from the game's seed, and it isn't proved that they're unrelated.
+
+**All that the page draws, says and saves is only tested,** and so are its controls. That takes in the flags, the lens, the sign's lettering and telling an old save from a new one. The compiler does stop the views from reading what a tile really is, or trying moves on a copy of the game. The tests have these limits:
+
+- The page has only been tried in Chromium, with emulated touch and no real screen reader.
+- A mirage is compared with real land by a fixed list of attributes, on six pairs of first-year tiles. The colors that the browser paints are checked only on the opening map.
+- The map is seen to hold still in 240 windows, with moves played in 24 of them. Phones are tried in some thirty sizes, in one font.
+- Saves are held to the recorded maps, hands and scores of a hundred games under each set of rules, and two real old saves are opened.
+- The game's balance rests on one simple player. It wins over 65 of 100 sample years if it reads the ink, and under 40 if it doesn't.
+- The animations were checked by eye. A test runs the sounds, but nobody has listened to them.
 
 ## The code
 
-| In site/src | |
+| In site/ | What it holds |
 |-|-|
-| rules/ | The game, with its claims. It has no vars or views |
-| play.stet, keys.stet, pointer.stet, sound.stet | The game in progress, its controls and its sounds |
-| words.stet, story.stet, names.stet | What the page says |
-| art/ | The felt-tip drawings, stains and lettering |
-| views/ | The map and the panels beside it |
+| src/rules/ | The game and its claims, with no vars or views. season.stet has a year's moves, and season/ has their longer claims and proofs |
+| src/play.stet | The game in progress |
+| src/ring.stet, keys.stet, pointer.stet, sound.stet | The controls and the sounds |
+| src/words/ | What the page says, by subject |
+| src/views/, src/art/ | The map and the notes beside it, and their felt-tip drawings |
+| layout.css | Where each part goes, in every size of window |
+| src/games.tests, helpers.tests | The games that tests start from, and how they open and play the page |
+| test/ | Scripts for what only a real browser shows |
 
-A saved game is an edition of the rules, a seed and a list of moves, so changing the rules, the deal or the Dry's odds would change games that are under way. rules/diary.tests then fails. Don't record new answers there: add an edition in rules/drought.stet, and keep the old rules for old saves. A build from before the drought drops the edition when it saves, so a new game that's played in one goes back to the old rules.
+A saved game is an edition of the rules, a seed and a list of moves, so changing the rules, the deal or the Dry's odds would change games that are under way. rules/diary.tests then fails. Don't record new answers there. Add an edition in rules/drought.stet, and keep the old rules for old saves. A build from before the drought drops the edition when it saves, so a new game that's played in one goes back to the old rules.
 
 The page uses Stet's look, icons, dialog and shortcuts. It leaves out data_table, since the ink chart is a fixed legend of six entries and not rows of data. It leaves out tooltips and zoomable, since the whole map is in view and the lens shows a tile large without covering its neighbors. It leaves out toasts, since the last move's news should stay until the next.

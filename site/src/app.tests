@@ -193,3 +193,20 @@ test "when there's no news, the page says what to do next" {
   expect text(tab, ".news")
     == "The Dry has learned something. It draws each mirage in an ink that shares a dye with the real thing."
 }
+
+test "the README's first move works on whichever continent is dealt" (seed: u32) {
+  set_time_limit(120s)
+  tab = open_game(diary: Diary(seed))
+  real = ["A1", "B1", "C1", "D1", "E1", "F1", "G1"].first_where(reference => {
+    tab.hover(css(tile(reference)))
+    verdict = text(tab, ".verdict")
+    ["lake", "forest", "town"].any(land => verdict.ends_with("This {land} is real."))
+  })
+
+  dealt = tab.texts(css(".strength"))
+  expect text(tab, "#days") == "16 days left" and tab.count(css(".tile")) == 21
+  tab.click(css(tile(real else panic("the coast has no real tile"))))
+  held = tab.texts(css(".strength"))
+  expect held[0] < dealt[0] and held[1..] == dealt[1..]
+  expect text(tab, "#days") == "15 days left" and tab.count(css(".tile")) == 28
+}
